@@ -1,0 +1,62 @@
+test "a process has a number in every namespace that encloses it" {
+  var machine = Machine.new()
+  root = machine.root
+  _ = machine.spawn(root)
+  team = machine.spawn_namespace(root)
+  job = machine.spawn_namespace(team)
+  compiler = machine.spawn(job)
+
+  expect machine.pids(root) == [1] and machine.pids(team) == [3, 1]
+  expect machine.pids(job) == [4, 2, 1] and machine.pids(compiler) == [5, 3, 2]
+  expect machine.members(root) == [1, 2, 3, 4, 5] and machine.members(compiler) == [1, 2]
+  expect machine.translate(2, from: job, to: root) == 5
+  expect machine.translate(5, from: root, to: job) == 2
+}
+
+test "a task can't name a process outside its namespace, or in one beside it" {
+  var machine = Machine.new()
+  root = machine.root
+  red = machine.spawn_namespace(root)
+  blue = machine.spawn_namespace(root)
+  blue_job = machine.spawn_namespace(blue)
+
+  expect machine.pid_of(each(root, blue, blue_job), viewer: red) is none
+  expect machine.translate(1, from: blue, to: red) is none
+  expect machine.find(red, 1) == red
+  expect machine.find(red, each(Int.min_value(), -1, 0, 2, 3, Int.max_value())) is none
+}
+
+test "numbers are translated through many levels" {
+  var machine = Machine.new()
+  var firsts: List<Task> = [machine.root]
+  for depth in 0..40 { firsts.push(machine.spawn_namespace(firsts[depth])) }
+
+  for depth, task in firsts {
+    for viewer_depth, viewer in firsts {
+      expected = Pid.of(depth - viewer_depth + 1)
+      expect machine.pid_of(task, viewer) == expected
+      if expected is some(pid) { expect machine.find(viewer, pid) == task }
+    }
+  }
+}
+
+test "a spawn that fails at one level changes nothing at any" {
+  full_depth = each(0..3)
+  limits: List<Pid> = List.filled_by(3, depth => if depth == full_depth { 3 - depth } else { 9 })
+  var machine = Machine.new(max_pid: limits[0])
+  team = machine.spawn_namespace(machine.root, Options { max_pid: limits[1] })
+  job = machine.spawn_namespace(team, Options { max_pid: limits[2] })
+
+  before = machine
+  expect machine.spawn(job) fails :out_of_numbers(full_depth)
+  expect machine.spawn_namespace(job) fails :out_of_numbers(full_depth)
+  expect machine == before
+}
+
+test "a team that has used all its numbers doesn't stop another" {
+  var machine = Machine.new()
+  red = machine.spawn_namespace(machine.root, Options { max_pid: 1 })
+  blue = machine.spawn_namespace(machine.root)
+  expect machine.spawn(red) fails :out_of_numbers(1)
+  expect machine.pids(machine.spawn(blue)) == [4, 2]
+}
