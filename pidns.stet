@@ -57,7 +57,8 @@ pub type Machine {
   // The first process of the root namespace.
   pub readonly root: Task,
   processes: ProcessTable,
-  namespaces: List<Namespace>,
+  namespaces: List<Namespace?>,
+  spare_namespaces: List<NamespaceId> = [],
 }
 
 // Makes a machine with a root namespace, and that namespace's first process.
@@ -89,6 +90,12 @@ pub fn Machine.spawn_namespace(edit self, parent: Task, options: Options = Optio
   // The new namespace always has room for its first process.
   @check_room(outer, 0)
   @start_process(@add_namespace(outer, options))
+}
+
+// Ends a task. If it's the first process of its namespace, then everything in that namespace and
+// below it ends too. Returns all the tasks that ended, starting with this one.
+pub fn Machine.exit(edit self, task: Task) -> ignorable List<Task> fails Problem {
+  @end(@running(task))
 }
 
 pub fn Machine.is_running(self, task: Task) -> Bool { @processes.slot_of(task) is not none }
@@ -129,12 +136,18 @@ fn Machine.running(self, task: Task) -> Slot fails Problem {
   @processes.slot_of(task) else fail Problem.task_ended
 }
 
-fn Machine.namespace(self, id: NamespaceId) -> edit Namespace { @namespaces[id] }
+fn Machine.namespace(self, id: NamespaceId) -> edit Namespace {
+  @namespaces[id] else panic("a namespace lasts as long as any process inside it")
+}
 
 // The innermost namespace that a process is in.
 fn Machine.home(self, slot: Slot) -> edit Namespace { @namespace(@processes.namespace(slot)) }
 
 fn Namespace.depth(self) -> Size { @path.size - 1 }
+
+fn Machine.is_first(self, slot: Slot) -> Bool {
+  @processes.number(slot, @home(slot).depth()) == first_pid
+}
 
 fn Machine.number_in(self, view: NamespaceId, slot: Slot) -> Pid? {
   depth = @namespace(view).depth()
@@ -167,11 +180,52 @@ fn Machine.reserve_numbers(edit self, slot: Slot, from_depth: Size) {
 }
 
 fn Machine.add_namespace(edit self, outer: NamespaceId, options: Options) -> NamespaceId {
-  id = u32(@namespaces.size)
-  @namespaces.push(Namespace {
+  id = @spare_namespaces.pop() else {
+    @namespaces.push(none)
+    u32(@namespaces.size - 1)
+  }
+
+  @namespaces[id] = Namespace {
     path: @namespace(outer).path + [id],
     numbers: NumberTable.new(options.max_pid),
-  })
+  }
 
   id
+}
+
+fn Machine.end(edit self, slot: Slot) -> List<Task> {
+  home = @processes.namespace(slot)
+  if @is_first(slot) { return @tear_down(home) }
+
+  for depth in 0..@namespace(home).path.size {
+    @release_number(@namespace(home).path[depth], depth, slot)
+  }
+
+  [@processes.remove(slot)]
+}
+
+// A namespace's table lists the processes below it too, so one pass finds them all, with no
+// recursion. The tables inside are dropped whole, and only the outer levels' numbers are released.
+fn Machine.tear_down(edit self, id: NamespaceId) -> List<Task> {
+  var outer_levels = copy @namespace(id).path
+  _ = outer_levels.pop()
+
+  var slots = List<Slot>(), inner_levels = List<NamespaceId>()
+  @namespace(id).numbers.each((_, slot) => {
+    slots.push(slot)
+    if @is_first(slot) { inner_levels.push(@processes.namespace(slot)) }
+  })
+
+  for depth, level in outer_levels {
+    for slot in slots { @release_number(level, depth, slot) }
+  }
+
+  for level in inner_levels { @namespaces[level] = none }
+  @spare_namespaces.extend(inner_levels)
+  slots.map(slot => @processes.remove(slot))
+}
+
+fn Machine.release_number(edit self, level: NamespaceId, depth: Size, slot: Slot) {
+  pid = @processes.number(slot, depth)
+  @namespace(level).numbers.release(pid)
 }

@@ -60,3 +60,57 @@ test "a team that has used all its numbers doesn't stop another" {
   expect machine.spawn(red) fails :out_of_numbers(1)
   expect machine.pids(machine.spawn(blue)) == [4, 2]
 }
+
+test "an ordinary process ends alone, and frees its number at every level" {
+  var machine = Machine.new(max_pid: 4)
+  team = machine.spawn_namespace(machine.root, Options { max_pid: 3 })
+  parent = machine.spawn(team)
+  child = machine.spawn(parent)
+
+  expect machine.exit(parent) == [parent]
+  expect machine.is_running(child) and machine.members(machine.root) == [1, 2, 4]
+  expect machine.pids(machine.spawn(team)) == [3, 2]
+}
+
+test "ending a first process ends everything inside its namespace, and nothing else" {
+  var machine = Machine.new()
+  root = machine.root
+  red = machine.spawn_namespace(root)
+  blue = machine.spawn_namespace(root)
+  job = machine.spawn_namespace(red)
+  compiler = machine.spawn(job)
+  linter = machine.spawn(blue)
+
+  expect machine.exit(red) == [red, job, compiler]
+  expect not machine.is_running(each(red, job, compiler))
+  expect machine.members(root) == [1, 3, 6] and machine.pids(linter) == [6, 2]
+
+  expect machine.exit(root) == [root, blue, linter]
+  expect machine.spawn(root) fails :task_ended
+}
+
+test "an ended task isn't mistaken for the one that takes its place" {
+  var machine = Machine.new(max_pid: 2)
+  root = machine.root
+  gone = machine.spawn_namespace(root)
+  machine.exit(gone)
+  heir = machine.spawn_namespace(root)
+
+  expect machine.find(root, 2) == heir and heir != gone
+  expect machine.pid_of(gone, root) is none and machine.pid_of(heir, gone) is none
+  expect machine.find(gone, 1) is none
+  expect machine.members(gone) fails :task_ended
+  expect machine.exit(gone) fails :task_ended
+  expect machine.is_running(heir)
+}
+
+test "a steady turnover of namespaces needs no more of them" {
+  var machine = Machine.new()
+  for _ in 0..100 {
+    team = machine.spawn_namespace(machine.root)
+    _ = machine.spawn_namespace(team)
+    machine.exit(team)
+  }
+
+  expect machine.namespaces.size == 3
+}

@@ -45,6 +45,15 @@ pub fn ProcessTable.add(edit self, namespace: NamespaceId) -> Slot {
   u32(@processes.size - 1)
 }
 
+// Removes a process, and returns its handle, which now finds nothing.
+pub fn ProcessTable.remove(edit self, slot: Slot) -> Task {
+  task = @task_in(slot)
+  @processes[slot].serial = no_serial
+  @deep_numbers[slot] = []
+  @spare_slots.push(slot)
+  task
+}
+
 // Returns none if the task has ended.
 pub fn ProcessTable.slot_of(self, task: Task) -> Slot? {
   process = try @processes.get(task.slot)
