@@ -1,0 +1,131 @@
+// Takes the same steps on a Machine and a PlainMachine, and compares all that can be seen of them.
+
+import pidns { Machine, Options, Problem, Task }
+import random
+import ./plain { PlainMachine }
+
+// Small limits make namespaces fill up, and their numbers start over.
+type Limit = Int where 1 <= it <= 24
+
+type Action = spawn | spawn_namespace(Limit) | exit
+
+// Picks the task that acts, counting back from the newest so that namespaces nest deeply.
+type Actor = running(u8) | running_or_ended(u8)
+
+type Step { actor: Actor, action: Action }
+
+// What a call returned, with each task replaced by its index.
+type Outcome = done(List<Int>) | refused(Problem)
+
+fn outcome(call: fn() -> List<Int> fails Problem) -> Outcome {
+  :done(call() catch problem { return :refused(problem) })
+}
+
+// The task at each index is the plain machine's process with that index.
+type Pair { real: Machine, plain: PlainMachine, tasks: List<Task> }
+
+fn Pair.new(max_pid: Limit) -> Pair {
+  real = Machine.new(max_pid: max_pid)
+  Pair { tasks: [real.root], real, plain: PlainMachine.new(max_pid) }
+}
+
+fn Pair.index_of(self, actor: Actor) -> Int {
+  running = @plain.running()
+  match actor {
+    :running(back) if not running.is_empty() => running[running.size - 1 - back % running.size]
+    :running(back) | :running_or_ended(back) => @tasks.size - 1 - back % @tasks.size
+  }
+}
+
+fn Pair.indexes(self, tasks: [Task]) -> List<Int> {
+  tasks.map(task => @tasks.find(task) else panic("a task that was never spawned")).sorted()
+}
+
+fn Pair.record(edit self, task: Task) -> List<Int> {
+  expect not @tasks.has(task)
+  @tasks.push(task)
+  [@tasks.size - 1]
+}
+
+fn Pair.act_on_real(edit self, task: Task, action: Action) -> List<Int> fails Problem {
+  match action {
+    :spawn => @record(@real.spawn(task))
+    :spawn_namespace(max_pid) => @record(@real.spawn_namespace(task, Options { max_pid }))
+    :exit => @indexes(@real.exit(task))
+  }
+}
+
+fn Pair.act_on_plain(edit self, task: Int, action: Action) -> List<Int> fails Problem {
+  match action {
+    :spawn => [@plain.spawn(task)]
+    :spawn_namespace(max_pid) => [@plain.spawn_namespace(task, max_pid)]
+    :exit => @plain.exit(task)
+  }
+}
+
+fn Pair.take_step(edit self, step: Step) {
+  index = @index_of(step.actor)
+  task = @tasks[index]
+  actual = outcome(() => @act_on_real(task, step.action))
+  expect actual == outcome(() => @act_on_plain(index, step.action))
+  @compare_view(index)
+}
+
+fn Pair.compare_view(self, index: Int) {
+  viewer = @tasks[index]
+  expect @real.is_running(viewer) == @plain.processes[index].is_running
+  members = outcome(() => @real.members(viewer).map(pid => Int(pid)))
+  expect members == outcome(() => @plain.members(index))
+
+  for pid in 0..=25 {
+    expect @real.find(viewer, pid) == @plain.find(index, pid).map(found => @tasks[found])
+  }
+
+  for other, task in @tasks {
+    expect @real.pid_of(task, viewer).map(pid => Int(pid)) == @plain.pid_of(other, index)
+  }
+}
+
+// This is SPEC.md's own rule, so it doesn't ask the plain machine for the answer.
+fn Pair.expect_round_trips(self, inner: Task) {
+  for pid in @real.members(inner) {
+    expect @real.translate(pid, from: inner, to: @real.root) is not none
+    for outer in @tasks {
+      if @real.pid_of(inner, viewer: outer) is none { continue }
+      expect @real.translate(pid, from: inner, to: outer) is some(outer_pid)
+        and @real.translate(outer_pid, from: outer, to: inner) == pid
+    }
+  }
+}
+
+fn Pair.compare_all(self) {
+  for index in 0..@tasks.size { @compare_view(index) }
+  for index in @plain.running() { @expect_round_trips(@tasks[index]) }
+}
+
+test "a machine agrees with the plain one" (max_pid: Limit, steps: List<Step>) {
+  var pair = Pair.new(max_pid)
+  for step in steps { pair.take_step(step) }
+  pair.compare_all()
+}
+
+fn random_action(edit rng: random.Rng) -> Action {
+  match rng.below(10) {
+    0..=3 => :spawn
+    4..=6 => :spawn_namespace(1 + rng.below(24))
+    else => :exit
+  }
+}
+
+// Generated lists of steps are short, and soon end the root. These runs keep it going.
+test "it still agrees after a long run" {
+  var rng = random.new(each(0..12)), pair = Pair.new(24)
+  for count in 1..=300 {
+    back = u8(rng.below(if rng.below(2) == 0 { 2 } else { 256 }))
+    actor: Actor = if rng.below(20) == 0 { :running_or_ended(back) } else { :running(back) }
+    action = random_action(edit rng)
+    if action is :exit and pair.index_of(actor) == 0 { continue }
+    pair.take_step(Step { actor, action })
+    if count % 100 == 0 { pair.compare_all() }
+  }
+}

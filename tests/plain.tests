@@ -1,0 +1,106 @@
+// A slow and obvious machine, written from SPEC.md and NOTES.md, that shares no code with the
+// package. Processes and namespaces are indexes into lists that only grow, and every question is
+// answered by a search.
+
+import pidns { Problem }
+
+pub data PlainSpace { outer: Int?, first: Int, max_pid: Int, last_pid: Int = 0 }
+
+// The keys of pids are namespaces.
+pub data PlainProcess { space: Int, pids: Map<Int, Int>, is_running: Bool = true }
+
+pub data PlainMachine { spaces: List<PlainSpace>, processes: List<PlainProcess> }
+
+pub fn PlainMachine.new(max_pid: Int) -> PlainMachine {
+  PlainMachine {
+    spaces: [PlainSpace { outer: none, first: 0, max_pid, last_pid: 1 }],
+    processes: [PlainProcess { space: 0, pids: Map.of_pairs([(0, 1)]) }],
+  }
+}
+
+pub fn PlainMachine.spawn(edit self, parent: Int) -> Int fails Problem { @start(@space_of(parent)) }
+
+pub fn PlainMachine.spawn_namespace(edit self, parent: Int, max_pid: Int) -> Int fails Problem {
+  outer = @space_of(parent)
+  @spaces.push(PlainSpace { outer, first: @processes.size, max_pid })
+  @start(@spaces.size - 1)
+}
+
+pub fn PlainMachine.exit(edit self, task: Int) -> List<Int> fails Problem {
+  space = @space_of(task)
+  ended: List<Int> = if @spaces[space].first == task { @inside(space) } else { [task] }
+  for process in ended { @processes[process].is_running = false }
+  ended
+}
+
+pub fn PlainMachine.pid_of(self, task: Int, viewer: Int) -> Int? {
+  if not @processes[task].is_running or not @processes[viewer].is_running { return none }
+  @processes[task].pids.get(@processes[viewer].space)
+}
+
+pub fn PlainMachine.find(self, viewer: Int, pid: Int) -> Int? {
+  if not @processes[viewer].is_running { return none }
+  @owner(@processes[viewer].space, pid)
+}
+
+pub fn PlainMachine.members(self, viewer: Int) -> List<Int> fails Problem {
+  space = @space_of(viewer)
+  @inside(space).map(process => @processes[process].pids[space]).sorted()
+}
+
+pub fn PlainMachine.running(self) -> List<Int> { @inside(0) }
+
+fn PlainMachine.space_of(self, task: Int) -> Int fails Problem {
+  if not @processes[task].is_running { fail Problem.task_ended }
+  @processes[task].space
+}
+
+// The namespaces from the root down to this one.
+fn PlainMachine.levels(self, space: Int) -> List<Int> {
+  var levels: List<Int> = [space]
+  while @spaces[levels[0]].outer is some(outer) { levels.insert(0, outer) }
+  levels
+}
+
+fn PlainMachine.inside(self, space: Int) -> List<Int> {
+  var found = List<Int>()
+  for index, process in @processes {
+    if process.is_running and @levels(process.space).has(space) { found.push(index) }
+  }
+
+  found
+}
+
+fn PlainMachine.owner(self, space: Int, pid: Int) -> Int? {
+  @processes.find_where(process => process.is_running and process.pids.get(space) == pid)
+}
+
+fn PlainMachine.next_pid(self, space: Int) -> Int? {
+  for step in 0..@spaces[space].max_pid {
+    pid = (@spaces[space].last_pid + step) % @spaces[space].max_pid + 1
+    if @owner(space, pid) is none { return pid }
+  }
+
+  none
+}
+
+// Returns pids with a number added for each level, down to this namespace, that had none.
+fn PlainMachine.numbered(edit self, space: Int, take pids: Map<Int, Int>) -> Map<Int, Int>
+    fails Problem {
+  var all = pids, spaces = copy @spaces
+  for depth, level in @levels(space) {
+    if all.has(level) { continue }
+    pid = @next_pid(level) else fail Problem.out_of_numbers(depth)
+    all[level] = pid
+    spaces[level].last_pid = pid
+  }
+
+  @spaces = spaces
+  all
+}
+
+fn PlainMachine.start(edit self, space: Int) -> Int fails Problem {
+  pids = @numbered(space, Map())
+  @processes.push(PlainProcess { space, pids })
+  @processes.size - 1
+}
