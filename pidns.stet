@@ -27,6 +27,10 @@ pub const default_max_pid = 1 << 22
 pub type Problem =
   // The task that was to act has ended.
   | task_ended
+  // No process that the task can see has that number.
+  | no_such_process
+  // A namespace's first process has to stay in it.
+  | first_process_cannot_move
   // The namespace at this depth has used all of its numbers. The root's depth is 0.
   | out_of_numbers(Size)
 
@@ -34,6 +38,8 @@ Problem is Shown {
   fn text(self) -> Text {
     match self {
       :task_ended => "the task has ended"
+      :no_such_process => "no such process"
+      :first_process_cannot_move => "a namespace's first process can't enter another"
       :out_of_numbers(depth) => "the namespace at depth {depth} has no free number up to max_pid"
     }
   }
@@ -92,6 +98,21 @@ pub fn Machine.spawn_namespace(edit self, parent: Task, options: Options = Optio
   @start_process(@add_namespace(outer, options))
 }
 
+// Moves a task into the namespace of the process that it knows by this number. It keeps the numbers
+// that it had, and gets one in each level that it passes. There's no way back out, since it can't
+// name anything there. Entering its own namespace does nothing.
+pub fn Machine.enter(edit self, task: Task, pid: Int) fails Problem {
+  slot = @running(task)
+  destination = @processes.namespace(@named_by(slot, pid))
+  if destination == @processes.namespace(slot) { return }
+  if @is_first(slot) { fail Problem.first_process_cannot_move }
+
+  first_new_depth = @home(slot).depth() + 1
+  @check_room(destination, first_new_depth)
+  @processes.move(slot, destination)
+  @reserve_numbers(slot, first_new_depth)
+}
+
 // Ends a task. If it's the first process of its namespace, then everything in that namespace and
 // below it ends too. Returns all the tasks that ended, starting with this one.
 pub fn Machine.exit(edit self, task: Task) -> ignorable List<Task> fails Problem {
@@ -134,6 +155,11 @@ pub fn Machine.members(self, viewer: Task) -> List<Pid> fails Problem {
 
 fn Machine.running(self, task: Task) -> Slot fails Problem {
   @processes.slot_of(task) else fail Problem.task_ended
+}
+
+// Every number that a task acts on is looked up here, in its own namespace's table.
+fn Machine.named_by(self, actor: Slot, pid: Int) -> Slot fails Problem {
+  @home(actor).numbers.owner(pid) else fail Problem.no_such_process
 }
 
 fn Machine.namespace(self, id: NamespaceId) -> edit Namespace {

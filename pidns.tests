@@ -114,3 +114,41 @@ test "a steady turnover of namespaces needs no more of them" {
 
   expect machine.namespaces.size == 3
 }
+
+test "a task that enters a namespace keeps its outer numbers, sees only that view, and ends with it" {
+  var machine = Machine.new()
+  root = machine.root
+  team = machine.spawn_namespace(root)
+  job = machine.spawn_namespace(team)
+  debugger = machine.spawn(root)
+
+  machine.enter(debugger, 3)
+  expect machine.pids(debugger) == [4, 3, 2] and machine.members(debugger) == [1, 2]
+  expect machine.find(debugger, 1) == job and machine.pid_of(team, viewer: debugger) is none
+  expect machine.enter(debugger, 3) fails :no_such_process
+  expect machine.exit(job) == [job, debugger]
+  expect machine.members(root) == [1, 2]
+}
+
+test "an entry that's refused, or is into the task's own namespace, changes nothing" {
+  var machine = Machine.new()
+  root = machine.root
+  team = machine.spawn_namespace(root)
+  _ = machine.spawn_namespace(team, Options { max_pid: 1 })
+  debugger = machine.spawn(root)
+
+  before = machine
+  expect machine.enter(debugger, 3) fails :out_of_numbers(2)
+  expect machine.enter(root, 2) fails :first_process_cannot_move
+  machine.enter(debugger, 1)
+  machine.enter(root, 4)
+  expect machine == before
+}
+
+test "a task can enter when the levels that it's already in are full" {
+  var machine = Machine.new(max_pid: 3)
+  _ = machine.spawn_namespace(machine.root)
+  debugger = machine.spawn(machine.root)
+  machine.enter(debugger, 2)
+  expect machine.pids(debugger) == [3, 2]
+}

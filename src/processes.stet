@@ -66,6 +66,11 @@ pub fn ProcessTable.task_in(self, slot: Slot) -> Task {
 
 pub fn ProcessTable.namespace(self, slot: Slot) -> NamespaceId { @processes[slot].namespace }
 
+// Moves a process to a deeper namespace. The caller then has to add its new numbers.
+pub fn ProcessTable.move(edit self, slot: Slot, namespace: NamespaceId) {
+  @processes[slot].namespace = namespace
+}
+
 // The depth can't be greater than that of the process's own namespace.
 pub fn ProcessTable.number(self, slot: Slot, depth: Size) -> Pid {
   if depth < inline_depths { return @processes[slot].numbers[depth] }

@@ -7,7 +7,10 @@ import ./plain { PlainMachine }
 // Small limits make namespaces fill up, and their numbers start over.
 type Limit = Int where 1 <= it <= 24
 
-type Action = spawn | spawn_namespace(Limit) | exit
+// The numbers that may be in use, and one on each side.
+type Number = Int where 0 <= it <= 25
+
+type Action = spawn | spawn_namespace(Limit) | enter(Number) | exit
 
 // Picks the task that acts, counting back from the newest so that namespaces nest deeply.
 type Actor = running(u8) | running_or_ended(u8)
@@ -51,6 +54,10 @@ fn Pair.act_on_real(edit self, task: Task, action: Action) -> List<Int> fails Pr
   match action {
     :spawn => @record(@real.spawn(task))
     :spawn_namespace(max_pid) => @record(@real.spawn_namespace(task, Options { max_pid }))
+    :enter(pid) => {
+      @real.enter(task, pid)
+      []
+    }
     :exit => @indexes(@real.exit(task))
   }
 }
@@ -59,6 +66,10 @@ fn Pair.act_on_plain(edit self, task: Int, action: Action) -> List<Int> fails Pr
   match action {
     :spawn => [@plain.spawn(task)]
     :spawn_namespace(max_pid) => [@plain.spawn_namespace(task, max_pid)]
+    :enter(pid) => {
+      @plain.enter(task, pid)
+      []
+    }
     :exit => @plain.exit(task)
   }
 }
@@ -110,9 +121,10 @@ test "a machine agrees with the plain one" (max_pid: Limit, steps: List<Step>) {
 }
 
 fn random_action(edit rng: random.Rng) -> Action {
-  match rng.below(10) {
+  match rng.below(12) {
     0..=3 => :spawn
     4..=6 => :spawn_namespace(1 + rng.below(24))
+    7..=8 => :enter(rng.below(8))
     else => :exit
   }
 }

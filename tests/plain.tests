@@ -26,6 +26,15 @@ pub fn PlainMachine.spawn_namespace(edit self, parent: Int, max_pid: Int) -> Int
   @start(@spaces.size - 1)
 }
 
+pub fn PlainMachine.enter(edit self, task: Int, pid: Int) fails Problem {
+  from = @space_of(task)
+  to = @processes[@named_by(task, pid)].space
+  if to != from and @spaces[from].first == task { fail Problem.first_process_cannot_move }
+  pids = @numbered(to, @processes[task].pids)
+  @processes[task].pids = pids
+  @processes[task].space = to
+}
+
 pub fn PlainMachine.exit(edit self, task: Int) -> List<Int> fails Problem {
   space = @space_of(task)
   ended: List<Int> = if @spaces[space].first == task { @inside(space) } else { [task] }
@@ -53,6 +62,10 @@ pub fn PlainMachine.running(self) -> List<Int> { @inside(0) }
 fn PlainMachine.space_of(self, task: Int) -> Int fails Problem {
   if not @processes[task].is_running { fail Problem.task_ended }
   @processes[task].space
+}
+
+fn PlainMachine.named_by(self, task: Int, pid: Int) -> Int fails Problem {
+  @owner(@space_of(task), pid) else fail Problem.no_such_process
 }
 
 // The namespaces from the root down to this one.
