@@ -7,6 +7,7 @@
 
 pub module
 
+import ./src/clocks { MachineTime, Offset }
 import ./src/numbers { NumberTable }
 import ./src/processes { NamespaceId, ProcessTable, Slot }
 
@@ -33,6 +34,9 @@ pub type Problem =
   | first_process_cannot_move
   // The namespace at this depth has used all of its numbers. The root's depth is 0.
   | out_of_numbers(Size)
+  // The machine's time is over 9,000 years from 1970, a clock is that far from the machine's, or a
+  // translated time doesn't fit in a Moment.
+  | time_out_of_range
 
 Problem is Shown {
   fn text(self) -> Text {
@@ -41,12 +45,17 @@ Problem is Shown {
       :no_such_process => "no such process"
       :first_process_cannot_move => "a namespace's first process can't enter another"
       :out_of_numbers(depth) => "the namespace at depth {depth} has no free number up to max_pid"
+      :time_out_of_range => "the time or clock offset is too large to translate exactly"
     }
   }
 }
 
 // The settings of a new namespace.
 pub data Options {
+  // If it's none, the namespace starts with a copy of the enclosing one's.
+  host_name: Text? = none,
+  // How far its clock is ahead of the enclosing namespace's. It may be negative.
+  clock_offset: Duration = 0s,
   // The highest number, and so the most processes, counting those in namespaces nested below it.
   max_pid: Pid = default_max_pid,
 }
@@ -57,24 +66,31 @@ type Namespace {
   path: List<NamespaceId>,
   // Every process in this namespace or below it.
   numbers: NumberTable,
+  host_name: Text,
+  // The sum of the offsets along the path, so that reading the clock takes one step.
+  offset: Offset,
 }
 
 pub type Machine {
   // The first process of the root namespace.
   pub readonly root: Task,
+  time: MachineTime,
   processes: ProcessTable,
   namespaces: List<Namespace?>,
   spare_namespaces: List<NamespaceId> = [],
 }
 
-// Makes a machine with a root namespace, and that namespace's first process.
-pub fn Machine.new(max_pid: Pid = default_max_pid) -> Machine {
+// Makes a machine with a root namespace, and that namespace's first process. Its clock stands at
+// the start of 1970 until set_time moves it.
+pub fn Machine.new(host_name: Str = "localhost", max_pid: Pid = default_max_pid) -> Machine {
+  root = Namespace { path: [0], numbers: NumberTable.new(max_pid), host_name, offset: 0s }
   var table = ProcessTable.new()
   slot = table.add(0)
   var machine = Machine {
     root: table.task_in(slot),
+    time: Moment.epoch(),
     processes: table,
-    namespaces: [Namespace { path: [0], numbers: NumberTable.new(max_pid) }],
+    namespaces: [root],
   }
 
   machine.reserve_numbers(slot, 0)
@@ -92,10 +108,12 @@ pub fn Machine.spawn(edit self, parent: Task) -> Task fails Problem {
 pub fn Machine.spawn_namespace(edit self, parent: Task, options: Options = Options {}) -> Task
     fails Problem {
   outer = @processes.namespace(@running(parent))
+  offset = clocks.nested_offset(@namespace(outer).offset, options.clock_offset)
+    else fail Problem.time_out_of_range
 
   // The new namespace always has room for its first process.
   @check_room(outer, 0)
-  @start_process(@add_namespace(outer, options))
+  @start_process(@add_namespace(outer, options, offset))
 }
 
 // Moves a task into the namespace of the process that it knows by this number. It keeps the numbers
@@ -153,6 +171,32 @@ pub fn Machine.members(self, viewer: Task) -> List<Pid> fails Problem {
   pids
 }
 
+pub fn Machine.host_name(self, viewer: Task) -> Str fails Problem {
+  @home(@running(viewer)).host_name
+}
+
+// Renames the task's own namespace. Those around it and inside it keep their names.
+pub fn Machine.set_host_name(edit self, task: Task, name: Str) fails Problem {
+  slot = @running(task)
+  @home(slot).host_name = name
+}
+
+// Sets the root namespace's clock. All the others move with it.
+pub fn Machine.set_time(edit self, time: Moment) fails Problem {
+  @time = MachineTime.of(time) else fail Problem.time_out_of_range
+}
+
+// Returns the time on the viewer's clock.
+pub fn Machine.now(self, viewer: Task) -> Moment fails Problem {
+  clocks.reading(@time, @home(@running(viewer)).offset)
+}
+
+// Turns a time on one task's clock, such as a deadline, into the same instant on another's.
+pub fn Machine.translate_time(self, time: Moment, from: Task, to: Task) -> Moment fails Problem {
+  clocks.translate(time, @home(@running(from)).offset, @home(@running(to)).offset)
+    else fail Problem.time_out_of_range
+}
+
 fn Machine.running(self, task: Task) -> Slot fails Problem {
   @processes.slot_of(task) else fail Problem.task_ended
 }
@@ -205,7 +249,12 @@ fn Machine.reserve_numbers(edit self, slot: Slot, from_depth: Size) {
   }
 }
 
-fn Machine.add_namespace(edit self, outer: NamespaceId, options: Options) -> NamespaceId {
+fn Machine.add_namespace(
+  edit self,
+  outer: NamespaceId,
+  options: Options,
+  offset: Offset,
+) -> NamespaceId {
   id = @spare_namespaces.pop() else {
     @namespaces.push(none)
     u32(@namespaces.size - 1)
@@ -214,6 +263,8 @@ fn Machine.add_namespace(edit self, outer: NamespaceId, options: Options) -> Nam
   @namespaces[id] = Namespace {
     path: @namespace(outer).path + [id],
     numbers: NumberTable.new(options.max_pid),
+    host_name: options.host_name else @namespace(outer).host_name,
+    offset,
   }
 
   id

@@ -152,3 +152,48 @@ test "a task can enter when the levels that it's already in are full" {
   machine.enter(debugger, 2)
   expect machine.pids(debugger) == [3, 2]
 }
+
+test "a host name is copied from the enclosing namespace, and is private from then on" {
+  var machine = Machine.new("builder")
+  root = machine.root
+  team = machine.spawn_namespace(root, Options { host_name: "red" })
+  job = machine.spawn_namespace(team)
+  expect machine.host_name(job) == "red"
+
+  machine.set_host_name(machine.spawn(team), "crimson")
+  expect machine.host_name(root) == "builder" and machine.host_name(team) == "crimson"
+  expect machine.host_name(job) == "red"
+}
+
+test "clock offsets add up, and all the clocks move together" {
+  var machine = Machine.new()
+  root = machine.root
+  team = machine.spawn_namespace(root, Options { clock_offset: 2h })
+  job = machine.spawn_namespace(team, Options { clock_offset: -30m })
+
+  noon = Moment.epoch() + 12h
+  machine.set_time(noon)
+  expect machine.now(root) == noon and machine.now(team) == noon + 2h
+  expect machine.now(job) == noon + 90m
+  expect machine.translate_time(noon, from: job, to: team) == noon + 30m
+}
+
+test "a time at the end of the range is exact, and one past it is refused" {
+  sign = each(1, -1)
+  farthest = sign * (1 << 58) * 1us
+  var machine = Machine.new()
+  root = machine.root
+  team = machine.spawn_namespace(root, Options { clock_offset: farthest })
+  machine.set_time(Moment.epoch() + farthest)
+  last = machine.now(team)
+  expect last.micros() == sign * (1 << 59)
+  expect machine.translate_time(last, from: team, to: root) == machine.now(root)
+
+  before = machine
+  step = sign * 1us
+  too_far = machine.now(root) + step
+  expect machine.set_time(too_far) fails :time_out_of_range
+  expect machine.translate_time(too_far, from: root, to: team) fails :time_out_of_range
+  expect machine.spawn_namespace(team, Options { clock_offset: step }) fails :time_out_of_range
+  expect machine == before
+}

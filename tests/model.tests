@@ -10,7 +10,17 @@ type Limit = Int where 1 <= it <= 24
 // The numbers that may be in use, and one on each side.
 type Number = Int where 0 <= it <= 25
 
-type Action = spawn | spawn_namespace(Limit) | enter(Number) | exit
+type Settings { max_pid: Limit, name: u8?, offset_seconds: i16 }
+
+fn Settings.options(self) -> Options {
+  Options {
+    host_name: @name.map(name => "host {name}"),
+    clock_offset: Int(@offset_seconds) * 1s,
+    max_pid: @max_pid,
+  }
+}
+
+type Action = spawn | spawn_namespace(Settings) | enter(Number) | exit | rename(u8) | set_time(i16)
 
 // Picks the task that acts, counting back from the newest so that namespaces nest deeply.
 type Actor = running(u8) | running_or_ended(u8)
@@ -52,26 +62,28 @@ fn Pair.record(edit self, task: Task) -> List<Int> {
 
 fn Pair.act_on_real(edit self, task: Task, action: Action) -> List<Int> fails Problem {
   match action {
-    :spawn => @record(@real.spawn(task))
-    :spawn_namespace(max_pid) => @record(@real.spawn_namespace(task, Options { max_pid }))
-    :enter(pid) => {
-      @real.enter(task, pid)
-      []
-    }
-    :exit => @indexes(@real.exit(task))
+    :spawn => return @record(@real.spawn(task))
+    :spawn_namespace(settings) => return @record(@real.spawn_namespace(task, settings.options()))
+    :enter(pid) => @real.enter(task, pid)
+    :exit => return @indexes(@real.exit(task))
+    :rename(name) => @real.set_host_name(task, "renamed {name}")
+    :set_time(seconds) => @real.set_time(Moment.from_seconds(seconds))
   }
+
+  []
 }
 
 fn Pair.act_on_plain(edit self, task: Int, action: Action) -> List<Int> fails Problem {
   match action {
-    :spawn => [@plain.spawn(task)]
-    :spawn_namespace(max_pid) => [@plain.spawn_namespace(task, max_pid)]
-    :enter(pid) => {
-      @plain.enter(task, pid)
-      []
-    }
-    :exit => @plain.exit(task)
+    :spawn => return [@plain.spawn(task)]
+    :spawn_namespace(settings) => return [@plain.spawn_namespace(task, settings.options())]
+    :enter(pid) => @plain.enter(task, pid)
+    :exit => return @plain.exit(task)
+    :rename(name) => @plain.set_host_name(task, "renamed {name}")
+    :set_time(seconds) => @plain.time = Moment.from_seconds(seconds)
   }
+
+  []
 }
 
 fn Pair.take_step(edit self, step: Step) {
@@ -95,6 +107,11 @@ fn Pair.compare_view(self, index: Int) {
   for other, task in @tasks {
     expect @real.pid_of(task, viewer).map(pid => Int(pid)) == @plain.pid_of(other, index)
   }
+
+  if not @real.is_running(viewer) { return }
+  expect @real.host_name(viewer) == @plain.spaces[@plain.processes[index].space].host_name
+  expect @real.now(viewer) == @plain.clock_at(index, @plain.time)
+  expect @real.translate_time(@real.now(viewer), from: viewer, to: @real.root) == @plain.time
 }
 
 // This is SPEC.md's own rule, so it doesn't ask the plain machine for the answer.
@@ -121,10 +138,16 @@ test "a machine agrees with the plain one" (max_pid: Limit, steps: List<Step>) {
 }
 
 fn random_action(edit rng: random.Rng) -> Action {
-  match rng.below(12) {
+  match rng.below(14) {
     0..=3 => :spawn
-    4..=6 => :spawn_namespace(1 + rng.below(24))
+    4..=6 => :spawn_namespace(Settings {
+      max_pid: 1 + rng.below(24),
+      name: if rng.below(2) == 0 { u8(rng.below(256)) } else { none },
+      offset_seconds: i16(rng.below(2000) - 1000),
+    })
     7..=8 => :enter(rng.below(8))
+    9 => :rename(u8(rng.below(256)))
+    10 => :set_time(i16(rng.below(2000) - 1000))
     else => :exit
   }
 }

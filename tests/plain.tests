@@ -2,27 +2,42 @@
 // package. Processes and namespaces are indexes into lists that only grow, and every question is
 // answered by a search.
 
-import pidns { Problem }
+import pidns { Options, Problem }
 
-pub data PlainSpace { outer: Int?, first: Int, max_pid: Int, last_pid: Int = 0 }
+pub data PlainSpace {
+  outer: Int?,
+  first: Int,
+  max_pid: Int,
+  host_name: Text,
+  clock_offset: Duration = 0s,
+  last_pid: Int = 0,
+}
 
 // The keys of pids are namespaces.
 pub data PlainProcess { space: Int, pids: Map<Int, Int>, is_running: Bool = true }
 
-pub data PlainMachine { spaces: List<PlainSpace>, processes: List<PlainProcess> }
+pub data PlainMachine { spaces: List<PlainSpace>, processes: List<PlainProcess>, time: Moment }
 
 pub fn PlainMachine.new(max_pid: Int) -> PlainMachine {
   PlainMachine {
-    spaces: [PlainSpace { outer: none, first: 0, max_pid, last_pid: 1 }],
+    spaces: [PlainSpace { outer: none, first: 0, max_pid, host_name: "localhost", last_pid: 1 }],
     processes: [PlainProcess { space: 0, pids: Map.of_pairs([(0, 1)]) }],
+    time: Moment.epoch(),
   }
 }
 
 pub fn PlainMachine.spawn(edit self, parent: Int) -> Int fails Problem { @start(@space_of(parent)) }
 
-pub fn PlainMachine.spawn_namespace(edit self, parent: Int, max_pid: Int) -> Int fails Problem {
+pub fn PlainMachine.spawn_namespace(edit self, parent: Int, options: Options) -> Int fails Problem {
   outer = @space_of(parent)
-  @spaces.push(PlainSpace { outer, first: @processes.size, max_pid })
+  @spaces.push(PlainSpace {
+    outer,
+    first: @processes.size,
+    max_pid: options.max_pid,
+    host_name: options.host_name else @spaces[outer].host_name,
+    clock_offset: options.clock_offset,
+  })
+
   @start(@spaces.size - 1)
 }
 
@@ -55,6 +70,18 @@ pub fn PlainMachine.find(self, viewer: Int, pid: Int) -> Int? {
 pub fn PlainMachine.members(self, viewer: Int) -> List<Int> fails Problem {
   space = @space_of(viewer)
   @inside(space).map(process => @processes[process].pids[space]).sorted()
+}
+
+pub fn PlainMachine.set_host_name(edit self, task: Int, name: Str) fails Problem {
+  space = @space_of(task)
+  @spaces[space].host_name = name
+}
+
+// Returns what the viewer's clock shows when the root's shows this time.
+pub fn PlainMachine.clock_at(self, viewer: Int, time: Moment) -> Moment fails Problem {
+  var shown = time
+  for level in @levels(@space_of(viewer)) { shown += @spaces[level].clock_offset }
+  shown
 }
 
 pub fn PlainMachine.running(self) -> List<Int> { @inside(0) }
