@@ -7,6 +7,8 @@
 
 pub module
 
+part messages
+
 import ./src/clocks { MachineTime, Offset }
 import ./src/numbers { NumberTable }
 import ./src/processes { NamespaceId, ProcessTable, Slot }
@@ -71,26 +73,30 @@ type Namespace {
   offset: Offset,
 }
 
-pub type Machine {
+// Body is the type of what its tasks send each other.
+pub type Machine<Body: Owned> {
   // The first process of the root namespace.
   pub readonly root: Task,
   time: MachineTime,
   processes: ProcessTable,
   namespaces: List<Namespace?>,
   spare_namespaces: List<NamespaceId> = [],
+  // Each slot's waiting messages, oldest first.
+  inboxes: List<Deque<Envelope<Body>>>,
 }
 
 // Makes a machine with a root namespace, and that namespace's first process. Its clock stands at
 // the start of 1970 until set_time moves it.
-pub fn Machine.new(host_name: Str = "localhost", max_pid: Pid = default_max_pid) -> Machine {
+pub fn Machine.new(host_name: Str = "localhost", max_pid: Pid = default_max_pid) -> Machine<Body> {
   root = Namespace { path: [0], numbers: NumberTable.new(max_pid), host_name, offset: 0s }
   var table = ProcessTable.new()
   slot = table.add(0)
-  var machine = Machine {
+  var machine = Machine<Body> {
     root: table.task_in(slot),
     time: Moment.epoch(),
     processes: table,
     namespaces: [root],
+    inboxes: [Deque()],
   }
 
   machine.reserve_numbers(slot, 0)
@@ -235,6 +241,7 @@ fn Machine.check_room(self, id: NamespaceId, from_depth: Size) fails Problem {
 
 fn Machine.start_process(edit self, home: NamespaceId) -> Task {
   slot = @processes.add(home)
+  if slot == @inboxes.size { @inboxes.push(Deque()) }
   @reserve_numbers(slot, 0)
   @processes.task_in(slot)
 }
@@ -278,7 +285,7 @@ fn Machine.end(edit self, slot: Slot) -> List<Task> {
     @release_number(@namespace(home).path[depth], depth, slot)
   }
 
-  [@processes.remove(slot)]
+  [@remove_process(slot)]
 }
 
 // A namespace's table lists the processes below it too, so one pass finds them all, with no
@@ -299,10 +306,15 @@ fn Machine.tear_down(edit self, id: NamespaceId) -> List<Task> {
 
   for level in inner_levels { @namespaces[level] = none }
   @spare_namespaces.extend(inner_levels)
-  slots.map(slot => @processes.remove(slot))
+  slots.map(slot => @remove_process(slot))
 }
 
 fn Machine.release_number(edit self, level: NamespaceId, depth: Size, slot: Slot) {
   pid = @processes.number(slot, depth)
   @namespace(level).numbers.release(pid)
+}
+
+fn Machine.remove_process(edit self, slot: Slot) -> Task {
+  @inboxes[slot] = Deque()
+  @processes.remove(slot)
 }

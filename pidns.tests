@@ -1,5 +1,5 @@
 test "a process has a number in every namespace that encloses it" {
-  var machine = Machine.new()
+  var machine = Machine<Text>.new()
   root = machine.root
   _ = machine.spawn(root)
   team = machine.spawn_namespace(root)
@@ -14,7 +14,7 @@ test "a process has a number in every namespace that encloses it" {
 }
 
 test "a task can't name a process outside its namespace, or in one beside it" {
-  var machine = Machine.new()
+  var machine = Machine<Text>.new()
   root = machine.root
   red = machine.spawn_namespace(root)
   blue = machine.spawn_namespace(root)
@@ -27,7 +27,7 @@ test "a task can't name a process outside its namespace, or in one beside it" {
 }
 
 test "numbers are translated through many levels" {
-  var machine = Machine.new()
+  var machine = Machine<Text>.new()
   var firsts: List<Task> = [machine.root]
   for depth in 0..40 { firsts.push(machine.spawn_namespace(firsts[depth])) }
 
@@ -43,7 +43,7 @@ test "numbers are translated through many levels" {
 test "a spawn that fails at one level changes nothing at any" {
   full_depth = each(0..3)
   limits: List<Pid> = List.filled_by(3, depth => if depth == full_depth { 3 - depth } else { 9 })
-  var machine = Machine.new(max_pid: limits[0])
+  var machine = Machine<Text>.new(max_pid: limits[0])
   team = machine.spawn_namespace(machine.root, Options { max_pid: limits[1] })
   job = machine.spawn_namespace(team, Options { max_pid: limits[2] })
 
@@ -54,7 +54,7 @@ test "a spawn that fails at one level changes nothing at any" {
 }
 
 test "a team that has used all its numbers doesn't stop another" {
-  var machine = Machine.new()
+  var machine = Machine<Text>.new()
   red = machine.spawn_namespace(machine.root, Options { max_pid: 1 })
   blue = machine.spawn_namespace(machine.root)
   expect machine.spawn(red) fails :out_of_numbers(1)
@@ -62,7 +62,7 @@ test "a team that has used all its numbers doesn't stop another" {
 }
 
 test "an ordinary process ends alone, and frees its number at every level" {
-  var machine = Machine.new(max_pid: 4)
+  var machine = Machine<Text>.new(max_pid: 4)
   team = machine.spawn_namespace(machine.root, Options { max_pid: 3 })
   parent = machine.spawn(team)
   child = machine.spawn(parent)
@@ -73,7 +73,7 @@ test "an ordinary process ends alone, and frees its number at every level" {
 }
 
 test "ending a first process ends everything inside its namespace, and nothing else" {
-  var machine = Machine.new()
+  var machine = Machine<Text>.new()
   root = machine.root
   red = machine.spawn_namespace(root)
   blue = machine.spawn_namespace(root)
@@ -90,7 +90,7 @@ test "ending a first process ends everything inside its namespace, and nothing e
 }
 
 test "an ended task isn't mistaken for the one that takes its place" {
-  var machine = Machine.new(max_pid: 2)
+  var machine = Machine<Text>.new(max_pid: 2)
   root = machine.root
   gone = machine.spawn_namespace(root)
   machine.exit(gone)
@@ -105,7 +105,7 @@ test "an ended task isn't mistaken for the one that takes its place" {
 }
 
 test "a steady turnover of namespaces needs no more of them" {
-  var machine = Machine.new()
+  var machine = Machine<Text>.new()
   for _ in 0..100 {
     team = machine.spawn_namespace(machine.root)
     _ = machine.spawn_namespace(team)
@@ -116,7 +116,7 @@ test "a steady turnover of namespaces needs no more of them" {
 }
 
 test "a task that enters a namespace keeps its outer numbers, sees only that view, and ends with it" {
-  var machine = Machine.new()
+  var machine = Machine<Text>.new()
   root = machine.root
   team = machine.spawn_namespace(root)
   job = machine.spawn_namespace(team)
@@ -131,7 +131,7 @@ test "a task that enters a namespace keeps its outer numbers, sees only that vie
 }
 
 test "an entry that's refused, or is into the task's own namespace, changes nothing" {
-  var machine = Machine.new()
+  var machine = Machine<Text>.new()
   root = machine.root
   team = machine.spawn_namespace(root)
   _ = machine.spawn_namespace(team, Options { max_pid: 1 })
@@ -146,7 +146,7 @@ test "an entry that's refused, or is into the task's own namespace, changes noth
 }
 
 test "a task can enter when the levels that it's already in are full" {
-  var machine = Machine.new(max_pid: 3)
+  var machine = Machine<Text>.new(max_pid: 3)
   _ = machine.spawn_namespace(machine.root)
   debugger = machine.spawn(machine.root)
   machine.enter(debugger, 2)
@@ -154,7 +154,7 @@ test "a task can enter when the levels that it's already in are full" {
 }
 
 test "a host name is copied from the enclosing namespace, and is private from then on" {
-  var machine = Machine.new("builder")
+  var machine = Machine<Text>.new("builder")
   root = machine.root
   team = machine.spawn_namespace(root, Options { host_name: "red" })
   job = machine.spawn_namespace(team)
@@ -166,7 +166,7 @@ test "a host name is copied from the enclosing namespace, and is private from th
 }
 
 test "clock offsets add up, and all the clocks move together" {
-  var machine = Machine.new()
+  var machine = Machine<Text>.new()
   root = machine.root
   team = machine.spawn_namespace(root, Options { clock_offset: 2h })
   job = machine.spawn_namespace(team, Options { clock_offset: -30m })
@@ -181,7 +181,7 @@ test "clock offsets add up, and all the clocks move together" {
 test "a time at the end of the range is exact, and one past it is refused" {
   sign = each(1, -1)
   farthest = sign * (1 << 58) * 1us
-  var machine = Machine.new()
+  var machine = Machine<Text>.new()
   root = machine.root
   team = machine.spawn_namespace(root, Options { clock_offset: farthest })
   machine.set_time(Moment.epoch() + farthest)

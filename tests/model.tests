@@ -1,6 +1,6 @@
 // Takes the same steps on a Machine and a PlainMachine, and compares all that can be seen of them.
 
-import pidns { Machine, Options, Problem, Task }
+import pidns { Machine, Options, Problem, ReturnAddress, Sender, Task }
 import random
 import ./plain { PlainMachine }
 
@@ -20,7 +20,16 @@ fn Settings.options(self) -> Options {
   }
 }
 
-type Action = spawn | spawn_namespace(Settings) | enter(Number) | exit | rename(u8) | set_time(i16)
+type Action =
+  | spawn
+  | spawn_namespace(Settings)
+  | enter(Number)
+  | exit
+  | rename(u8)
+  | set_time(i16)
+  | send(Number, Int)
+  | reply(Int)
+  | receive
 
 // Picks the task that acts, counting back from the newest so that namespaces nest deeply.
 type Actor = running(u8) | running_or_ended(u8)
@@ -28,17 +37,22 @@ type Actor = running(u8) | running_or_ended(u8)
 type Step { actor: Actor, action: Action }
 
 // What a call returned, with each task replaced by its index.
-type Outcome = done(List<Int>) | refused(Problem)
+type Outcome = done | listed(List<Int>) | received((Sender, Moment, Int)?) | refused(Problem)
 
-fn outcome(call: fn() -> List<Int> fails Problem) -> Outcome {
-  :done(call() catch problem { return :refused(problem) })
+fn outcome(call: fn() -> Outcome fails Problem) -> Outcome {
+  call() catch problem { :refused(problem) }
 }
 
 // The task at each index is the plain machine's process with that index.
-type Pair { real: Machine, plain: PlainMachine, tasks: List<Task> }
+type Pair {
+  real: Machine<Int>,
+  plain: PlainMachine,
+  tasks: List<Task>,
+  last_addresses: Map<Task, ReturnAddress> = Map(),
+}
 
 fn Pair.new(max_pid: Limit) -> Pair {
-  real = Machine.new(max_pid: max_pid)
+  real = Machine<Int>.new(max_pid: max_pid)
   Pair { tasks: [real.root], real, plain: PlainMachine.new(max_pid) }
 }
 
@@ -50,17 +64,17 @@ fn Pair.index_of(self, actor: Actor) -> Int {
   }
 }
 
-fn Pair.indexes(self, tasks: [Task]) -> List<Int> {
-  tasks.map(task => @tasks.find(task) else panic("a task that was never spawned")).sorted()
+fn Pair.indexes(self, tasks: [Task]) -> Outcome {
+  :listed(tasks.map(task => @tasks.find(task) else panic("it was never spawned")).sorted())
 }
 
-fn Pair.record(edit self, task: Task) -> List<Int> {
+fn Pair.record(edit self, task: Task) -> Outcome {
   expect not @tasks.has(task)
   @tasks.push(task)
-  [@tasks.size - 1]
+  :listed([@tasks.size - 1])
 }
 
-fn Pair.act_on_real(edit self, task: Task, action: Action) -> List<Int> fails Problem {
+fn Pair.act_on_real(edit self, task: Task, action: Action) -> Outcome fails Problem {
   match action {
     :spawn => return @record(@real.spawn(task))
     :spawn_namespace(settings) => return @record(@real.spawn_namespace(task, settings.options()))
@@ -68,22 +82,32 @@ fn Pair.act_on_real(edit self, task: Task, action: Action) -> List<Int> fails Pr
     :exit => return @indexes(@real.exit(task))
     :rename(name) => @real.set_host_name(task, "renamed {name}")
     :set_time(seconds) => @real.set_time(Moment.from_seconds(seconds))
+    :send(pid, body) => @real.send(task, pid, body)
+    :reply(body) => if @last_addresses.get(task) is some(to) { @real.reply(task, to, body) }
+    :receive => {
+      message = @real.receive(task) else return :received(none)
+      @last_addresses[task] = message.return_address
+      return :received((message.sender, message.sent_at, message.body))
+    }
   }
 
-  []
+  :done
 }
 
-fn Pair.act_on_plain(edit self, task: Int, action: Action) -> List<Int> fails Problem {
+fn Pair.act_on_plain(edit self, task: Int, action: Action) -> Outcome fails Problem {
   match action {
-    :spawn => return [@plain.spawn(task)]
-    :spawn_namespace(settings) => return [@plain.spawn_namespace(task, settings.options())]
+    :spawn => return :listed([@plain.spawn(task)])
+    :spawn_namespace(settings) => return :listed([@plain.spawn_namespace(task, settings.options())])
     :enter(pid) => @plain.enter(task, pid)
-    :exit => return @plain.exit(task)
+    :exit => return :listed(@plain.exit(task))
     :rename(name) => @plain.set_host_name(task, "renamed {name}")
     :set_time(seconds) => @plain.time = Moment.from_seconds(seconds)
+    :send(pid, body) => @plain.send(task, pid, body)
+    :reply(body) => @plain.reply(task, body)
+    :receive => return :received(@plain.receive(task))
   }
 
-  []
+  :done
 }
 
 fn Pair.take_step(edit self, step: Step) {
@@ -97,8 +121,8 @@ fn Pair.take_step(edit self, step: Step) {
 fn Pair.compare_view(self, index: Int) {
   viewer = @tasks[index]
   expect @real.is_running(viewer) == @plain.processes[index].is_running
-  members = outcome(() => @real.members(viewer).map(pid => Int(pid)))
-  expect members == outcome(() => @plain.members(index))
+  members = outcome(() => :listed(@real.members(viewer).map(pid => Int(pid))))
+  expect members == outcome(() => :listed(@plain.members(index)))
 
   for pid in 0..=25 {
     expect @real.find(viewer, pid) == @plain.find(index, pid).map(found => @tasks[found])
@@ -138,7 +162,7 @@ test "a machine agrees with the plain one" (max_pid: Limit, steps: List<Step>) {
 }
 
 fn random_action(edit rng: random.Rng) -> Action {
-  match rng.below(14) {
+  match rng.below(28) {
     0..=3 => :spawn
     4..=6 => :spawn_namespace(Settings {
       max_pid: 1 + rng.below(24),
@@ -148,6 +172,9 @@ fn random_action(edit rng: random.Rng) -> Action {
     7..=8 => :enter(rng.below(8))
     9 => :rename(u8(rng.below(256)))
     10 => :set_time(i16(rng.below(2000) - 1000))
+    11..=16 => :send(rng.below(8), rng.below(1000))
+    17..=19 => :reply(rng.below(1000))
+    20..=24 => :receive
     else => :exit
   }
 }
@@ -155,12 +182,12 @@ fn random_action(edit rng: random.Rng) -> Action {
 // Generated lists of steps are short, and soon end the root. These runs keep it going.
 test "it still agrees after a long run" {
   var rng = random.new(each(0..12)), pair = Pair.new(24)
-  for count in 1..=300 {
+  for count in 1..=600 {
     back = u8(rng.below(if rng.below(2) == 0 { 2 } else { 256 }))
     actor: Actor = if rng.below(20) == 0 { :running_or_ended(back) } else { :running(back) }
     action = random_action(edit rng)
     if action is :exit and pair.index_of(actor) == 0 { continue }
     pair.take_step(Step { actor, action })
-    if count % 100 == 0 { pair.compare_all() }
+    if count % 200 == 0 { pair.compare_all() }
   }
 }

@@ -2,7 +2,7 @@
 // package. Processes and namespaces are indexes into lists that only grow, and every question is
 // answered by a search.
 
-import pidns { Options, Problem }
+import pidns { Options, Problem, Sender }
 
 pub data PlainSpace {
   outer: Int?,
@@ -13,8 +13,23 @@ pub data PlainSpace {
   last_pid: Int = 0,
 }
 
+// sender_pids is a copy of all the sender's numbers, and space is where the receiver was.
+pub data PlainLetter {
+  sender: Int,
+  sender_pids: Map<Int, Int>,
+  space: Int,
+  time: Moment,
+  body: Int,
+}
+
 // The keys of pids are namespaces.
-pub data PlainProcess { space: Int, pids: Map<Int, Int>, is_running: Bool = true }
+pub data PlainProcess {
+  space: Int,
+  pids: Map<Int, Int>,
+  is_running: Bool = true,
+  inbox: List<PlainLetter> = [],
+  last_heard_from: Int? = none,
+}
 
 pub data PlainMachine { spaces: List<PlainSpace>, processes: List<PlainProcess>, time: Moment }
 
@@ -84,6 +99,34 @@ pub fn PlainMachine.clock_at(self, viewer: Int, time: Moment) -> Moment fails Pr
   shown
 }
 
+pub fn PlainMachine.send(edit self, sender: Int, pid: Int, body: Int) fails Problem {
+  @post(sender, @named_by(sender, pid), body)
+}
+
+// Answers the last message that the task received, if there was one.
+pub fn PlainMachine.reply(edit self, task: Int, body: Int) fails Problem {
+  receiver = @processes[task].last_heard_from else return
+  _ = @space_of(task)
+  if not @processes[receiver].is_running { fail Problem.no_such_process }
+  @post(task, receiver, body)
+}
+
+pub fn PlainMachine.receive(edit self, task: Int) -> (Sender, Moment, Int)? fails Problem {
+  space = @space_of(task)
+  if @processes[task].inbox.is_empty() { return none }
+  letter = @processes[task].inbox.remove(0)
+  @processes[task].last_heard_from = letter.sender
+
+  var sender = Sender.outside
+  if @pid_of(letter.sender, task) is some(pid) {
+    sender = :process(pid)
+  } else if letter.space == space and letter.sender_pids.get(space) is some(pid) {
+    sender = :ended(pid)
+  }
+
+  (sender, @clock_at(task, letter.time), letter.body)
+}
+
 pub fn PlainMachine.running(self) -> List<Int> { @inside(0) }
 
 fn PlainMachine.space_of(self, task: Int) -> Int fails Problem {
@@ -143,4 +186,16 @@ fn PlainMachine.start(edit self, space: Int) -> Int fails Problem {
   pids = @numbered(space, Map())
   @processes.push(PlainProcess { space, pids })
   @processes.size - 1
+}
+
+fn PlainMachine.post(edit self, sender: Int, receiver: Int, body: Int) {
+  letter = PlainLetter {
+    sender,
+    sender_pids: @processes[sender].pids,
+    space: @processes[receiver].space,
+    time: @time,
+    body,
+  }
+
+  @processes[receiver].inbox.push(letter)
 }

@@ -1,0 +1,82 @@
+import pidns { Machine, Message, Options, Task }
+
+fn next_message(edit machine: Machine<Text>, task: Task) -> Message<Text> {
+  machine.receive(task) else panic("no message is waiting")
+}
+
+test "messages arrive in order, and only at the process that has the number in the sender's view" {
+  var machine = Machine<Text>.new()
+  red = machine.spawn_namespace(machine.root)
+  blue = machine.spawn_namespace(machine.root)
+  worker = machine.spawn(red)
+
+  machine.send(worker, 1, "first")
+  machine.send(worker, 1, "second")
+  expect machine.send(worker, 3, "lost") fails :no_such_process
+  expect next_message(edit machine, red) is Message { sender: :process(2), body: "first", .. }
+  expect next_message(edit machine, red).body == "second"
+  expect machine.receive(each(machine.root, red, blue, worker)) is none
+}
+
+test "a message and its reply are each translated for the receiver" {
+  var machine = Machine<Text>.new()
+  root = machine.root
+  team = machine.spawn_namespace(root, Options { clock_offset: 1h })
+  noon = Moment.epoch() + 12h
+  machine.set_time(noon)
+
+  machine.send(root, 2, "status?")
+  machine.set_time(noon + 5s)
+  question = next_message(edit machine, team)
+  expect question.sender == :outside and question.sent_at == noon + 1h
+
+  machine.reply(team, question.return_address, "idle")
+  answer = next_message(edit machine, root)
+  expect answer.sender == :process(2) and answer.sent_at == noon + 5s
+}
+
+test "only the receiver can reply, and only to the process that wrote" {
+  var machine = Machine<Text>.new(max_pid: 4)
+  team = machine.spawn_namespace(machine.root)
+  worker = machine.spawn(team)
+  monitor = machine.spawn(machine.root)
+  machine.send(monitor, 2, "status?")
+  address = next_message(edit machine, team).return_address
+  expect machine.reply(worker, address, "forged") fails :no_such_process
+
+  machine.exit(monitor)
+  heir = machine.spawn(machine.root)
+  expect machine.reply(team, address, "late") fails :no_such_process
+  expect machine.receive(heir) is none
+}
+
+test "the process that takes over a number gets neither its mail nor the credit for what it sent" {
+  var machine = Machine<Text>.new(max_pid: 2)
+  root = machine.root
+  worker = machine.spawn(root)
+  machine.send(root, 2, "unread")
+  machine.send(worker, 1, "done")
+  machine.exit(worker)
+
+  heir = machine.spawn(root)
+  expect machine.find(root, 2) == heir and machine.receive(heir) is none
+  expect next_message(edit machine, root).sender == :ended(2)
+}
+
+test "mail that was waiting when a task entered a namespace doesn't use the old view's numbers" {
+  var machine = Machine<Text>.new()
+  root = machine.root
+  _ = machine.spawn_namespace(root, Options { clock_offset: 1h })
+  receiver = machine.spawn(root)
+  follower = machine.spawn(root)
+  quitter = machine.spawn(root)
+  for sender in [root, follower, quitter] { machine.send(sender, 3, "hello") }
+
+  machine.exit(quitter)
+  machine.enter(follower, 2)
+  machine.enter(receiver, 2)
+  first = next_message(edit machine, receiver)
+  expect first.sender == :outside and first.sent_at == Moment.epoch() + 1h
+  expect next_message(edit machine, receiver).sender == :process(2)
+  expect next_message(edit machine, receiver).sender == :outside
+}
