@@ -34,6 +34,8 @@ pub type Problem =
   | no_such_process
   // A namespace's first process has to stay in it.
   | first_process_cannot_move
+  // A namespace's first process can only be killed from an enclosing namespace.
+  | first_process_is_protected
   // The namespace at this depth has used all of its numbers. The root's depth is 0.
   | out_of_numbers(Size)
   // The machine's time is over 9,000 years from 1970, a clock is that far from the machine's, or a
@@ -46,6 +48,7 @@ Problem is Shown {
       :task_ended => "the task has ended"
       :no_such_process => "no such process"
       :first_process_cannot_move => "a namespace's first process can't enter another"
+      :first_process_is_protected => "a namespace's first process can't be killed from inside it"
       :out_of_numbers(depth) => "the namespace at depth {depth} has no free number up to max_pid"
       :time_out_of_range => "the time or clock offset is too large to translate exactly"
     }
@@ -141,6 +144,15 @@ pub fn Machine.enter(edit self, task: Task, pid: Int) fails Problem {
 // below it ends too. Returns all the tasks that ended, starting with this one.
 pub fn Machine.exit(edit self, task: Task) -> ignorable List<Task> fails Problem {
   @end(@running(task))
+}
+
+// The signal that can't be handled. It ends the process that the task knows by this number, as exit
+// does. As in Linux, a task can't kill its own namespace's first process, so that one stray kill
+// can't take down a whole team.
+pub fn Machine.kill(edit self, task: Task, pid: Int) -> ignorable List<Task> fails Problem {
+  victim = @named_by(@running(task), pid)
+  if pid == first_pid { fail Problem.first_process_is_protected }
+  @end(victim)
 }
 
 pub fn Machine.is_running(self, task: Task) -> Bool { @processes.slot_of(task) is not none }

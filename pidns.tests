@@ -197,3 +197,18 @@ test "a time at the end of the range is exact, and one past it is refused" {
   expect machine.spawn_namespace(team, Options { clock_offset: step }) fails :time_out_of_range
   expect machine == before
 }
+
+test "a kill goes by the killer's numbers, and reaches a first process only from outside" {
+  var machine = Machine<Text>.new()
+  root = machine.root
+  red = machine.spawn_namespace(root)
+  blue = machine.spawn_namespace(root)
+  red_worker = machine.spawn(red)
+  blue_worker = machine.spawn(blue)
+
+  expect machine.kill(each(red, red_worker), 1) fails :first_process_is_protected
+  expect machine.kill(red, each(-1, 0, 3, 5)) fails :no_such_process
+  expect machine.kill(red, 2) == [red_worker]
+  expect machine.kill(root, 3) == [blue, blue_worker]
+  expect machine.members(root) == [1, 2]
+}

@@ -25,6 +25,7 @@ type Action =
   | spawn_namespace(Settings)
   | enter(Number)
   | exit
+  | kill(Number)
   | rename(u8)
   | set_time(i16)
   | send(Number, Int)
@@ -80,6 +81,7 @@ fn Pair.act_on_real(edit self, task: Task, action: Action) -> Outcome fails Prob
     :spawn_namespace(settings) => return @record(@real.spawn_namespace(task, settings.options()))
     :enter(pid) => @real.enter(task, pid)
     :exit => return @indexes(@real.exit(task))
+    :kill(pid) => return @indexes(@real.kill(task, pid))
     :rename(name) => @real.set_host_name(task, "renamed {name}")
     :set_time(seconds) => @real.set_time(Moment.from_seconds(seconds))
     :send(pid, body) => @real.send(task, pid, body)
@@ -100,6 +102,7 @@ fn Pair.act_on_plain(edit self, task: Int, action: Action) -> Outcome fails Prob
     :spawn_namespace(settings) => return :listed([@plain.spawn_namespace(task, settings.options())])
     :enter(pid) => @plain.enter(task, pid)
     :exit => return :listed(@plain.exit(task))
+    :kill(pid) => return :listed(@plain.kill(task, pid))
     :rename(name) => @plain.set_host_name(task, "renamed {name}")
     :set_time(seconds) => @plain.time = Moment.from_seconds(seconds)
     :send(pid, body) => @plain.send(task, pid, body)
@@ -175,6 +178,7 @@ fn random_action(edit rng: random.Rng) -> Action {
     11..=16 => :send(rng.below(8), rng.below(1000))
     17..=19 => :reply(rng.below(1000))
     20..=24 => :receive
+    25 => :kill(rng.below(8))
     else => :exit
   }
 }

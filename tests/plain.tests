@@ -72,6 +72,12 @@ pub fn PlainMachine.exit(edit self, task: Int) -> List<Int> fails Problem {
   ended
 }
 
+pub fn PlainMachine.kill(edit self, task: Int, pid: Int) -> List<Int> fails Problem {
+  victim = @named_by(task, pid)
+  if victim == @spaces[@space_of(task)].first { fail Problem.first_process_is_protected }
+  @exit(victim)
+}
+
 pub fn PlainMachine.pid_of(self, task: Int, viewer: Int) -> Int? {
   if not @processes[task].is_running or not @processes[viewer].is_running { return none }
   @processes[task].pids.get(@processes[viewer].space)
