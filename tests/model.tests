@@ -164,34 +164,53 @@ test "a machine agrees with the plain one" (max_pid: Limit, steps: List<Step>) {
   pair.compare_all()
 }
 
-fn random_action(edit rng: random.Rng) -> Action {
-  match rng.below(28) {
+// Most steps name a process that the task can see, since a step that's refused tests little.
+fn Pair.random_step(self, edit rng: random.Rng) -> Step {
+  back = u8(rng.below(if rng.below(2) == 0 { 2 } else { 256 }))
+  actor: Actor = if rng.below(20) == 0 { :running_or_ended(back) } else { :running(back) }
+  index = @index_of(actor)
+  process = @plain.processes[index]
+  if not process.inbox.is_empty() and rng.below(3) == 0 { return Step { actor, action: :receive } }
+
+  visible = @plain.members(index) catch _ { [] }
+  pid = if rng.below(8) != 0 and rng.choice(visible) is some(seen) { seen } else { rng.below(26) }
+  action: Action = match rng.below(24) {
     0..=3 => :spawn
-    4..=6 => :spawn_namespace(Settings {
-      max_pid: 1 + rng.below(24),
-      name: if rng.below(2) == 0 { u8(rng.below(256)) } else { none },
-      offset_seconds: i16(rng.below(2000) - 1000),
-    })
-    7..=8 => :enter(rng.below(8))
-    9 => :rename(u8(rng.below(256)))
-    10 => :set_time(i16(rng.below(2000) - 1000))
-    11..=16 => :send(rng.below(8), rng.below(1000))
-    17..=19 => :reply(rng.below(1000))
-    20..=24 => :receive
-    25 => :kill(rng.below(8))
-    else => :exit
+    4..=6 => :spawn_namespace(random_settings(edit rng))
+    7..=9 => :enter(pid)
+    10 => :rename(u8(rng.below(256)))
+    11 => :set_time(i16(rng.below(2000) - 1000))
+    12..=17 => :send(pid, rng.below(1000))
+    18..=19 => :reply(rng.below(1000))
+    20 => :kill(pid)
+    21..=23 if index != 0 => :exit
+    else => :receive
+  }
+
+  Step { actor, action }
+}
+
+fn random_settings(edit rng: random.Rng) -> Settings {
+  Settings {
+    max_pid: if rng.below(2) == 0 { 24 } else { 1 + rng.below(8) },
+    name: if rng.below(2) == 0 { u8(rng.below(256)) } else { none },
+    offset_seconds: i16(rng.below(2000) - 1000),
   }
 }
 
 // Generated lists of steps are short, and soon end the root. These runs keep it going.
-test "it still agrees after a long run" {
-  var rng = random.new(each(0..12)), pair = Pair.new(24)
-  for count in 1..=600 {
-    back = u8(rng.below(if rng.below(2) == 0 { 2 } else { 256 }))
-    actor: Actor = if rng.below(20) == 0 { :running_or_ended(back) } else { :running(back) }
-    action = random_action(edit rng)
-    if action is :exit and pair.index_of(actor) == 0 { continue }
-    pair.take_step(Step { actor, action })
-    if count % 200 == 0 { pair.compare_all() }
+test "it still agrees after long runs" {
+  var deepest = 0
+  for seed in 0..12 {
+    var rng = random.new(seed), pair = Pair.new(24)
+    for count in 1..=600 {
+      pair.take_step(pair.random_step(edit rng))
+      if count % 200 == 0 { pair.compare_all() }
+    }
+
+    for process in pair.plain.processes { deepest = max(deepest, process.pids.size) }
   }
+
+  // The runs have to reach the numbers that aren't stored inline.
+  expect deepest > 6
 }
