@@ -1,0 +1,58 @@
+// Two teams share a build machine, and each sees a machine of its own.
+
+import pidns { Machine, Message, Options, Task }
+
+type Note = hang_up | status(Text)
+
+fn print_view(machine: Machine<Note>, viewer: Task) {
+  Console.print(
+    "{machine.host_name(viewer)} at {machine.now(viewer)} has {machine.members(viewer)}"
+  )
+}
+
+fn print_message(name: Str, message: Message<Note>) {
+  sender = match message.sender {
+    :process(pid) => "process {pid}"
+    :ended(pid) => "process {pid}, which has ended"
+    :outside => "outside"
+  }
+
+  text = match message.body {
+    :hang_up => "a hang-up"
+    :status(status) => "'{status}'"
+  }
+
+  Console.print("{name} gets {text} from {sender}, sent at {message.sent_at}")
+}
+
+fn main() {
+  var machine = Machine<Note>.new("builder")
+  admin = machine.root
+  red = machine.spawn_namespace(admin, Options { host_name: "red", clock_offset: 1h })
+  blue = machine.spawn_namespace(admin, Options { host_name: "blue", max_pid: 2 })
+  compiler = machine.spawn(red)
+  _ = machine.spawn(blue)
+  for viewer in [admin, red, blue] { print_view(machine, viewer) }
+
+  // Blue has used both of its numbers. Its spawn is refused, and costs the machine no number.
+  _ = machine.spawn(blue) catch problem { Console.print("blue can't spawn: {problem}") }
+
+  // Red's process 2 has another number outside. It can answer the admin, but can't name it.
+  pid = machine.translate(2, from: red, to: admin) else panic("the root sees every process")
+  Console.print("red's process 2 is the builder's process {pid}")
+  machine.send(admin, pid, :hang_up)
+  while machine.receive(compiler) is some(message) {
+    print_message("the compiler", message)
+    machine.reply(compiler, message.return_address, :status("reloaded"))
+  }
+
+  while machine.receive(admin) is some(message) { print_message("the admin", message) }
+
+  debugger = machine.spawn(admin)
+  machine.enter(debugger, pid)
+  Console.print("a debugger enters red, and has the numbers {machine.pids(debugger)}")
+
+  ended = machine.exit(red)
+  Console.print("red's first process exits, which ends {ended.size} processes")
+  print_view(machine, admin)
+}
