@@ -19,6 +19,9 @@ pub type NamespaceId = u32
 // so a handle never comes to mean another process, as a number can.
 pub type Task { serial: u64, slot: Slot }
 
+// This lets other packages compare tasks, and use them as keys.
+pub Task is Equal
+
 type Process { serial: u64, namespace: NamespaceId, numbers: [u32; inline_depths] }
 
 pub type ProcessTable {
