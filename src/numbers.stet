@@ -22,6 +22,10 @@ const all_bits: u64 = 0xffff_ffff_ffff_ffff
 
 type Page { used: u64 = 0, owners: [u32; page_size] = [vacant; page_size] }
 
+// A set of the directory's entries, with a bit for each. The summary has a bit for each of those
+// words that's all ones, so that a search of a crowded table skips 262,144 numbers in a step.
+type FullPages { words: List<u64> = [], summary: List<u64> = [] }
+
 // A number's position is one less than the number, so that the first page can fill like any other.
 pub type NumberTable {
   pub readonly limit: Pid,
@@ -30,8 +34,8 @@ pub type NumberTable {
   cursor: Size = 0,
   // For each run of page_size positions that the cursor has reached, its index in pages.
   directory: List<u32> = [],
-  // A bit for each entry of the directory, which is set if all of its numbers are in use.
-  full_pages: List<u64> = [],
+  // The entries of the directory whose numbers are all in use.
+  full_pages: FullPages = FullPages {},
   pages: List<Page> = [],
   spare_pages: List<u32> = [],
 }
@@ -55,16 +59,12 @@ pub fn NumberTable.reserve(edit self, owner: Owner) -> Pid {
   if position >= @limit { position = @first_free_from(0) }
 
   entry = position / page_size
-  if entry == @directory.size {
-    @directory.push(vacant)
-    if entry % 64 == 0 { @full_pages.push(0) }
-  }
-
+  if entry == @directory.size { @directory.push(vacant) }
   if @directory[entry] == vacant { @directory[entry] = @empty_page() }
   edit page = @pages[@directory[entry]]
   page.owners[position % page_size] = owner
   page.used |= bit(position)
-  if page.used == all_bits { @full_pages[entry / 64] |= bit(entry) }
+  if page.used == all_bits { @full_pages.add(entry) }
 
   @size += 1
   @cursor = position + 1
@@ -78,9 +78,9 @@ pub fn NumberTable.release(edit self, number: Pid) {
   position = number - 1
   entry = position / page_size
   edit page = @pages[@directory[entry]]
+  if page.used == all_bits { @full_pages.remove(entry) }
   page.owners[position % page_size] = vacant
   page.used &= ~bit(position)
-  @full_pages[entry / 64] &= ~bit(entry)
   if page.used == 0 { @spare_pages.push(replace(edit @directory[entry], vacant)) }
 
   @size -= 1
@@ -102,22 +102,10 @@ pub fn NumberTable.each(self, visit: fn(Pid, Owner)) {
 // Returns the first free position at or after start. It may be past the limit.
 fn NumberTable.first_free_from(self, start: Size) -> Size {
   entry = start / page_size
-  if first_clear_bit(@used_in(entry), start) is some(offset) { return entry * page_size + offset }
+  if first_clear_in_word(@used_in(entry), start) is some(position) { return position }
 
-  open = @first_open_entry_from(entry + 1)
+  open = @full_pages.first_missing_from(entry + 1)
   open * page_size + Int((~@used_in(open)).trailing_zeros())
-}
-
-// Returns the first entry at or after start whose page has room. It may be past the directory.
-fn NumberTable.first_open_entry_from(self, start: Size) -> Size {
-  var entry = start
-  while @full_pages.get(entry / 64) is some(word) {
-    word_start = entry / 64 * 64
-    if first_clear_bit(word, entry) is some(offset) { return word_start + offset }
-    entry = word_start + 64
-  }
-
-  entry
 }
 
 // An entry that has no page has no numbers in use.
@@ -132,11 +120,43 @@ fn NumberTable.empty_page(edit self) -> u32 {
   u32(@pages.size - 1)
 }
 
+fn FullPages.add(edit self, entry: Size) {
+  index = entry / 64
+  @words.grow_to(index + 1, 0)
+  @summary.grow_to(index / 64 + 1, 0)
+  @words[index] |= bit(entry)
+  if @words[index] == all_bits { @summary[index / 64] |= bit(index) }
+}
+
+// The entry has to be in the set.
+fn FullPages.remove(edit self, entry: Size) {
+  index = entry / 64
+  @words[index] &= ~bit(entry)
+  @summary[index / 64] &= ~bit(index)
+}
+
+// Returns the first entry at or after start whose page has room. It may be past the directory.
+fn FullPages.first_missing_from(self, start: Size) -> Size {
+  if first_clear_in_word(word_at(@words, start / 64), start) is some(entry) { return entry }
+
+  var index = start / 64 + 1
+  loop {
+    if first_clear_in_word(word_at(@summary, index / 64), index) is some(open) {
+      return open * 64 + Int((~word_at(@words, open)).trailing_zeros())
+    }
+
+    index = (index / 64 + 1) * 64
+  }
+}
+
+// A list of bits only grows when one is set, so those past its end are clear.
+fn word_at(words: [u64], index: Size) -> u64 { words.get(index) else 0 }
+
 // The bit that stands for an index, in whichever word holds it.
 fn bit(index: Size) -> u64 { u64(1) << (index % 64) }
 
-// Returns the offset of the word's first clear bit, ignoring those below the index's.
-fn first_clear_bit(word: u64, index: Size) -> Int? {
-  clear = ~word & ~(bit(index) - 1)
-  if clear == 0 { none } else { Int(clear.trailing_zeros()) }
+// Given the word that holds start's bit, returns the index of its first clear bit from there on.
+fn first_clear_in_word(word: u64, start: Size) -> Size? {
+  clear = ~word & ~(bit(start) - 1)
+  if clear == 0 { none } else { start / 64 * 64 + Int(clear.trailing_zeros()) }
 }

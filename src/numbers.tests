@@ -34,6 +34,20 @@ test "the only free number is found, on either side of a page or a word of pages
   }
 }
 
+test "a search for a page with room crosses words of the summary" {
+  var full = FullPages {}
+  for entry in 0..8192 { full.add(entry) }
+  starts = [0, 1, 63, 64, 65, 4031, 4032, 4095, 4096, 4097, 8191, 8192]
+  for open in starts[..starts.size - 1] {
+    full.remove(open)
+    for start in starts {
+      expect full.first_missing_from(start) == if start <= open { open } else { 8192 }
+    }
+
+    full.add(open)
+  }
+}
+
 test "a steady turnover needs no more pages" {
   var table = NumberTable.new(10_000)
   _ = table.reserve(0)
