@@ -36,12 +36,16 @@ type Envelope<Body: Owned> {
 
 // Queues a message for the process that the sender knows by this number.
 pub fn Machine.send(edit self, sender: Task, pid: Int, take body: Body) fails Problem {
+  claim if fails { identical(self, old self) }
+
   from = @running(sender)
   @deliver(from, @named_by(from, pid), body)
 }
 
 // Answers a message that the task has received, even one that came from outside its namespace.
 pub fn Machine.reply(edit self, task: Task, address: ReturnAddress, take body: Body) fails Problem {
+  claim if fails { identical(self, old self) }
+
   from = @running(task)
 
   // Otherwise an address that was passed on would let a task reach a process that never wrote to
@@ -53,6 +57,8 @@ pub fn Machine.reply(edit self, task: Task, address: ReturnAddress, take body: B
 
 // Takes the task's oldest message, or returns none if it has none.
 pub fn Machine.receive(edit self, task: Task) -> Message<Body>? fails Problem {
+  claim if fails { identical(self, old self) }
+
   slot = @running(task)
   envelope = try @inboxes[slot].pop_front()
   Message {

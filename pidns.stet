@@ -9,6 +9,7 @@ pub module
 
 part messages
 
+import cost
 import ./src/clocks { MachineTime, Offset }
 import ./src/numbers { NumberTable }
 import ./src/processes { NamespaceId, ProcessTable, Slot }
@@ -25,6 +26,9 @@ pub const first_pid = 1
 
 // The same as the highest pid_max that Linux allows.
 pub const default_max_pid = 1 << 22
+
+// A lookup's work has this bound, however many processes there are and however deep they are.
+const max_lookup_steps = 8
 
 // Why a call was refused. A call that fails has changed nothing.
 pub type Problem =
@@ -108,6 +112,9 @@ pub fn Machine.new(host_name: Str = "localhost", max_pid: Pid = default_max_pid)
 
 // Starts a process in the parent's namespace.
 pub fn Machine.spawn(edit self, parent: Task) -> Task fails Problem {
+  claim if fails { identical(self, old self) }
+  claim succeeds == (old self).can_spawn(parent)
+
   home = @processes.namespace(@running(parent))
   @check_room(home, 0)
   @start_process(home)
@@ -116,6 +123,9 @@ pub fn Machine.spawn(edit self, parent: Task) -> Task fails Problem {
 // Creates a namespace inside the parent's, and returns its first process.
 pub fn Machine.spawn_namespace(edit self, parent: Task, options: Options = Options {}) -> Task
     fails Problem {
+  claim if fails { identical(self, old self) }
+  claim if options.clock_offset == 0s { succeeds == (old self).can_spawn(parent) }
+
   outer = @processes.namespace(@running(parent))
   offset = clocks.nested_offset(@namespace(outer).offset, options.clock_offset)
     else fail Problem.time_out_of_range
@@ -129,6 +139,8 @@ pub fn Machine.spawn_namespace(edit self, parent: Task, options: Options = Optio
 // that it had, and gets one in each level that it passes. There's no way back out, since it can't
 // name anything there. Entering its own namespace does nothing.
 pub fn Machine.enter(edit self, task: Task, pid: Int) fails Problem {
+  claim if fails { identical(self, old self) }
+
   slot = @running(task)
   destination = @processes.namespace(@named_by(slot, pid))
   if destination == @processes.namespace(slot) { return }
@@ -143,6 +155,8 @@ pub fn Machine.enter(edit self, task: Task, pid: Int) fails Problem {
 // Ends a task. If it's the first process of its namespace, then everything in that namespace and
 // below it ends too. Returns all the tasks that ended, starting with this one.
 pub fn Machine.exit(edit self, task: Task) -> ignorable List<Task> fails Problem {
+  claim if fails { identical(self, old self) }
+
   @end(@running(task))
 }
 
@@ -150,6 +164,8 @@ pub fn Machine.exit(edit self, task: Task) -> ignorable List<Task> fails Problem
 // does. As in Linux, a task can't kill its own namespace's first process, so that one stray kill
 // can't take down a whole team.
 pub fn Machine.kill(edit self, task: Task, pid: Int) -> ignorable List<Task> fails Problem {
+  claim if fails { identical(self, old self) }
+
   victim = @named_by(@running(task), pid)
   if pid == first_pid { fail Problem.first_process_is_protected }
   @end(victim)
@@ -160,12 +176,18 @@ pub fn Machine.is_running(self, task: Task) -> Bool { @processes.slot_of(task) i
 // Returns the number that the viewer knows the task by, in constant time. It's none if the task is
 // outside the viewer's namespace, or if either has ended.
 pub fn Machine.pid_of(self, task: Task, viewer: Task) -> Pid? {
+  claim cost.steps() <= max_lookup_steps
+  claim never allocates
+
   view = @processes.namespace(try @processes.slot_of(viewer))
   @number_in(view, try @processes.slot_of(task))
 }
 
 // Returns the process that the viewer knows by this number, in constant time.
 pub fn Machine.find(self, viewer: Task, pid: Int) -> Task? {
+  claim cost.steps() <= max_lookup_steps
+  claim never allocates
+
   view = @processes.namespace(try @processes.slot_of(viewer))
   @processes.task_in(try @namespace(view).numbers.owner(pid))
 }
@@ -173,6 +195,9 @@ pub fn Machine.find(self, viewer: Task, pid: Int) -> Task? {
 // Turns a number that one task uses into the number that another uses for the same process, in
 // constant time. It's none unless both can see that process.
 pub fn Machine.translate(self, pid: Int, from: Task, to: Task) -> Pid? {
+  claim cost.steps() <= max_lookup_steps
+  claim never allocates
+
   @pid_of(try @find(from, pid), to)
 }
 
@@ -195,12 +220,16 @@ pub fn Machine.host_name(self, viewer: Task) -> Str fails Problem {
 
 // Renames the task's own namespace. Those around it and inside it keep their names.
 pub fn Machine.set_host_name(edit self, task: Task, name: Str) fails Problem {
+  claim if fails { identical(self, old self) }
+
   slot = @running(task)
   @home(slot).host_name = name
 }
 
 // Sets the root namespace's clock. All the others move with it.
 pub fn Machine.set_time(edit self, time: Moment) fails Problem {
+  claim if fails { identical(self, old self) }
+
   @time = MachineTime.of(time) else fail Problem.time_out_of_range
 }
 
@@ -329,4 +358,16 @@ fn Machine.release_number(edit self, level: NamespaceId, depth: Size, slot: Slot
 fn Machine.remove_process(edit self, slot: Slot) -> Task {
   @inboxes[slot] = Deque()
   @processes.remove(slot)
+}
+
+// Whether the task is running, and every namespace that it's in has fewer processes than its limit.
+spec fn Machine.can_spawn(self, task: Task) -> Bool {
+  slot = @processes.slot_of(task) else return false
+  home = @namespaces.get(@processes.namespace(slot)) else return false
+  home is some(namespace) and every level in namespace.path { @has_room(level) }
+}
+
+spec fn Machine.has_room(self, id: NamespaceId) -> Bool {
+  entry = @namespaces.get(id) else return false
+  entry is some(namespace) and namespace.numbers.size < namespace.numbers.limit
 }
