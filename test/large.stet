@@ -1,0 +1,63 @@
+// Runs the package at sizes that the other tests don't reach.
+
+import pidns { Machine, Task, default_max_pid }
+
+fn check(holds: Bool, rule: Str) {
+  if not holds { panic("broken: {rule}") }
+}
+
+// Uses every number that the default limit allows, and then tears down half of the machine.
+fn fill_the_machine() {
+  var machine = Machine<Int>.new()
+  root = machine.root
+  teams = [machine.spawn_namespace(root), machine.spawn_namespace(root)]
+  for index in 0..default_max_pid - 3 { _ = machine.spawn(teams[index % 2]) }
+
+  refusal = {
+    _ = machine.spawn(teams[0])
+    "none"
+  } catch problem {
+    "{problem}"
+  }
+
+  check(refusal.contains("depth 0"), "a full root refuses a spawn")
+
+  for team in teams {
+    for pid in machine.members(team) {
+      outer = machine.translate(pid, from: team, to: root) else panic("the root sees everything")
+      check(machine.translate(outer, from: root, to: team) == pid, "a round trip keeps the number")
+    }
+  }
+
+  // The search starts over at 1, and has to pass every other number to find this one.
+  machine.kill(root, default_max_pid)
+  check(machine.pid_of(machine.spawn(teams[0]), root) == default_max_pid, "a free number is found")
+
+  survivors = machine.members(teams[1])
+  ended = machine.exit(teams[0])
+  check(ended.size + survivors.size + 1 == default_max_pid, "a teardown ends the whole team")
+  check(not ended.any(task => machine.is_running(task)), "what a teardown lists has ended")
+  check(machine.members(teams[1]) == survivors, "a teardown leaves the other team alone")
+  check(machine.members(root).size == survivors.size + 1, "a teardown frees the outer numbers")
+}
+
+fn nest_deeply() {
+  levels = 3000
+  var machine = Machine<Int>.new()
+  var firsts: List<Task> = [machine.root]
+  for depth in 0..levels { firsts.push(machine.spawn_namespace(firsts[depth])) }
+
+  debugger = machine.spawn(machine.root)
+  machine.enter(debugger, levels + 1)
+  for depth, viewer in firsts {
+    check(machine.pid_of(debugger, viewer) == levels - depth + 2, "each level has its own number")
+  }
+
+  check(machine.exit(firsts[1]).size == levels + 1, "a teardown reaches the deepest level")
+  check(machine.members(machine.root) == [1], "only the root is left")
+}
+
+fn main() {
+  fill_the_machine()
+  nest_deeply()
+}
