@@ -12,3 +12,16 @@
 5. A message reaches only the process that it was sent to, and is never credited to the wrong sender.
 6. One team's host name and clock never change another's, and a translated time is the same instant.
 7. Translating a known task's number takes constant time.
+
+## Other rules
+- A namespace hands out numbers in rising order, skips those in use, and starts over after `max_pid`. Its first process is always 1.
+- If several levels are full, the failure names the outermost.
+- A first process can't be killed from inside its namespace, even by itself, though it may exit. It can't enter another namespace.
+- When the root's first process exits, every task ends, and no more can be started.
+- Processes have no parents once they've started. One that ends leaves no zombie, tells nobody, and takes its children with it only if it's a first process.
+- A new namespace starts with a copy of the enclosing one's host name, unless it's given one. Any task may rename its own namespace, to any text.
+- A clock offset is measured from the enclosing namespace's clock, and is fixed when the namespace is made.
+- The root's clock starts at 1970, moves only when it's set, and may be set back. A time over 2^58 microseconds (about 9,000 years) from 1970 is refused, and so is a clock that far from the root's.
+- A message is translated when it's received. If its sender has ended, it's from `:ended` with the number that the receiver had for the sender when it was sent. If there was none, or the receiver has since entered another namespace, it's from `:outside`.
+- A process's unread messages are dropped when it ends. Those that it sent are still delivered.
+- Only a message's receiver may use its return address. It works any number of times until either task ends, even if they enter other namespaces.
