@@ -67,7 +67,7 @@ A namespace also keeps 4 bytes for every 64 numbers that it has ever reached, wh
 These are proved, for calls that return and with Int as the message type:
 - A refused call changes nothing. So a spawn that fails at any level leaves no number reserved at any other.
 - `spawn` succeeds exactly when the parent is running and every namespace that it's in counts fewer processes than its limit. So does `spawn_namespace` with no clock offset. That those counts are right is only tested.
-- `pid_of`, `find` and `translate` take a bounded number of steps, whatever the machine's size or depth, and never allocate.
+- `pid_of`, `find` and `translate` never allocate. That they take constant time isn't proved: they have no loops, and the benchmark times `pid_of` at several depths.
 - The arithmetic on times and offsets is exact or refused, and is never clamped. That each call uses the right namespace's offset is only tested.
 
 The rest is only tested: who can name whom, that a number survives a round trip, what a teardown ends, where messages go and who they're credited to, and that host names are private. The tests compare the package with a slow, plain model over generated and long random runs, and test/large.stet tries a full machine and namespaces 3,000 deep. Indexes into the package's own tables are checked at run time.

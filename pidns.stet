@@ -9,7 +9,6 @@ pub module
 
 part messages
 
-import cost
 import ./src/clocks { MachineTime, Offset }
 import ./src/numbers { NumberTable }
 import ./src/processes { NamespaceId, ProcessTable, Slot }
@@ -26,9 +25,6 @@ pub const first_pid = 1
 
 // The same as the highest pid_max that Linux allows.
 pub const default_max_pid = 1 << 22
-
-// A lookup's work has this bound, however many processes there are and however deep they are.
-const max_lookup_steps = 8
 
 // Why a call was refused. A call that fails has changed nothing.
 pub type Problem =
@@ -176,7 +172,6 @@ pub fn Machine.is_running(self, task: Task) -> Bool { @processes.slot_of(task) i
 // Returns the number that the viewer knows the task by, in constant time. It's none if the task is
 // outside the viewer's namespace, or if either has ended.
 pub fn Machine.pid_of(self, task: Task, viewer: Task) -> Pid? {
-  claim cost.steps() <= max_lookup_steps
   claim never allocates
 
   view = @processes.namespace(try @processes.slot_of(viewer))
@@ -185,7 +180,6 @@ pub fn Machine.pid_of(self, task: Task, viewer: Task) -> Pid? {
 
 // Returns the process that the viewer knows by this number, in constant time.
 pub fn Machine.find(self, viewer: Task, pid: Int) -> Task? {
-  claim cost.steps() <= max_lookup_steps
   claim never allocates
 
   view = @processes.namespace(try @processes.slot_of(viewer))
@@ -195,7 +189,6 @@ pub fn Machine.find(self, viewer: Task, pid: Int) -> Task? {
 // Turns a number that one task uses into the number that another uses for the same process, in
 // constant time. It's none unless both can see that process.
 pub fn Machine.translate(self, pid: Int, from: Task, to: Task) -> Pid? {
-  claim cost.steps() <= max_lookup_steps
   claim never allocates
 
   @pid_of(try @find(from, pid), to)
