@@ -178,6 +178,22 @@ test "clock offsets add up, and all the clocks move together" {
   expect machine.translate_time(noon, from: job, to: team) == noon + 30m
 }
 
+test "a time is translated onto a deep clock, from the root or from a namespace beside it" {
+  var machine = Machine<Text>.new()
+  root = machine.root
+  red = machine.spawn_namespace(root, Options { clock_offset: 2h })
+  job = machine.spawn_namespace(red, Options { clock_offset: -30m })
+  step = machine.spawn_namespace(job, Options { clock_offset: 5s })
+  blue = machine.spawn_namespace(root, Options { clock_offset: -1h })
+  blue_job = machine.spawn_namespace(blue, Options { clock_offset: 10m })
+
+  noon = Moment.epoch() + 12h
+  expect machine.translate_time(noon, from: root, to: step) == noon + 90m + 5s
+  expect machine.translate_time(noon, from: job, to: step) == noon + 5s
+  expect machine.translate_time(noon, from: job, to: blue_job) == noon - 140m
+  expect machine.translate_time(noon, from: step, to: step) == noon
+}
+
 test "a time at the end of the range is exact, and one past it is refused" {
   sign = each(1, -1)
   farthest = sign * (1 << 58) * 1us

@@ -38,7 +38,12 @@ type Actor = running(u8) | running_or_ended(u8)
 type Step { actor: Actor, action: Action }
 
 // What a call returned, with each task replaced by its index.
-type Outcome = done | listed(List<Int>) | received((Sender, Moment, Int)?) | refused(Problem)
+type Outcome =
+  | done
+  | listed(List<Int>)
+  | time(Moment)
+  | received((Sender, Moment, Int)?)
+  | refused(Problem)
 
 fn outcome(call: fn() -> Outcome fails Problem) -> Outcome {
   call() catch problem { :refused(problem) }
@@ -136,6 +141,7 @@ fn Pair.compare_view(self, index: Int) {
   }
 
   if not @real.is_running(viewer) { return }
+  expect @real.pids(viewer).map(pid => Int(pid)) == @plain.pids(index)
   expect @real.host_name(viewer) == @plain.spaces[@plain.processes[index].space].host_name
   expect @real.now(viewer) == @plain.clock_at(index, @plain.time)
   expect @real.translate_time(@real.now(viewer), from: viewer, to: @real.root) == @plain.time
@@ -153,9 +159,32 @@ fn Pair.expect_round_trips(self, inner: Task) {
   }
 }
 
+// Either task may have ended, and they may be at any depth, or in namespaces side by side.
+fn Pair.compare_translations(self, from: Int, to: Int) {
+  for pid in 0..=25 {
+    expected = if @plain.find(from, pid) is some(found) { @plain.pid_of(found, to) } else { none }
+    expect @real.translate(pid, @tasks[from], @tasks[to]).map(number => Int(number)) == expected
+  }
+
+  deadline = Moment.epoch() + 12h
+  actual = outcome(() => :time(@real.translate_time(deadline, @tasks[from], @tasks[to])))
+  expect actual == outcome(() => :time(@plain.translate_time(deadline, from, to)))
+}
+
 fn Pair.compare_all(self) {
   for index in 0..@tasks.size { @compare_view(index) }
-  for index in @plain.running() { @expect_round_trips(@tasks[index]) }
+  running = @plain.running()
+  for index in running { @expect_round_trips(@tasks[index]) }
+
+  // One ended task stands for them all.
+  var viewers = running
+  if @plain.processes.find_last_where(process => not process.is_running) is some(ended) {
+    viewers.push(ended)
+  }
+
+  for from in viewers {
+    for to in viewers { @compare_translations(from, to) }
+  }
 }
 
 test "a machine agrees with the plain one" (max_pid: Limit, steps: List<Step>) {

@@ -88,6 +88,10 @@ pub fn PlainMachine.find(self, viewer: Int, pid: Int) -> Int? {
   @owner(@processes[viewer].space, pid)
 }
 
+pub fn PlainMachine.pids(self, task: Int) -> List<Int> fails Problem {
+  @levels(@space_of(task)).map(level => @processes[task].pids[level])
+}
+
 pub fn PlainMachine.members(self, viewer: Int) -> List<Int> fails Problem {
   space = @space_of(viewer)
   @inside(space).map(process => @processes[process].pids[space]).sorted()
@@ -103,6 +107,13 @@ pub fn PlainMachine.clock_at(self, viewer: Int, time: Moment) -> Moment fails Pr
   var shown = time
   for level in @levels(@space_of(viewer)) { shown += @spaces[level].clock_offset }
   shown
+}
+
+// Goes out to the root's clock a level at a time, and then in to the other task's.
+pub fn PlainMachine.translate_time(self, time: Moment, from: Int, to: Int) -> Moment fails Problem {
+  var at_root = time
+  for level in @levels(@space_of(from)) { at_root -= @spaces[level].clock_offset }
+  @clock_at(to, at_root)
 }
 
 pub fn PlainMachine.send(edit self, sender: Int, pid: Int, body: Int) fails Problem {
