@@ -50,6 +50,40 @@ test "only the receiver can reply, and only to the process that wrote" {
   expect machine.receive(heir) is none
 }
 
+test "a return address is of no use to anyone once its receiver has ended" {
+  var machine = Machine<Text>.new(max_pid: 3)
+  root = machine.root
+  team = machine.spawn_namespace(root)
+  worker = machine.spawn(team)
+  machine.send(root, 3, "status?")
+  address = next_message(edit machine, worker).return_address
+  machine.exit(worker)
+
+  // The heir has the receiver's slot, and its number at the root.
+  heir = machine.spawn(team)
+  expect machine.reply(worker, address, "late") fails :task_ended
+  expect machine.reply(each(root, team, heir), address, "forged") fails :no_such_process
+  expect machine.receive(root) is none
+}
+
+test "a return address still works, and more than once, after both tasks enter other namespaces" {
+  var machine = Machine<Text>.new()
+  root = machine.root
+  _ = machine.spawn_namespace(root)
+  _ = machine.spawn_namespace(root)
+  asker = machine.spawn(root)
+  answerer = machine.spawn(root)
+  machine.send(asker, 5, "status?")
+  address = next_message(edit machine, answerer).return_address
+  machine.enter(asker, 2)
+  machine.enter(answerer, 3)
+
+  for _ in 0..2 {
+    machine.reply(answerer, address, "idle")
+    expect next_message(edit machine, asker) is Message { sender: :outside, body: "idle", .. }
+  }
+}
+
 test "the process that takes over a number gets neither its mail nor the credit for what it sent" {
   var machine = Machine<Text>.new(max_pid: 2)
   root = machine.root

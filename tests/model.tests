@@ -29,7 +29,8 @@ type Action =
   | rename(u8)
   | set_time(i16)
   | send(Number, Int)
-  | reply(Int)
+  // The address is that of any message that any task has received, counting back from the newest.
+  | reply(u8, Int)
   | receive
 
 // Picks the task that acts, counting back from the newest so that namespaces nest deeply.
@@ -49,12 +50,13 @@ fn outcome(call: fn() -> Outcome fails Problem) -> Outcome {
   call() catch problem { :refused(problem) }
 }
 
-// The task at each index is the plain machine's process with that index.
+// The task at each index is the plain machine's process with that index, and likewise for
+// addresses.
 type Pair {
   real: Machine<Int>,
   plain: PlainMachine,
   tasks: List<Task>,
-  last_addresses: Map<Task, ReturnAddress> = Map(),
+  addresses: List<ReturnAddress> = [],
 }
 
 fn Pair.new(max_pid: Limit) -> Pair {
@@ -68,6 +70,10 @@ fn Pair.index_of(self, actor: Actor) -> Int {
     :running(back) if not running.is_empty() => running[running.size - 1 - back % running.size]
     :running(back) | :running_or_ended(back) => @tasks.size - 1 - back % @tasks.size
   }
+}
+
+fn Pair.address_at(self, back: u8) -> Int? {
+  if @addresses.is_empty() { none } else { @addresses.size - 1 - back % @addresses.size }
 }
 
 fn Pair.indexes(self, tasks: [Task]) -> Outcome {
@@ -90,10 +96,12 @@ fn Pair.act_on_real(edit self, task: Task, action: Action) -> Outcome fails Prob
     :rename(name) => @real.set_host_name(task, "renamed {name}")
     :set_time(seconds) => @real.set_time(Moment.from_seconds(seconds))
     :send(pid, body) => @real.send(task, pid, body)
-    :reply(body) => if @last_addresses.get(task) is some(to) { @real.reply(task, to, body) }
+    :reply(back, body) => if @address_at(back) is some(at) {
+      @real.reply(task, @addresses[at], body)
+    }
     :receive => {
       message = @real.receive(task) else return :received(none)
-      @last_addresses[task] = message.return_address
+      @addresses.push(message.return_address)
       return :received((message.sender, message.sent_at, message.body))
     }
   }
@@ -111,7 +119,7 @@ fn Pair.act_on_plain(edit self, task: Int, action: Action) -> Outcome fails Prob
     :rename(name) => @plain.set_host_name(task, "renamed {name}")
     :set_time(seconds) => @plain.time = Moment.from_seconds(seconds)
     :send(pid, body) => @plain.send(task, pid, body)
-    :reply(body) => @plain.reply(task, body)
+    :reply(back, body) => if @address_at(back) is some(at) { @plain.reply(task, at, body) }
     :receive => return :received(@plain.receive(task))
   }
 
@@ -210,13 +218,24 @@ fn Pair.random_step(self, edit rng: random.Rng) -> Step {
     10 => :rename(u8(rng.below(256)))
     11 => :set_time(i16(rng.below(2000) - 1000))
     12..=17 => :send(pid, rng.below(1000))
-    18..=19 => :reply(rng.below(1000))
+    18..=19 => :reply(@random_address(index, edit rng), rng.below(1000))
     20 => :kill(pid)
     21..=23 if index != 0 => :exit
     else => :receive
   }
 
   Step { actor, action }
+}
+
+// Half of the time it's the task's own latest address. Otherwise it's likely to be another task's.
+fn Pair.random_address(self, task: Int, edit rng: random.Rng) -> u8 {
+  if rng.below(2) == 0
+      and @plain.addresses.find_last_where(address => address.receiver == task) is some(own)
+      and u8.of(@addresses.size - 1 - own) is some(back) {
+    return back
+  }
+
+  u8(rng.below(256))
 }
 
 fn random_settings(edit rng: random.Rng) -> Settings {
@@ -227,13 +246,28 @@ fn random_settings(edit rng: random.Rng) -> Settings {
   }
 }
 
+// Whose address a running task replies to, and which of the address's two tasks has ended.
+type ReplyCase = own | sender_ended | borrowed | left_by_ended_receiver
+
+fn Pair.reply_case(self, step: Step) -> ReplyCase? {
+  :reply(back, _) = step.action else return none
+  address = @plain.addresses[try @address_at(back)]
+  actor = @index_of(step.actor)
+  if not @plain.processes[actor].is_running { return none }
+  if not @plain.processes[address.sender].is_running { return :sender_ended }
+  if address.receiver == actor { return :own }
+  if @plain.processes[address.receiver].is_running { :borrowed } else { :left_by_ended_receiver }
+}
+
 // Generated lists of steps are short, and soon end the root. These runs keep it going.
 test "it still agrees after long runs" {
-  var deepest = 0
+  var deepest = 0, replies = Set<ReplyCase>()
   for seed in 0..12 {
     var rng = random.new(seed), pair = Pair.new(24)
     for count in 1..=600 {
-      pair.take_step(pair.random_step(edit rng))
+      step = pair.random_step(edit rng)
+      if pair.reply_case(step) is some(case) { replies.add(case) }
+      pair.take_step(step)
       if count % 200 == 0 { pair.compare_all() }
     }
 
@@ -242,4 +276,5 @@ test "it still agrees after long runs" {
 
   // The runs have to reach the numbers that aren't stored inline.
   expect deepest > 6
+  expect replies == Set.of(ReplyCase.all)
 }

@@ -28,10 +28,17 @@ pub data PlainProcess {
   pids: Map<Int, Int>,
   is_running: Bool = true,
   inbox: List<PlainLetter> = [],
-  last_heard_from: Int? = none,
 }
 
-pub data PlainMachine { spaces: List<PlainSpace>, processes: List<PlainProcess>, time: Moment }
+pub data PlainAddress { sender: Int, receiver: Int }
+
+// There's an address for each message that has been received.
+pub data PlainMachine {
+  spaces: List<PlainSpace>,
+  processes: List<PlainProcess>,
+  time: Moment,
+  addresses: List<PlainAddress> = [],
+}
 
 pub fn PlainMachine.new(max_pid: Int) -> PlainMachine {
   PlainMachine {
@@ -120,19 +127,18 @@ pub fn PlainMachine.send(edit self, sender: Int, pid: Int, body: Int) fails Prob
   @post(sender, @named_by(sender, pid), body)
 }
 
-// Answers the last message that the task received, if there was one.
-pub fn PlainMachine.reply(edit self, task: Int, body: Int) fails Problem {
-  receiver = @processes[task].last_heard_from else return
+pub fn PlainMachine.reply(edit self, task: Int, address: Int, body: Int) fails Problem {
   _ = @space_of(task)
-  if not @processes[receiver].is_running { fail Problem.no_such_process }
-  @post(task, receiver, body)
+  PlainAddress { sender, receiver } = @addresses[address]
+  if task != receiver or not @processes[sender].is_running { fail Problem.no_such_process }
+  @post(task, sender, body)
 }
 
 pub fn PlainMachine.receive(edit self, task: Int) -> (Sender, Moment, Int)? fails Problem {
   space = @space_of(task)
   if @processes[task].inbox.is_empty() { return none }
   letter = @processes[task].inbox.remove(0)
-  @processes[task].last_heard_from = letter.sender
+  @addresses.push(PlainAddress { sender: letter.sender, receiver: task })
 
   var sender = Sender.outside
   if @pid_of(letter.sender, task) is some(pid) {
