@@ -115,6 +115,30 @@ test "a steady turnover of namespaces needs no more of them" {
   expect machine.namespaces.size == 3
 }
 
+test "a steady turnover of processes needs no more slots" {
+  var machine = Machine<Text>.new()
+  for _ in 0..100 {
+    team = machine.spawn_namespace(machine.root)
+    machine.exit(machine.spawn(team))
+    _ = machine.spawn(team)
+    machine.exit(team)
+  }
+
+  expect machine.inboxes.size == 3
+}
+
+test "a teardown drops the tables and the unread mail of everything inside" {
+  var machine = Machine<Text>.new()
+  root = machine.root
+  team = machine.spawn_namespace(root)
+  _ = machine.spawn(machine.spawn_namespace(team))
+  for pid in 2..=4 { machine.send(root, pid, "unread") }
+
+  machine.exit(team)
+  expect machine.namespaces.count(namespace => namespace is not none) == 1
+  expect machine.inboxes.all(inbox => inbox.is_empty())
+}
+
 test "a task that enters a namespace keeps its outer numbers, sees only that view, and ends with it" {
   var machine = Machine<Text>.new()
   root = machine.root
