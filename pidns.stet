@@ -202,9 +202,7 @@ pub fn Machine.pids(self, task: Task) -> List<Pid> fails Problem {
 
 // Returns the numbers of all the processes that the viewer can see, lowest first.
 pub fn Machine.members(self, viewer: Task) -> List<Pid> fails Problem {
-  var pids = List<Pid>()
-  @home(@running(viewer)).numbers.each((pid, _) => pids.push(pid))
-  pids
+  @home(@running(viewer)).numbers.in_use()
 }
 
 pub fn Machine.host_name(self, viewer: Task) -> Str fails Problem {
@@ -329,10 +327,11 @@ fn Machine.tear_down(edit self, id: NamespaceId) -> List<Task> {
   _ = outer_levels.pop()
 
   var slots = List<Slot>(), inner_levels = List<NamespaceId>()
-  @namespace(id).numbers.each((_, slot) => {
+  for pid in @namespace(id).numbers.in_use() {
+    slot = @namespace(id).numbers.owner(pid) else panic("the number is in use")
     slots.push(slot)
     if @is_first(slot) { inner_levels.push(@processes.namespace(slot)) }
-  })
+  }
 
   for depth, level in outer_levels {
     for slot in slots { @release_number(level, depth, slot) }

@@ -15,16 +15,22 @@ const vacant: u32 = 0xffff_ffff
 
 pub type Owner = u32 where it != vacant
 
+type PageIndex = u32 where it != vacant
+
 // The width of a u64, which has a bit for each of a page's numbers.
 const page_size = 64
 
 const all_bits: u64 = 0xffff_ffff_ffff_ffff
 
 type Page { used: u64 = 0, owners: [u32; page_size] = [vacant; page_size] }
+  claim every offset in 0..page_size { has_bit(@used, offset) == (@owners[offset] != vacant) }
 
 // A set of the directory's entries, with a bit for each. The summary has a bit for each of those
 // words that's all ones, so that a search of a crowded table skips 262,144 numbers in a step.
 type FullPages { words: List<u64> = [], summary: List<u64> = [] }
+  claim every index in 0..max(@words.size, 64 * @summary.size) {
+    has_bit_at(@summary, index) == (word_or_zero(@words, index) == all_bits)
+  }
 
 // A number's position is one less than the number, so that the first page can fill like any other.
 pub type NumberTable {
@@ -39,12 +45,42 @@ pub type NumberTable {
   pages: List<Page> = [],
   spare_pages: List<u32> = [],
 }
+  // Each entry of the directory that has a page has its own, with a number in use.
+  claim @pages.size <= vacant
+  claim every index in @directory {
+    index == vacant or index < @pages.size and @pages[index].used != 0
+  }
+  claim every i in 0..@directory.size {
+    every j in 0..i { @directory[i] == vacant or @directory[i] != @directory[j] }
+  }
+  claim every index in @spare_pages { index < @pages.size and @pages[index].used == 0 }
+  claim @spare_pages.all_distinct(index => index)
+  claim every entry: Size { @full_pages.has(entry) == (@bits_in(entry) == all_bits) }
+  // The size counts the numbers in use, and none of them is over the limit.
+  claim @size == range_list(0, @limit).count(position => @is_used(position))
+  claim every position: Size {
+    if @is_used(position) { position < @limit }
+  }
+  claim @cursor <= @limit
 
-pub fn NumberTable.new(limit: Pid) -> NumberTable { NumberTable { limit } }
+pub fn NumberTable.new(limit: Pid) -> NumberTable {
+  claim result.limit == limit and result.is_new()
+  claim every number: Pid { result.holder(number) is none }
 
-pub fn NumberTable.is_full(self) -> Bool { @size >= @limit }
+  NumberTable { limit }
+}
+
+pub fn NumberTable.is_full(self) -> Bool {
+  claim result == every number in 1..=@limit { @holder(number) is not none }
+
+  proof @counts_every_number()
+  @size >= @limit
+}
 
 pub fn NumberTable.owner(self, number: Int) -> Owner? {
+  claim result == @holder(number)
+  claim if result is not none { 1 <= number <= @limit }
+
   if number < 1 { return none }
   position = number - 1
   page = try @pages.get(try @directory.get(position / page_size))
@@ -55,9 +91,42 @@ pub fn NumberTable.owner(self, number: Int) -> Owner? {
 pub fn NumberTable.reserve(edit self, owner: Owner) -> Pid {
   require not @is_full()
 
-  var position = @first_free_from(@cursor)
-  if position >= @limit { position = @first_free_from(0) }
+  claim result <= @limit and @limit == old @limit
+  claim if (old self).is_new() { result == 1 }
+  claim (old self).holder(result) is none and @holder(result) == owner
+  claim every other: Pid {
+    other == result or @holder(other) == (old self).holder(other)
+  }
 
+  position = @next_position()
+  @occupy(position, owner)
+  @cursor = position + 1
+  position + 1
+}
+
+// Returns the first free position from the cursor on, starting over at the limit.
+fn NumberTable.next_position(self) -> Size {
+  proved require @size < @limit
+
+  claim result < @limit and not @is_used(result)
+  claim if @is_new() { result == 0 }
+
+  proof @counts_every_number()
+  position = @first_free_from(@cursor)
+  if position < @limit { position } else { @first_free_from(0) }
+}
+
+fn NumberTable.occupy(edit self, position: Size, owner: Owner) {
+  proved require position < @limit and not @is_used(position)
+
+  claim @limit == old @limit
+  claim (old self).holder(position + 1) is none and @holder(position + 1) == owner
+  claim every other: Pid {
+    other == position + 1 or @holder(other) == (old self).holder(other)
+  }
+
+  proof @bits_show_holders()
+  spec before = self
   entry = position / page_size
   if entry == @directory.size { @directory.push(vacant) }
   if @directory[entry] == vacant { @directory[entry] = @empty_page() }
@@ -67,14 +136,34 @@ pub fn NumberTable.reserve(edit self, owner: Owner) -> Pid {
   if page.used == all_bits { @full_pages.add(entry) }
 
   @size += 1
-  @cursor = position + 1
-  position + 1
+  prove every other: Size {
+    @bits_in(other)
+      == if other == entry { before.bits_in(entry) | bit(position) } else { before.bits_in(other) }
+  }
+
+  prove every other: Size {
+    @is_used(other) == (other == position or before.is_used(other))
+  }
+
+  spec (directory, pages) = (@directory, @pages)
+  proof count_differs_at(
+    range_list(0, @limit),
+    position,
+    at => is_used_in(directory, pages, at),
+    at => before.is_used(at),
+  )
 }
 
 // Frees a number that's in use.
 pub fn NumberTable.release(edit self, number: Pid) {
   require @owner(number) is not none
 
+  claim @limit == old @limit and @holder(number) is none
+  claim every other: Pid {
+    other == number or @holder(other) == (old self).holder(other)
+  }
+
+  spec before = self
   position = number - 1
   entry = position / page_size
   edit page = @pages[@directory[entry]]
@@ -84,23 +173,63 @@ pub fn NumberTable.release(edit self, number: Pid) {
   if page.used == 0 { @spare_pages.push(replace(edit @directory[entry], vacant)) }
 
   @size -= 1
+  prove every other: Size {
+    @bits_in(other)
+      == if other == entry { before.bits_in(entry) & ~bit(position) } else { before.bits_in(other) }
+  }
+
+  prove every other: Size {
+    @is_used(other) == (other != position and before.is_used(other))
+  }
+
+  spec (directory, pages) = (@directory, @pages)
+  proof count_differs_at(
+    range_list(0, @limit),
+    position,
+    at => is_used_in(directory, pages, at),
+    at => before.is_used(at),
+  )
 }
 
-// Visits the numbers that are in use, lowest first.
-pub fn NumberTable.each(self, visit: fn(Pid, Owner)) {
-  for entry, index in @directory {
-    page = @pages.get(index) else continue
-    var rest = page.used
+// Returns the numbers that are in use, lowest first.
+pub fn NumberTable.in_use(self) -> List<Pid> {
+  claim every number in result { @holder(number) is not none }
+  claim every number: Pid {
+    if @holder(number) is not none { result.has(number) }
+  }
+
+  claim every i in 0..result.size {
+    every j in 0..i { result[j] < result[i] }
+  }
+
+  proof @bits_show_holders()
+  var numbers = List<Pid>()
+  for entry in 0..@directory.size {
+    invariant @lists_up_to(numbers, entry * page_size)
+
+    var rest = @used_in(entry)
+    spec var done = 0
     while rest != 0 {
+      invariant 0 <= done <= page_size and @lists_up_to(numbers, entry * page_size + done)
+      invariant every k in 0..page_size {
+        has_bit(rest, k) == (k >= done and has_bit(@bits_in(entry), k))
+      }
+
       offset = Int(rest.trailing_zeros())
-      visit(entry * page_size + offset + 1, page.owners[offset])
+      numbers.push(entry * page_size + offset + 1)
+      spec done = offset + 1
       rest &= rest - 1
     }
   }
+
+  numbers
 }
 
 // Returns the first free position at or after start. It may be past the limit.
 fn NumberTable.first_free_from(self, start: Size) -> Size {
+  claim start <= result and not @is_used(result)
+  claim every position in start..result { @is_used(position) }
+
   entry = start / page_size
   if first_clear_in_word(@used_in(entry), start) is some(position) { return position }
 
@@ -114,13 +243,19 @@ fn NumberTable.used_in(self, entry: Size) -> u64 {
   @pages.get(index)?.used else 0
 }
 
-fn NumberTable.empty_page(edit self) -> u32 {
+fn NumberTable.empty_page(edit self) -> PageIndex {
+  claim result < @pages.size and @pages[result].used == 0 and not @spare_pages.has(result)
+  claim (old @pages).is_prefix_of(@pages)
+  claim identical(self, NumberTable { ..old self, pages: @pages, spare_pages: @spare_pages })
+
   if @spare_pages.pop() is some(index) { return index }
   @pages.push(Page {})
   u32(@pages.size - 1)
 }
 
 fn FullPages.add(edit self, entry: Size) {
+  claim every other: Size { @has(other) == (other == entry or (old self).has(other)) }
+
   index = entry / 64
   @words.grow_to(index + 1, 0)
   @summary.grow_to(index / 64 + 1, 0)
@@ -130,6 +265,8 @@ fn FullPages.add(edit self, entry: Size) {
 
 // The entry has to be in the set.
 fn FullPages.remove(edit self, entry: Size) {
+  claim every other: Size { @has(other) == (other != entry and (old self).has(other)) }
+
   index = entry / 64
   @words[index] &= ~bit(entry)
   @summary[index / 64] &= ~bit(index)
@@ -137,10 +274,16 @@ fn FullPages.remove(edit self, entry: Size) {
 
 // Returns the first entry at or after start whose page has room. It may be past the directory.
 fn FullPages.first_missing_from(self, start: Size) -> Size {
+  claim start <= result and not @has(result)
+  claim every entry in start..result { @has(entry) }
+
   if first_clear_in_word(word_at(@words, start / 64), start) is some(entry) { return entry }
 
   var index = start / 64 + 1
   loop {
+    invariant start / 64 < index
+    invariant every entry in start..index * 64 { @has(entry) }
+
     if first_clear_in_word(word_at(@summary, index / 64), index) is some(open) {
       return open * 64 + Int((~word_at(@words, open)).trailing_zeros())
     }
@@ -157,6 +300,80 @@ fn bit(index: Size) -> u64 { u64(1) << (index % 64) }
 
 // Given the word that holds start's bit, returns the index of its first clear bit from there on.
 fn first_clear_in_word(word: u64, start: Size) -> Size? {
+  spec end = result else (start / 64 * 64 + 64)
+
+  claim if result is some(index) {
+    start <= index and index / 64 == start / 64 and not has_bit(word, index % 64)
+  }
+
+  claim every k in 0..64 {
+    if start % 64 <= k < end - start / 64 * 64 { has_bit(word, k) }
+  }
+
   clear = ~word & ~(bit(start) - 1)
   if clear == 0 { none } else { start / 64 * 64 + Int(clear.trailing_zeros()) }
+}
+
+// The claims above are written in terms of these definitions, which are never compiled.
+
+// Who has this number, if anyone does.
+pub spec fn NumberTable.holder(self, number: Int) -> Owner? {
+  opaque
+  if number < 1 { return none }
+  index = @directory.get((number - 1) / page_size) else return none
+  page = @pages.get(index) else return none
+  Owner.of(page.owners[(number - 1) % page_size])
+}
+
+// Whether it has never handed out a number.
+pub spec fn NumberTable.is_new(self) -> Bool { @cursor == 0 and @size == 0 }
+
+spec fn NumberTable.bits_in(self, entry: Int) -> u64 { page_bits(@directory, @pages, entry) }
+
+spec fn NumberTable.is_used(self, position: Int) -> Bool {
+  is_used_in(@directory, @pages, position)
+}
+
+// These two take just the fields, so that a step can use them while the table's claims don't hold.
+spec fn page_bits(directory: [u32], pages: [Page], entry: Int) -> u64 {
+  index = directory.get(entry) else return 0
+  page = pages.get(index) else return 0
+  page.used
+}
+
+spec fn is_used_in(directory: [u32], pages: [Page], position: Int) -> Bool {
+  has_bit(page_bits(directory, pages, position / page_size), position % page_size)
+}
+
+// Whether these are the numbers in use up to the last one, in order.
+spec fn NumberTable.lists_up_to(self, numbers: [Pid], last: Int) -> Bool {
+  (every number in numbers { number <= last and @is_used(number - 1) })
+    and (every position in 0..last {
+      if @is_used(position) { numbers.has(position + 1) }
+    })
+    and every i in 0..numbers.size {
+      every j in 0..i { numbers[j] < numbers[i] }
+    }
+}
+
+spec fn word_or_zero(words: [u64], index: Int) -> u64 { words.get(index) else 0 }
+
+spec fn has_bit_at(words: [u64], index: Int) -> Bool {
+  has_bit(word_or_zero(words, index / 64), index % 64)
+}
+
+spec fn FullPages.has(self, entry: Int) -> Bool { has_bit_at(@words, entry) }
+
+proof fn NumberTable.bits_show_holders(self) {
+  claim every position: Size { @is_used(position) == (@holder(position + 1) is not none) }
+  claim every number: Pid { @is_used(number - 1) == (@holder(number) is not none) }
+}
+
+// The size reaches the limit just when every number has a holder.
+proof fn NumberTable.counts_every_number(self) {
+  claim (@size >= @limit) == every position in 0..@limit { @is_used(position) }
+  claim (@size >= @limit) == every number in 1..=@limit { @holder(number) is not none }
+  claim if @size == 0 { not @is_used(0) }
+
+  @bits_show_holders()
 }

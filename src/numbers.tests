@@ -5,9 +5,7 @@ fn filled(limit: Pid) -> NumberTable {
 }
 
 fn NumberTable.entries(self) -> List<(Int, Int)> {
-  var entries = List<(Int, Int)>()
-  @each((number, owner) => entries.push((number, Int(owner))))
-  entries
+  @in_use().map(number => (Int(number), Int(@owner(number) else panic("it's in use"))))
 }
 
 test "a freed number waits until the numbers start over" {
