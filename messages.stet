@@ -51,7 +51,7 @@ pub fn Machine.reply(edit self, task: Task, address: ReturnAddress, take body: B
   // Otherwise an address that was passed on would let a task reach a process that never wrote to
   // it.
   if address.receiver != task { fail Problem.no_such_process }
-  to = @processes.slot_of(address.sender) else fail Problem.no_such_process
+  to = @slot_of(address.sender) else fail Problem.no_such_process
   @deliver(from, to, body)
 }
 
@@ -63,7 +63,7 @@ pub fn Machine.receive(edit self, task: Task) -> Message<Body>? fails Problem {
   envelope = try @inboxes[slot].pop_front()
   Message {
     sender: @identify_sender(envelope, slot),
-    sent_at: clocks.reading(envelope.sent_at, @home(slot).offset),
+    sent_at: clocks.reading(envelope.sent_at, @tree.offset(slot)),
     return_address: ReturnAddress { sender: envelope.sender, receiver: task },
     body: take envelope.body,
   }
@@ -71,9 +71,9 @@ pub fn Machine.receive(edit self, task: Task) -> Message<Body>? fails Problem {
 
 fn Machine.deliver(edit self, from: Slot, to: Slot, take body: Body) {
   envelope = Envelope {
-    sender: @processes.task_in(from),
-    sender_pid: @number_in(@processes.namespace(to), from),
-    receiver_depth: @home(to).depth(),
+    sender: @tree.processes.task_in(from),
+    sender_pid: @tree.number_in(to, from),
+    receiver_depth: @tree.depth(to),
     sent_at: @time,
     body,
   }
@@ -82,12 +82,12 @@ fn Machine.deliver(edit self, from: Slot, to: Slot, take body: Body) {
 }
 
 fn Machine.identify_sender(self, envelope: Envelope<Body>, receiver: Slot) -> Sender {
-  if @processes.slot_of(envelope.sender) is some(sender) {
-    pid = @number_in(@processes.namespace(receiver), sender) else return :outside
+  if @slot_of(envelope.sender) is some(sender) {
+    pid = @tree.number_in(receiver, sender) else return :outside
     return :process(pid)
   }
 
   // A task only moves inward, so a change of depth shows that the number is from another view.
-  if @home(receiver).depth() != envelope.receiver_depth { return :outside }
+  if @tree.depth(receiver) != envelope.receiver_depth { return :outside }
   if envelope.sender_pid is some(pid) { :ended(pid) } else { :outside }
 }

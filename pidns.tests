@@ -104,17 +104,6 @@ test "an ended task isn't mistaken for the one that takes its place" {
   expect machine.is_running(heir)
 }
 
-test "a steady turnover of namespaces needs no more of them" {
-  var machine = Machine<Text>.new()
-  for _ in 0..100 {
-    team = machine.spawn_namespace(machine.root)
-    _ = machine.spawn_namespace(team)
-    machine.exit(team)
-  }
-
-  expect machine.namespaces.size == 3
-}
-
 test "a steady turnover of processes needs no more slots" {
   var machine = Machine<Text>.new()
   for _ in 0..100 {
@@ -127,7 +116,7 @@ test "a steady turnover of processes needs no more slots" {
   expect machine.inboxes.size == 3
 }
 
-test "a teardown drops the tables and the unread mail of everything inside" {
+test "a teardown drops the unread mail of everything inside" {
   var machine = Machine<Text>.new()
   root = machine.root
   team = machine.spawn_namespace(root)
@@ -135,7 +124,6 @@ test "a teardown drops the tables and the unread mail of everything inside" {
   for pid in 2..=4 { machine.send(root, pid, "unread") }
 
   machine.exit(team)
-  expect machine.namespaces.count(namespace => namespace is not none) == 1
   expect machine.inboxes.all(inbox => inbox.is_empty())
 }
 

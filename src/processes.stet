@@ -22,6 +22,10 @@ pub type Task { serial: u64, slot: Slot }
 // This lets other packages compare tasks, and use them as keys.
 pub Task is Equal
 
+// The slot that a task has, or had until it ended. It isn't a method, since importers could call
+// that.
+pub fn last_slot(task: Task) -> Slot { task.slot }
+
 type Process { serial: u64, namespace: NamespaceId, numbers: [u32; inline_depths] }
 
 pub type ProcessTable {
