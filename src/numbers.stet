@@ -79,7 +79,6 @@ pub fn NumberTable.is_full(self) -> Bool {
 
 pub fn NumberTable.owner(self, number: Int) -> Owner? {
   claim result == @holder(number)
-  claim if result is not none { 1 <= number <= @limit }
 
   if number < 1 { return none }
   position = number - 1
@@ -319,6 +318,9 @@ fn first_clear_in_word(word: u64, start: Size) -> Size? {
 // Who has this number, if anyone does.
 pub spec fn NumberTable.holder(self, number: Int) -> Owner? {
   opaque
+
+  claim if result is not none { 1 <= number <= @limit }
+
   if number < 1 { return none }
   index = @directory.get((number - 1) / page_size) else return none
   page = @pages.get(index) else return none

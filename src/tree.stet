@@ -3,6 +3,8 @@
 // A slot that's passed in has to hold a running process. It also stands for that process's own
 // namespace, so no other module deals in namespace ids.
 
+part proofs/tree
+
 import ./clocks { Offset }
 import ./numbers { NumberTable, Pid }
 import ./processes { NamespaceId, ProcessTable, Slot, Task }
@@ -23,6 +25,7 @@ type Namespace {
   // The sum of the offsets along the path, so that reading the clock takes one step.
   offset: Offset,
 }
+  claim @path.size > 0
 
 pub type Tree {
   pub readonly processes: ProcessTable,
@@ -31,6 +34,14 @@ pub type Tree {
 }
 
 pub fn Tree.new(host_name: Str, max_pid: Pid) -> Tree {
+  claim result.is_valid() and result.processes.size() == 1
+  claim every slot: Slot { result.processes.is_running(slot) == (slot == root_slot) }
+  claim result.levels(root_slot).size == 1
+  claim result.settings(root_slot) is some(settings)
+    and settings.host_name == host_name
+    and settings.offset == 0s
+    and settings.max_pid == max_pid
+
   root = Namespace { path: [0], numbers: NumberTable.new(max_pid), host_name, offset: 0s }
   var tree = Tree { processes: ProcessTable.new(), namespaces: [root] }
   _ = tree.start_process(0)
@@ -76,7 +87,14 @@ pub fn Tree.full_level(self, slot: Slot, from_depth: Size) -> Size? {
 }
 
 // Starts a process in the parent's namespace. No level around the parent may be full.
-pub fn Tree.spawn(edit self, parent: Slot) -> Slot { @start_process(@processes.namespace(parent)) }
+pub fn Tree.spawn(edit self, parent: Slot) -> Slot {
+  proved require @is_valid() and @processes.is_running(parent)
+
+  claim @is_valid() and @added(old self, result)
+  claim @levels(result) == (old self).levels(parent) and not @is_first_process(result)
+
+  @start_process(@processes.namespace(parent))
+}
 
 // Starts the first process of a new namespace. No level around the parent may be full.
 pub fn Tree.spawn_namespace(
@@ -86,13 +104,43 @@ pub fn Tree.spawn_namespace(
   host_name: Text?,
   offset: Offset,
 ) -> Slot {
+  proved require @is_valid() and @processes.is_running(parent)
+
+  claim @is_valid() and @added(old self, result) and @is_first_process(result)
+  claim @levels(result) == (old self).levels(parent) + [@processes.home_of(result)]
+  claim every slot: Slot {
+    if @processes.is_running(slot) and slot != result { not @sees(result, slot) }
+  }
+
+  claim @settings(result) is some(settings)
+    and (old self).settings(parent) is some(outer)
+    and settings.host_name == (host_name else outer.host_name)
+    and settings.offset == offset
+    and settings.max_pid == max_pid
+
   @start_process(@add_namespace(@processes.namespace(parent), max_pid, host_name, offset))
 }
 
 // Moves a process into the namespace of one that's further in. No level that it passes may be full.
 pub fn Tree.enter(edit self, slot: Slot, guide: Slot) {
+  proved require @is_valid() and @processes.is_running(slot) and @processes.is_running(guide)
+  proved require @sees(slot, guide) and not @is_first_process(slot)
+
+  claim @is_valid()
+    and @keeps_others(old self, slot)
+    and @processes.size() == (old @processes).size()
+  claim @processes.occupant(slot) == (old @processes).occupant(slot)
+  claim @levels(slot) == (old self).levels(guide)
+  claim every depth in 0..(old self).levels(slot).size {
+    @processes.number_at(slot, depth) == (old @processes).number_at(slot, depth)
+  }
+
   first_new_depth = @depth(slot) + 1
+  proof @know_path(@processes.home_of(guide))
+  proof @know_path(@processes.home_of(slot))
   @processes.move(slot, @processes.namespace(guide))
+  proof @ignores_processes(old self)
+  proof @awaits_numbers_after_move(old self, slot)
   @reserve_numbers(slot, first_new_depth)
 }
 
@@ -115,19 +163,69 @@ fn Tree.namespace(self, id: NamespaceId) -> edit Namespace {
 fn Tree.home(self, slot: Slot) -> edit Namespace { @namespace(@processes.namespace(slot)) }
 
 fn Tree.start_process(edit self, home: NamespaceId) -> Slot {
+  proved require @is_nested() and @is_numbered() and @has(home)
+  proved require every id: NamespaceId {
+    if @has(id) { @has_first(id) or id == home and @is_new(id) }
+  }
+
+  claim @is_valid() and @added(old self, result) and @has_same_namespaces(old self)
+  claim @processes.home_of(result) == home
+    and @is_first_process(result) == not (old self).has_first(home)
+
   slot = @processes.add(home)
+  proof @ignores_processes(old self)
+  proof @know_path(home)
   @reserve_numbers(slot, 0)
   slot
 }
 
 // Numbers a process at each level from a depth down to its own.
 fn Tree.reserve_numbers(edit self, slot: Slot, from_depth: Size) {
+  proved require @awaits_numbers(slot, from_depth)
+
+  claim @is_valid() and @gave_numbers(old self, slot, from_depth, (old self).levels(slot).size)
+
   home = @processes.namespace(slot)
+  proof @know_path(home)
   for depth in from_depth..@namespace(home).path.size {
-    level = @namespace(home).path[depth]
-    pid = @namespace(level).numbers.reserve(slot)
-    @processes.add_number(slot, depth, pid)
+    invariant @gave_numbers(old self, slot, from_depth, depth)
+    invariant every id: NamespaceId {
+      if (old self).depth_of(id) >= depth { @is_new(id) == (old self).is_new(id) }
+    }
+
+    @reserve_number(slot, depth, @namespace(home).path[depth])
   }
+
+  proof @is_valid_once_numbered(old self, slot, from_depth)
+}
+
+fn Tree.reserve_number(edit self, slot: Slot, depth: Size, level: NamespaceId) {
+  claim @has_same_namespaces(old self)
+  claim @processes.changed_only(old @processes, slot)
+    and @processes.size() == (old @processes).size()
+  claim @processes.occupant(slot) == (old @processes).occupant(slot)
+    and @processes.home_of(slot) == (old @processes).home_of(slot)
+  claim every other: Size {
+    other == depth or @processes.number_at(slot, other) == (old @processes).number_at(slot, other)
+  }
+
+  claim 1 <= @processes.number_at(slot, depth) <= numbers.largest_pid
+    and (old self).holder(level, @processes.number_at(slot, depth)) is none
+  claim if (old self).is_new(level) { @processes.number_at(slot, depth) == first_pid }
+  claim every id: NamespaceId { id == level or @is_new(id) == (old self).is_new(id) }
+  claim every id: NamespaceId {
+    every other: Pid {
+      @holder(id, other)
+        == if id == level and other == @processes.number_at(slot, depth) {
+          some(slot)
+        } else {
+          (old self).holder(id, other)
+        }
+    }
+  }
+
+  number = @namespace(level).numbers.reserve(slot)
+  @processes.add_number(slot, depth, number)
 }
 
 fn Tree.add_namespace(
@@ -137,6 +235,21 @@ fn Tree.add_namespace(
   host_name: Text?,
   offset: Offset,
 ) -> NamespaceId {
+  proved require @is_nested() and @has(outer)
+
+  claim @is_nested() and not (old self).has(result) and @is_new(result)
+  claim @path_of(result) == (old self).path_of(outer) + [result]
+  claim @settings_of(result) is some(settings)
+    and (old self).settings_of(outer) is some(around)
+    and settings.host_name == (host_name else around.host_name)
+    and settings.offset == offset
+    and settings.max_pid == max_pid
+  claim identical(@processes, old @processes)
+  claim every id: NamespaceId { id == result or @keeps_namespace(old self, id) }
+  claim every id: NamespaceId {
+    every pid: Pid { @holder(id, pid) == (old self).holder(id, pid) }
+  }
+
   id = @spare_namespaces.pop() else {
     @namespaces.push(none)
     u32(@namespaces.size - 1)
@@ -177,6 +290,138 @@ fn Tree.release_numbers(edit self, slots: [Slot], id: NamespaceId, levels: Size)
       @namespace(level).numbers.release(pid)
     }
   }
+}
+
+// The claims above are written in terms of these definitions, which are never compiled.
+
+// Every tree that a Machine holds is valid.
+pub spec fn Tree.is_valid(self) -> Bool {
+  opaque
+  @is_nested() and @is_numbered() and every id: NamespaceId {
+    if @has(id) { @has_first(id) }
+  }
+}
+
+// Each path ends in its own namespace, and starts with the path of every namespace on it. The spare
+// ids are exactly those that have no namespace.
+spec fn Tree.is_nested(self) -> Bool {
+  opaque
+  (every id: NamespaceId {
+    (not @has(id) or @encloses(id, id))
+      and every depth, level in @path_of(id) { @path_of(level) == @path_of(id)[..=depth] }
+  })
+    and @spare_namespaces.all_distinct(id => id)
+    and every id: NamespaceId {
+      @spare_namespaces.has(id) == (id < @namespaces.size and not @has(id))
+    }
+}
+
+// A running process holds its number in each namespace around it, and no other number is in use.
+spec fn Tree.is_numbered(self) -> Bool {
+  (every slot: Slot {
+    not @processes.is_running(slot) or @holds_numbers(slot, @levels(slot).size)
+  }) and @has_no_stray_numbers()
+}
+
+spec fn Tree.holds_numbers(self, slot: Slot, count: Int) -> Bool {
+  @has(@processes.home_of(slot)) and every depth, level in @levels(slot) {
+    depth >= count or @holder(level, @processes.number_at(slot, depth)) == slot
+  }
+}
+
+spec fn Tree.has_no_stray_numbers(self) -> Bool {
+  every id: NamespaceId {
+    every pid: Pid {
+      if @holder(id, pid) is some(slot) {
+        @processes.is_running(slot)
+          and @encloses(id, @processes.home_of(slot))
+          and @processes.number_at(slot, @depth_of(id)) == pid
+      }
+    }
+  }
+}
+
+// A namespace is only kept while its first process is running in it.
+spec fn Tree.has_first(self, id: NamespaceId) -> Bool {
+  @holder(id, first_pid) is some(slot) and @processes.home_of(slot) == id
+}
+
+// The namespaces that a process is in, from the root down to its own.
+pub spec fn Tree.levels(self, slot: Slot) -> [NamespaceId] { @path_of(@processes.home_of(slot)) }
+
+// Whether a process is in the viewer's own namespace, or in one that's nested below it.
+pub spec fn Tree.sees(self, viewer: Slot, slot: Slot) -> Bool {
+  @levels(slot).has(@processes.home_of(viewer))
+}
+
+pub spec fn Tree.is_first_process(self, slot: Slot) -> Bool {
+  @processes.number_at(slot, @levels(slot).size - 1) == first_pid
+}
+
+pub spec fn Tree.settings(self, slot: Slot) -> Settings? { @settings_of(@processes.home_of(slot)) }
+
+// Whether a slot has the same task as before, with the same namespaces, numbers and settings.
+pub spec fn Tree.keeps(self, before: Tree, slot: Slot) -> Bool {
+  @processes.keeps(before.processes, slot)
+    and (not before.processes.is_running(slot)
+      or @keeps_namespace(before, before.processes.home_of(slot)))
+}
+
+pub spec fn Tree.keeps_others(self, before: Tree, slot: Slot) -> Bool {
+  @processes.follows(before.processes)
+    and every other: Slot { other == slot or @keeps(before, other) }
+}
+
+// Whether a slot that was free has a task that has never run before, and the others are unchanged.
+pub spec fn Tree.added(self, before: Tree, slot: Slot) -> Bool {
+  @keeps_others(before, slot)
+    and not before.processes.is_running(slot)
+    and (@processes.occupant(slot) is some(task) and not before.processes.has_started(task))
+    and slot <= before.processes.size()
+    and @processes.size() == max(before.processes.size(), slot + 1)
+}
+
+// Whether a namespace has the same place and settings as before, or is missing from both trees.
+spec fn Tree.keeps_namespace(self, before: Tree, id: NamespaceId) -> Bool {
+  @path_of(id) == before.path_of(id) and @settings_of(id) == before.settings_of(id)
+}
+
+spec fn Tree.has(self, id: NamespaceId) -> Bool { @path_of(id).size > 0 }
+
+spec fn Tree.depth_of(self, id: NamespaceId) -> Int { @path_of(id).size - 1 }
+
+spec fn Tree.encloses(self, outer: NamespaceId, inner: NamespaceId) -> Bool {
+  @path_of(inner).get(@depth_of(outer)) == outer
+}
+
+spec fn Tree.entry(self, id: NamespaceId) -> Namespace? { @namespaces.get(id) else none }
+
+// It's empty if there's no such namespace.
+pub spec fn Tree.path_of(self, id: NamespaceId) -> [NamespaceId] {
+  opaque
+  namespace = @entry(id) else return []
+  namespace.path
+}
+
+pub spec data Settings { host_name: Text, offset: Offset, max_pid: Pid }
+
+pub spec fn Tree.settings_of(self, id: NamespaceId) -> Settings? {
+  opaque
+  namespace = @entry(id) else return none
+  Settings {
+    host_name: namespace.host_name,
+    offset: namespace.offset,
+    max_pid: namespace.numbers.limit,
+  }
+}
+
+pub spec fn Tree.holder(self, id: NamespaceId, pid: Int) -> Slot? {
+  opaque
+
+  claim if result is not none { @has(id) and 1 <= pid <= numbers.largest_pid }
+
+  namespace = @entry(id) else return none
+  namespace.numbers.holder(pid)
 }
 
 // Whether every namespace that a process is in has fewer processes than its limit.
