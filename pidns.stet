@@ -75,6 +75,7 @@ pub type Machine<Body: Owned> {
   // Each slot's waiting messages, oldest first.
   inboxes: List<Deque<Envelope<Body>>>,
 }
+  claim @tree.is_valid()
 
 // Makes a machine with a root namespace, and that namespace's first process. Its clock stands at
 // the start of 1970 until set_time moves it.
@@ -233,6 +234,8 @@ fn Machine.admit(edit self, slot: Slot) -> Task {
 }
 
 fn Machine.end(edit self, slot: Slot) -> List<Task> {
+  proved require @tree.processes.is_running(slot)
+
   ended = @tree.end(slot)
   for task in ended { @inboxes[processes.last_slot(task)] = Deque() }
   ended

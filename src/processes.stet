@@ -88,6 +88,21 @@ pub fn ProcessTable.remove(edit self, slot: Slot) -> Task {
   task
 }
 
+// Removes several processes, and returns their handles in the same order.
+pub fn ProcessTable.remove_all(edit self, slots: [Slot]) -> List<Task> {
+  claim @removed(old self, slots, result)
+
+  var tasks = List<Task>()
+  tasks.reserve(slots.size)
+  for at, slot in slots {
+    invariant @removed(old self, slots[..at], tasks)
+
+    tasks.push(@remove(slot))
+  }
+
+  tasks
+}
+
 // Returns none if the task has ended.
 pub fn ProcessTable.slot_of(self, task: Task) -> Slot? {
   claim result == if @occupant(task.slot) == task { some(task.slot) } else { none }
@@ -196,4 +211,15 @@ pub spec fn ProcessTable.follows(self, before: ProcessTable) -> Bool {
 
 pub spec fn ProcessTable.changed_only(self, before: ProcessTable, slot: Slot) -> Bool {
   @follows(before) and every other: Slot { other == slot or @keeps(before, other) }
+}
+
+// Whether these slots have lost these tasks, and the other slots are unchanged.
+pub spec fn ProcessTable.removed(self, before: ProcessTable, slots: [Slot], tasks: [Task]) -> Bool {
+  @follows(before)
+    and @size() == before.size()
+    and tasks.size == slots.size
+    and (every at, slot in slots { before.occupant(slot) == tasks[at] })
+    and every slot: Slot {
+      if slots.has(slot) { not @is_running(slot) } else { @keeps(before, slot) }
+    }
 }

@@ -49,7 +49,11 @@ pub fn Tree.new(host_name: Str, max_pid: Pid) -> Tree {
 }
 
 // Returns the process that the viewer knows by this number.
-pub fn Tree.owner(self, viewer: Slot, pid: Int) -> Slot? { @home(viewer).numbers.owner(pid) }
+pub fn Tree.owner(self, viewer: Slot, pid: Int) -> Slot? {
+  claim result == @holder(@processes.home_of(viewer), pid)
+
+  @home(viewer).numbers.owner(pid)
+}
 
 // Returns the number that the viewer knows a process by.
 pub fn Tree.number_in(self, viewer: Slot, slot: Slot) -> Pid? {
@@ -63,11 +67,21 @@ pub fn Tree.pids(self, slot: Slot) -> List<Pid> {
   List.filled_by(@home(slot).path.size, depth => @processes.number(slot, depth))
 }
 
-pub fn Tree.members(self, viewer: Slot) -> List<Pid> { @home(viewer).numbers.in_use() }
+pub fn Tree.members(self, viewer: Slot) -> List<Pid> {
+  claim @lists_members(viewer, result)
 
-pub fn Tree.depth(self, slot: Slot) -> Size { @home(slot).path.size - 1 }
+  @home(viewer).numbers.in_use()
+}
+
+pub fn Tree.depth(self, slot: Slot) -> Size {
+  claim result == @levels(slot).size - 1
+
+  @home(slot).path.size - 1
+}
 
 pub fn Tree.is_first(self, slot: Slot) -> Bool {
+  claim result == @is_first_process(slot)
+
   @processes.number(slot, @depth(slot)) == first_pid
 }
 
@@ -146,14 +160,45 @@ pub fn Tree.enter(edit self, slot: Slot, guide: Slot) {
 
 // Ends a process, with everything in its namespace if it's the first, and returns all that ended.
 pub fn Tree.end(edit self, slot: Slot) -> List<Task> {
-  home = @processes.namespace(slot)
-  if @is_first(slot) { return @tear_down(home) }
+  proved require @is_valid() and @processes.is_running(slot)
 
+  claim @is_valid() and @ended(old self, slot) and (old self).lists_ended(slot, result)
+
+  home = @processes.namespace(slot)
+  if @is_first(slot) { return @tear_down(slot) }
+
+  proof @know_path(home)
   @release_numbers([slot], home, @depth(slot) + 1)
-  [@processes.remove(slot)]
+  spec released = self
+  task = @processes.remove(slot)
+  proof @ignores_processes(released)
+  proof @is_valid_after_end(old self, slot)
+  [task]
 }
 
-pub fn Tree.rename(edit self, slot: Slot, name: Str) { @home(slot).host_name = name }
+pub fn Tree.rename(edit self, slot: Slot, name: Str) {
+  proved require @is_valid() and @processes.is_running(slot)
+
+  claim @is_valid() and identical(@processes, old @processes)
+  claim every id: NamespaceId { @path_of(id) == (old self).path_of(id) }
+  claim every id: NamespaceId {
+    id == @processes.home_of(slot) or @keeps_namespace(old self, id)
+  }
+
+  claim @settings(slot) is some(now)
+    and (old self).settings(slot) is some(was)
+    and now.host_name == name
+    and now.offset == was.offset
+    and now.max_pid == was.max_pid
+
+  @home(slot).host_name = name
+  prove every id: NamespaceId { @path_of(id) == (old self).path_of(id) }
+  prove every id: NamespaceId {
+    every pid: Pid { @holder(id, pid) == (old self).holder(id, pid) }
+  }
+
+  prove @is_nested()
+}
 
 fn Tree.namespace(self, id: NamespaceId) -> edit Namespace {
   @namespaces[id] else panic("a namespace lasts as long as any process inside it")
@@ -267,29 +312,119 @@ fn Tree.add_namespace(
 
 // A namespace's table lists the processes below it too, so one pass finds them all, with no
 // recursion. The tables inside are dropped whole, and only the outer levels' numbers are released.
-fn Tree.tear_down(edit self, id: NamespaceId) -> List<Task> {
-  var slots = List<Slot>(), inner_levels = List<NamespaceId>()
-  for pid in @namespace(id).numbers.in_use() {
-    slot = @namespace(id).numbers.owner(pid) else panic("the number is in use")
-    slots.push(slot)
-    if @is_first(slot) { inner_levels.push(@processes.namespace(slot)) }
+fn Tree.tear_down(edit self, first: Slot) -> List<Task> {
+  proved require @is_valid() and @processes.is_running(first) and @is_first_process(first)
+
+  claim @is_valid() and @ended(old self, first) and (old self).lists_ended(first, result)
+
+  id = @processes.namespace(first)
+  slots = @slots_inside(first)
+  inner_levels = @namespaces_led_by(slots)
+  proof @know_what_is_inside(first, slots, inner_levels)
+  @release_numbers(slots, id, @depth(first))
+  spec released = self
+  @drop_namespaces(inner_levels)
+  spec dropped = self
+  tasks = @processes.remove_all(slots)
+  proof @ignores_processes(dropped)
+  proof @is_valid_after_end(old self, first)
+  tasks
+}
+
+// Returns the processes that the viewer can see, in the order of its numbers for them.
+fn Tree.slots_inside(self, viewer: Slot) -> List<Slot> {
+  proved require @is_valid() and @processes.is_running(viewer)
+
+  claim every slot: Slot {
+    result.has(slot) == (@processes.is_running(slot) and @sees(viewer, slot))
   }
 
-  @release_numbers(slots, id, @namespace(id).path.size - 1)
-  for level in inner_levels { @namespaces[level] = none }
-  @spare_namespaces.extend(inner_levels)
-  slots.map(slot => @processes.remove(slot))
+  claim result.all_distinct(slot => slot)
+  claim if @is_first_process(viewer) { result.first() == viewer }
+
+  pids = @members(viewer)
+  slots = pids.map(pid => @owner(viewer, pid) else panic("the number is in use"))
+  proof @know_members(viewer, pids, slots)
+  slots
+}
+
+// Returns the namespaces whose first processes are among these.
+fn Tree.namespaces_led_by(self, slots: [Slot]) -> List<NamespaceId> {
+  proved require @is_valid() and slots.all_distinct(slot => slot)
+  proved require every slot in slots { @processes.is_running(slot) }
+
+  claim @lists_led_by(slots, result)
+
+  var ids = List<NamespaceId>()
+  for at, slot in slots {
+    invariant @lists_led_by(slots[..at], ids)
+
+    proof @know_first(slot)
+    if @is_first(slot) { ids.push(@processes.namespace(slot)) }
+  }
+
+  ids
+}
+
+fn Tree.drop_namespaces(edit self, ids: [NamespaceId]) {
+  proved require @has_right_spares() and ids.all_distinct(id => id) and every id in ids { @has(id) }
+
+  claim @has_right_spares() and identical(@processes, old @processes)
+  claim every id: NamespaceId {
+    if ids.has(id) { not @has(id) } else { @keeps_namespace(old self, id) }
+  }
+
+  claim every id: NamespaceId {
+    every pid: Pid {
+      ids.has(id) or @holder(id, pid) == (old self).holder(id, pid)
+    }
+  }
+
+  for at, id in ids {
+    invariant @namespaces.size == old @namespaces.size
+    invariant every other: NamespaceId {
+      identical(@entry(other), if ids[..at].has(other) { none } else { (old self).entry(other) })
+    }
+
+    @namespaces[id] = none
+  }
+
+  @spare_namespaces.extend(ids)
+  prove every id: NamespaceId { @has(id) == ((old self).has(id) and not ids.has(id)) }
 }
 
 // Frees these processes' numbers in the outermost levels of a namespace that they're all inside.
 fn Tree.release_numbers(edit self, slots: [Slot], id: NamespaceId, levels: Size) {
+  proved require @is_valid() and levels <= @path_of(id).size
+  proved require every slot in slots {
+    @processes.is_running(slot) and @encloses(id, @processes.home_of(slot))
+  }
+
+  claim @freed_numbers(old self, slots, id, levels, 0)
+
   for depth in 0..levels {
+    invariant @freed_numbers(old self, slots, id, depth, 0)
+
     level = @namespace(id).path[depth]
-    for slot in slots {
-      pid = @processes.number(slot, depth)
-      @namespace(level).numbers.release(pid)
+    for at, slot in slots {
+      invariant @freed_numbers(old self, slots, id, depth, at)
+
+      proof { (old self).know_number(slot, id, depth) }
+      @release_number(level, @processes.number(slot, depth))
     }
   }
+}
+
+fn Tree.release_number(edit self, level: NamespaceId, pid: Pid) {
+  claim @has_same_namespaces(old self) and identical(@processes, old @processes)
+  claim every id: NamespaceId {
+    every other: Pid {
+      @holder(id, other)
+        == if id == level and other == pid { none } else { (old self).holder(id, other) }
+    }
+  }
+
+  @namespace(level).numbers.release(pid)
 }
 
 // The claims above are written in terms of these definitions, which are never compiled.
@@ -302,18 +437,20 @@ pub spec fn Tree.is_valid(self) -> Bool {
   }
 }
 
-// Each path ends in its own namespace, and starts with the path of every namespace on it. The spare
-// ids are exactly those that have no namespace.
+// Each path ends in its own namespace, and starts with the path of every namespace on it.
 spec fn Tree.is_nested(self) -> Bool {
   opaque
-  (every id: NamespaceId {
+  @has_right_spares() and every id: NamespaceId {
     (not @has(id) or @encloses(id, id))
       and every depth, level in @path_of(id) { @path_of(level) == @path_of(id)[..=depth] }
-  })
-    and @spare_namespaces.all_distinct(id => id)
-    and every id: NamespaceId {
-      @spare_namespaces.has(id) == (id < @namespaces.size and not @has(id))
-    }
+  }
+}
+
+// The spare ids are exactly those that have no namespace, so no id is ever lost.
+spec fn Tree.has_right_spares(self) -> Bool {
+  @spare_namespaces.all_distinct(id => id) and every id: NamespaceId {
+    @spare_namespaces.has(id) == (id < @namespaces.size and not @has(id))
+  }
 }
 
 // A running process holds its number in each namespace around it, and no other number is in use.
@@ -379,6 +516,45 @@ pub spec fn Tree.added(self, before: Tree, slot: Slot) -> Bool {
     and (@processes.occupant(slot) is some(task) and not before.processes.has_started(task))
     and slot <= before.processes.size()
     and @processes.size() == max(before.processes.size(), slot + 1)
+}
+
+// Whether these are the numbers in use in the viewer's namespace, lowest first.
+pub spec fn Tree.lists_members(self, viewer: Slot, pids: [Pid]) -> Bool {
+  (every pid: Pid {
+    pids.has(pid) == (@holder(@processes.home_of(viewer), pid) is not none)
+  })
+    and every i in 0..pids.size {
+      every j in 0..i { pids[j] < pids[i] }
+    }
+}
+
+// Whether a process is running, and has to end if this one does.
+pub spec fn Tree.ends_with(self, slot: Slot, other: Slot) -> Bool {
+  @processes.is_running(other) and (other == slot or @is_first_process(slot) and @sees(slot, other))
+}
+
+// Whether the processes that end with this one have ended, and the others are unchanged.
+pub spec fn Tree.ended(self, before: Tree, slot: Slot) -> Bool {
+  @processes.follows(before.processes)
+    and @processes.size() == before.processes.size()
+    and every other: Slot {
+      if before.ends_with(slot, other) {
+        not @processes.is_running(other)
+      } else {
+        @keeps(before, other)
+      }
+    }
+}
+
+// Whether these are the tasks that end with a process, each once, starting with its own.
+pub spec fn Tree.lists_ended(self, slot: Slot, tasks: [Task]) -> Bool {
+  tasks.first() == @processes.occupant(slot)
+    and tasks.all_distinct(task => task)
+    and every task: Task {
+      tasks.has(task)
+        == (@processes.occupant(processes.last_slot(task)) == task
+          and @ends_with(slot, processes.last_slot(task)))
+    }
 }
 
 // Whether a namespace has the same place and settings as before, or is missing from both trees.

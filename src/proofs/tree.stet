@@ -69,6 +69,42 @@ spec fn Tree.gave_numbers(self, before: Tree, slot: Slot, from: Int, to: Int) ->
     }
 }
 
+// Whether all that has changed is that these processes gave up their numbers in a namespace's
+// outermost levels, and the first few of them in the next level too.
+spec fn Tree.freed_numbers(
+  self,
+  before: Tree,
+  slots: [Slot],
+  inner: NamespaceId,
+  levels: Int,
+  few: Int,
+) -> Bool {
+  require 0 <= few <= slots.size
+
+  @has_same_namespaces(before)
+    and identical(@processes, before.processes)
+    and every id: NamespaceId {
+      every pid: Pid {
+        @holder(id, pid)
+          == if before.encloses(id, inner)
+              and before.holder(id, pid) is some(slot)
+              and (before.depth_of(id) < levels and slots.has(slot)
+                or before.depth_of(id) == levels and slots[..few].has(slot)) {
+                  none
+                } else {
+                  before.holder(id, pid)
+                }
+      }
+    }
+}
+
+// Whether these are the namespaces whose first processes are among the slots, each once.
+spec fn Tree.lists_led_by(self, slots: [Slot], ids: [NamespaceId]) -> Bool {
+  ids.all_distinct(id => id) and every id: NamespaceId {
+    ids.has(id) == (@holder(id, first_pid) is some(first) and slots.has(first))
+  }
+}
+
 // A namespace's path has each one that encloses it, at that one's own depth.
 proof fn Tree.know_path(self, id: NamespaceId) {
   require @is_nested()
@@ -131,6 +167,191 @@ proof fn Tree.awaits_numbers_after_move(self, before: Tree, slot: Slot) {
   prove @holds_numbers(slot, before.levels(slot).size)
   prove every other: Slot {
     other == slot or not @processes.is_running(other) or @holds_numbers(other, @levels(other).size)
+  }
+
+  prove @has_no_stray_numbers()
+  prove every id: NamespaceId {
+    if @has(id) { @has_first(id) }
+  }
+}
+
+proof fn Tree.encloses_is_transitive(
+  self,
+  outer: NamespaceId,
+  middle: NamespaceId,
+  inner: NamespaceId,
+) {
+  require @is_nested(), @encloses(middle, inner)
+
+  claim @encloses(outer, middle)
+    == (@encloses(outer, inner) and @depth_of(outer) <= @depth_of(middle))
+}
+
+// A process holds just one number in a namespace around it.
+proof fn Tree.know_number(self, slot: Slot, inner: NamespaceId, depth: Size) {
+  require @is_valid(), @processes.is_running(slot), @encloses(inner, @processes.home_of(slot))
+  require depth < @path_of(inner).size
+
+  spec level = @path_of(inner)[depth]
+
+  claim @encloses(level, inner) and @depth_of(level) == depth
+  claim every pid: Pid {
+    (@holder(level, pid) == slot) == (pid == @processes.number_at(slot, depth))
+  }
+
+  @know_path(inner)
+  @encloses_is_transitive(level, inner, @processes.home_of(slot))
+}
+
+// A process is only ever number 1 in its own namespace.
+proof fn Tree.know_first(self, slot: Slot) {
+  require @is_valid(), @processes.is_running(slot)
+
+  claim @levels(slot).size > 0
+  claim every id: NamespaceId {
+    (@holder(id, first_pid) == slot) == (@is_first_process(slot) and id == @processes.home_of(slot))
+  }
+
+  @know_path(@processes.home_of(slot))
+}
+
+// A viewer's numbers are held by exactly the processes that it sees, and each holds one.
+proof fn Tree.know_view(self, viewer: Slot) {
+  require @is_valid(), @processes.is_running(viewer)
+
+  spec view = @processes.home_of(viewer)
+
+  claim @has(view) and @sees(viewer, viewer)
+  claim every slot: Slot {
+    @sees(viewer, slot) == @encloses(view, @processes.home_of(slot))
+  }
+
+  claim every slot: Slot {
+    if @processes.is_running(slot) and @sees(viewer, slot) {
+      @holder(view, @processes.number_at(slot, @depth_of(view))) == slot
+    }
+  }
+
+  claim every pid: Pid {
+    if @holder(view, pid) is some(slot) {
+      @processes.is_running(slot)
+        and @sees(viewer, slot)
+        and @processes.number_at(slot, @depth_of(view)) == pid
+    }
+  }
+
+  @know_path(view)
+  prove every slot: Slot {
+    @sees(viewer, slot) == @encloses(view, @processes.home_of(slot))
+  } by {
+    @know_path(@processes.home_of(slot))
+  }
+}
+
+proof fn Tree.know_members(self, viewer: Slot, pids: [Pid], slots: [Slot]) {
+  require @is_valid(), @processes.is_running(viewer), @lists_members(viewer, pids)
+  require slots.size == pids.size,
+    every at, pid in pids { @holder(@processes.home_of(viewer), pid) == slots[at] }
+
+  claim every slot: Slot {
+    slots.has(slot) == (@processes.is_running(slot) and @sees(viewer, slot))
+  }
+
+  claim slots.all_distinct(slot => slot)
+  claim if @is_first_process(viewer) { slots.first() == viewer }
+
+  @know_view(viewer)
+  @know_first(viewer)
+}
+
+// A namespace is inside another exactly when its first process is.
+proof fn Tree.know_what_is_inside(self, first: Slot, slots: [Slot], ids: [NamespaceId]) {
+  require @is_valid(), @processes.is_running(first), @lists_led_by(slots, ids)
+  require every slot: Slot {
+    slots.has(slot) == (@processes.is_running(slot) and @sees(first, slot))
+  }
+
+  spec home = @processes.home_of(first)
+
+  claim @has_right_spares() and @has(home) and @sees(first, first)
+  claim every slot in slots {
+    @processes.is_running(slot) and @encloses(home, @processes.home_of(slot))
+  }
+
+  claim every id: NamespaceId { ids.has(id) == @encloses(home, id) }
+  claim every id: NamespaceId {
+    every pid: Pid {
+      if @holder(id, pid) is some(slot) {
+        slots.has(slot)
+          == (@encloses(home, id)
+            or @encloses(id, home) and @depth_of(id) < @depth_of(home) and slots.has(slot))
+      }
+    }
+  }
+
+  @know_view(first)
+  prove every id: NamespaceId {
+    every pid: Pid {
+      if @holder(id, pid) is some(slot) {
+        slots.has(slot)
+          == (@encloses(home, id)
+            or @encloses(id, home) and @depth_of(id) < @depth_of(home) and slots.has(slot))
+      }
+    }
+  } by {
+    if @holder(id, pid) is some(slot) {
+      @encloses_is_transitive(home, id, @processes.home_of(slot))
+      if slots.has(slot) { @encloses_is_transitive(id, home, @processes.home_of(slot)) }
+    }
+  }
+}
+
+proof fn Tree.is_valid_after_end(self, before: Tree, slot: Slot) {
+  spec home = before.processes.home_of(slot)
+
+  require before.is_valid(), before.processes.is_running(slot), @has_right_spares()
+  require @processes.follows(before.processes), @processes.size() == before.processes.size()
+  require every other: Slot {
+    if before.ends_with(slot, other) {
+      not @processes.is_running(other)
+    } else {
+      @processes.keeps(before.processes, other)
+    }
+  }
+
+  require every id: NamespaceId {
+    if before.is_first_process(slot) and before.encloses(home, id) {
+      not @has(id)
+    } else {
+      @keeps_namespace(before, id)
+    }
+  }
+
+  require every id: NamespaceId {
+    every pid: Pid {
+      @holder(id, pid)
+        == if before.holder(id, pid) is some(other) and before.ends_with(slot, other) {
+          none
+        } else {
+          before.holder(id, pid)
+        }
+    }
+  }
+
+  claim @is_valid() and @ended(before, slot)
+
+  before.know_view(slot)
+  before.know_first(slot)
+  prove every id: NamespaceId {
+    every level in @path_of(id) { @path_of(level) == before.path_of(level) }
+  } by {
+    before.know_path(id)
+    before.encloses_is_transitive(home, level, id)
+  }
+
+  prove @is_nested()
+  prove every other: Slot {
+    not @processes.is_running(other) or @holds_numbers(other, @levels(other).size)
   }
 
   prove @has_no_stray_numbers()
