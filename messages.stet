@@ -70,6 +70,8 @@ pub fn Machine.receive(edit self, task: Task) -> Message<Body>? fails Problem {
 }
 
 fn Machine.deliver(edit self, from: Slot, to: Slot, take body: Body) {
+  proved require @tree.processes.is_running(from) and @tree.processes.is_running(to)
+
   envelope = Envelope {
     sender: @tree.processes.task_in(from),
     sender_pid: @tree.number_in(to, from),
@@ -82,6 +84,8 @@ fn Machine.deliver(edit self, from: Slot, to: Slot, take body: Body) {
 }
 
 fn Machine.identify_sender(self, envelope: Envelope<Body>, receiver: Slot) -> Sender {
+  proved require @tree.processes.is_running(receiver)
+
   if @slot_of(envelope.sender) is some(sender) {
     pid = @tree.number_in(receiver, sender) else return :outside
     return :process(pid)

@@ -11,7 +11,7 @@ part messages
 
 import ./src/clocks { MachineTime }
 import ./src/numbers
-import ./src/processes { Slot }
+import ./src/processes { NamespaceId, Slot }
 import ./src/tree { Tree }
 
 // A process's number in one namespace, from 1 to 2^31 - 1.
@@ -153,6 +153,8 @@ pub fn Machine.is_running(self, task: Task) -> Bool { @slot_of(task) is not none
 // Returns the number that the viewer knows the task by, in constant time. It's none if the task is
 // outside the viewer's namespace, or if either has ended.
 pub fn Machine.pid_of(self, task: Task, viewer: Task) -> Pid? {
+  claim (result is not none) == @can_see(viewer, task)
+  claim if result is some(pid) { @named(viewer, pid) == task }
   claim never allocates
 
   @tree.number_in(try @slot_of(viewer), try @slot_of(task))
@@ -160,6 +162,8 @@ pub fn Machine.pid_of(self, task: Task, viewer: Task) -> Pid? {
 
 // Returns the process that the viewer knows by this number, in constant time.
 pub fn Machine.find(self, viewer: Task, pid: Int) -> Task? {
+  claim result == @named(viewer, pid)
+  claim if result is some(task) { @can_see(viewer, task) and @pid_of(task, viewer) == pid }
   claim never allocates
 
   @tree.processes.task_in(try @tree.owner(try @slot_of(viewer), pid))
@@ -168,16 +172,36 @@ pub fn Machine.find(self, viewer: Task, pid: Int) -> Task? {
 // Turns a number that one task uses into the number that another uses for the same process, in
 // constant time. It's none unless both can see that process.
 pub fn Machine.translate(self, pid: Int, from: Task, to: Task) -> Pid? {
+  claim result == if @find(from, pid) is some(task) { @pid_of(task, to) } else { none }
   claim never allocates
 
   @pid_of(try @find(from, pid), to)
 }
 
 // Returns the task's number in each namespace, from the root down to its own.
-pub fn Machine.pids(self, task: Task) -> List<Pid> fails Problem { @tree.pids(@running(task)) }
+pub fn Machine.pids(self, task: Task) -> List<Pid> fails Problem {
+  claim succeeds == @is_running(task)
+  claim if succeeds { result.size == @levels(task).size }
+  claim if succeeds {
+    every viewer: Task {
+      if @pid_of(task, viewer) is some(pid) { result.get(@levels(viewer).size - 1) == pid }
+    }
+  }
+
+  @tree.pids(@running(task))
+}
 
 // Returns the numbers of all the processes that the viewer can see, lowest first.
 pub fn Machine.members(self, viewer: Task) -> List<Pid> fails Problem {
+  claim succeeds == @is_running(viewer)
+  claim if succeeds {
+    every pid: Pid { result.has(pid) == (@named(viewer, pid) is not none) }
+  }
+
+  claim if succeeds {
+    every i in 1..result.size { result[i - 1] < result[i] }
+  }
+
   @tree.members(@running(viewer))
 }
 
@@ -218,6 +242,8 @@ fn Machine.running(self, task: Task) -> Slot fails Problem {
 
 // Every number that a task acts on is looked up here, in its own namespace's table.
 fn Machine.named_by(self, actor: Slot, pid: Int) -> Slot fails Problem {
+  proved require @tree.processes.is_running(actor)
+
   @tree.owner(actor, pid) else fail Problem.no_such_process
 }
 
@@ -241,7 +267,26 @@ fn Machine.end(edit self, slot: Slot) -> List<Task> {
   ended
 }
 
-// Whether the task is running, and every namespace that it's in has fewer processes than its limit.
+// The claims are written in terms of these definitions, which are never compiled.
+
+// The namespaces that a task is in, from the root down to its own. An ended task is in none.
+spec fn Machine.levels(self, task: Task) -> [NamespaceId] {
+  if @slot_of(task) is some(slot) { @tree.levels(slot) } else { [] }
+}
+
+// Whether a task is in the viewer's own namespace, or in one that's nested below it.
+spec fn Machine.can_see(self, viewer: Task, task: Task) -> Bool {
+  @levels(viewer).last() is some(view) and @levels(task).has(view)
+}
+
+// The task that has this number in the viewer's own namespace.
+spec fn Machine.named(self, viewer: Task, pid: Int) -> Task? {
+  view = @levels(viewer).last() else return none
+  slot = @tree.holder(view, pid) else return none
+  @tree.processes.occupant(slot)
+}
+
+// Whether the task is running, and every namespace that it's in has a number that names no process.
 spec fn Machine.can_spawn(self, task: Task) -> Bool {
-  @slot_of(task) is some(slot) and @tree.has_room(slot)
+  @is_running(task) and every level in @levels(task) { not @tree.is_full(level) }
 }

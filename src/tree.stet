@@ -50,13 +50,30 @@ pub fn Tree.new(host_name: Str, max_pid: Pid) -> Tree {
 
 // Returns the process that the viewer knows by this number.
 pub fn Tree.owner(self, viewer: Slot, pid: Int) -> Slot? {
-  claim result == @holder(@processes.home_of(viewer), pid)
+  proved require @is_valid() and @processes.is_running(viewer)
 
+  claim result == @holder(@processes.home_of(viewer), pid)
+  claim if result is some(slot) {
+    @processes.is_running(slot)
+      and @sees(viewer, slot)
+      and @processes.number_at(slot, @levels(viewer).size - 1) == pid
+  }
+
+  proof @know_view(viewer)
   @home(viewer).numbers.owner(pid)
 }
 
 // Returns the number that the viewer knows a process by.
 pub fn Tree.number_in(self, viewer: Slot, slot: Slot) -> Pid? {
+  proved require @is_valid() and @processes.is_running(viewer) and @processes.is_running(slot)
+
+  claim (result is not none) == @sees(viewer, slot)
+  claim if result is some(pid) {
+    pid == @processes.number_at(slot, @levels(viewer).size - 1)
+      and @holder(@processes.home_of(viewer), pid) == slot
+  }
+
+  proof @know_view(viewer)
   depth = @depth(viewer)
   if @home(slot).path.get(depth) != @processes.namespace(viewer) { return none }
   @processes.number(slot, depth)
@@ -64,6 +81,9 @@ pub fn Tree.number_in(self, viewer: Slot, slot: Slot) -> Pid? {
 
 // Returns a process's number in each namespace, from the root down to its own.
 pub fn Tree.pids(self, slot: Slot) -> List<Pid> {
+  claim result.size == @levels(slot).size
+  claim every depth, pid in result { pid == @processes.number_at(slot, depth) }
+
   List.filled_by(@home(slot).path.size, depth => @processes.number(slot, depth))
 }
 
@@ -87,13 +107,27 @@ pub fn Tree.is_first(self, slot: Slot) -> Bool {
 
 pub fn Tree.host_name(self, slot: Slot) -> Str { @home(slot).host_name }
 
-pub fn Tree.offset(self, slot: Slot) -> Offset { @home(slot).offset }
+pub fn Tree.offset(self, slot: Slot) -> Offset {
+  claim @settings(slot) is some(settings) and result == settings.offset
+
+  @home(slot).offset
+}
 
 // Returns the depth of the outermost namespace around a process, from a depth down, that has no
 // free number.
 pub fn Tree.full_level(self, slot: Slot, from_depth: Size) -> Size? {
+  claim if result is some(depth) {
+    from_depth <= depth < @levels(slot).size and @is_full(@levels(slot)[depth])
+  }
+
+  claim every depth, level in @levels(slot) {
+    if from_depth <= depth < (result else @levels(slot).size) { not @is_full(level) }
+  }
+
   path = @home(slot).path
   for depth in from_depth..path.size {
+    invariant every passed in from_depth..depth { not @is_full(@levels(slot)[passed]) }
+
     if @namespace(path[depth]).numbers.is_full() { return depth }
   }
 
@@ -600,13 +634,10 @@ pub spec fn Tree.holder(self, id: NamespaceId, pid: Int) -> Slot? {
   namespace.numbers.holder(pid)
 }
 
-// Whether every namespace that a process is in has fewer processes than its limit.
-pub spec fn Tree.has_room(self, slot: Slot) -> Bool {
-  home = @namespaces.get(@processes.namespace(slot)) else return false
-  home is some(namespace) and every level in namespace.path { @has_room_in(level) }
-}
-
-spec fn Tree.has_room_in(self, id: NamespaceId) -> Bool {
-  entry = @namespaces.get(id) else return false
-  entry is some(namespace) and namespace.numbers.size < namespace.numbers.limit
+// Whether each number up to a namespace's limit has a holder. In a valid tree, that's a process
+// which is running inside it.
+pub spec fn Tree.is_full(self, id: NamespaceId) -> Bool {
+  opaque
+  @settings_of(id) is some(settings)
+    and every pid in 1..=settings.max_pid { @holder(id, pid) is not none }
 }

@@ -1,0 +1,29 @@
+// The rules that take several calls to state. They use only what an importer can, so that they
+// don't lean on the package's own idea of what a namespace is.
+//
+// This file is only here for its proofs. It has no "pub module" line, so nobody can import it.
+
+import ./pidns { Machine, Task }
+
+// A number that's translated to another task, and then back, is the same number.
+pub proof fn a_round_trip_keeps_the_number(machine: Machine<Int>, pid: Int, from: Task, to: Task) {
+  claim if machine.translate(pid, from, to) is some(theirs) {
+    machine.translate(theirs, to, from) == pid
+  }
+}
+
+// Whoever can see a task can see all that it sees, so a number can always be translated outward.
+pub proof fn a_number_translates_outward(
+  machine: Machine<Int>,
+  pid: Int,
+  inner: Task,
+  outer: Task,
+) {
+  require machine.pid_of(inner, outer) is not none and machine.find(inner, pid) is not none
+
+  claim machine.translate(pid, inner, outer) is not none
+}
+
+pub proof fn a_number_means_one_process(machine: Machine<Int>, a: Task, b: Task, viewer: Task) {
+  claim if machine.pid_of(a, viewer) is some(pid) and machine.pid_of(b, viewer) == pid { a == b }
+}
