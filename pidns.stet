@@ -155,6 +155,7 @@ pub fn Machine.is_running(self, task: Task) -> Bool { @slot_of(task) is not none
 pub fn Machine.pid_of(self, task: Task, viewer: Task) -> Pid? {
   claim (result is not none) == @can_see(viewer, task)
   claim if result is some(pid) { @named(viewer, pid) == task }
+  claim never panics
   claim never allocates
 
   @tree.number_in(try @slot_of(viewer), try @slot_of(task))
@@ -164,6 +165,7 @@ pub fn Machine.pid_of(self, task: Task, viewer: Task) -> Pid? {
 pub fn Machine.find(self, viewer: Task, pid: Int) -> Task? {
   claim result == @named(viewer, pid)
   claim if result is some(task) { @can_see(viewer, task) and @pid_of(task, viewer) == pid }
+  claim never panics
   claim never allocates
 
   @tree.processes.task_in(try @tree.owner(try @slot_of(viewer), pid))
@@ -173,6 +175,7 @@ pub fn Machine.find(self, viewer: Task, pid: Int) -> Task? {
 // constant time. It's none unless both can see that process.
 pub fn Machine.translate(self, pid: Int, from: Task, to: Task) -> Pid? {
   claim result == if @find(from, pid) is some(task) { @pid_of(task, to) } else { none }
+  claim never panics
   claim never allocates
 
   @pid_of(try @find(from, pid), to)
