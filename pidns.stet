@@ -76,10 +76,19 @@ pub type Machine<Body: Owned> {
   inboxes: List<Deque<Envelope<Body>>>,
 }
   claim @tree.is_valid()
+  // A task that has ended never runs again, whatever takes its slot or its numbers.
+  claim every pub method {
+    every task: Task {
+      if (old self).has_ended(task) { @has_ended(task) }
+    }
+  }
 
 // Makes a machine with a root namespace, and that namespace's first process. Its clock stands at
 // the start of 1970 until set_time moves it.
 pub fn Machine.new(host_name: Str = "localhost", max_pid: Pid = default_max_pid) -> Machine<Body> {
+  claim every task: Task { result.is_running(task) == (task == result.root) }
+  claim result.levels(result.root).size == 1
+
   new_tree = Tree.new(host_name, max_pid)
   Machine {
     root: new_tree.processes.task_in(tree.root_slot),
@@ -93,6 +102,8 @@ pub fn Machine.new(host_name: Str = "localhost", max_pid: Pid = default_max_pid)
 pub fn Machine.spawn(edit self, parent: Task) -> Task fails Problem {
   claim if fails { identical(self, old self) }
   claim succeeds == (old self).can_spawn(parent)
+  claim if succeeds { @added(old self, result) }
+  claim if succeeds { @levels(result) == @levels(parent) and not @is_first(result) }
 
   slot = @running(parent)
   @check_room(slot, 0)
@@ -104,6 +115,15 @@ pub fn Machine.spawn_namespace(edit self, parent: Task, options: Options = Optio
     fails Problem {
   claim if fails { identical(self, old self) }
   claim if options.clock_offset == 0s { succeeds == (old self).can_spawn(parent) }
+  claim if succeeds { @added(old self, result) and @is_first(result) }
+  claim if succeeds {
+    @levels(result).size == @levels(parent).size + 1
+      and @levels(parent).is_prefix_of(@levels(result))
+  }
+
+  claim if succeeds {
+    every task: Task { @can_see(result, task) == (task == result) }
+  }
 
   slot = @running(parent)
   offset = clocks.nested_offset(@tree.offset(slot), options.clock_offset)
@@ -119,6 +139,16 @@ pub fn Machine.spawn_namespace(edit self, parent: Task, options: Options = Optio
 // name anything there. Entering its own namespace does nothing.
 pub fn Machine.enter(edit self, task: Task, pid: Int) fails Problem {
   claim if fails { identical(self, old self) }
+  claim if succeeds {
+    (old self).named(task, pid) is some(guide) and @levels(task) == (old self).levels(guide)
+  }
+
+  claim if succeeds { (old self).levels(task).is_prefix_of(@levels(task)) }
+  claim every depth in 0..(old self).levels(task).size {
+    @number_at(task, depth) == (old self).number_at(task, depth)
+  }
+
+  claim every other: Task { other == task or @keeps(old self, other) }
 
   slot = @running(task)
   guide = @named_by(slot, pid)
@@ -133,6 +163,8 @@ pub fn Machine.enter(edit self, task: Task, pid: Int) fails Problem {
 // below it ends too. Returns all the tasks that ended, starting with this one.
 pub fn Machine.exit(edit self, task: Task) -> ignorable List<Task> fails Problem {
   claim if fails { identical(self, old self) }
+  claim succeeds == (old self).is_running(task)
+  claim if succeeds { @ended(old self, task, result) }
 
   @end(@running(task))
 }
@@ -142,6 +174,15 @@ pub fn Machine.exit(edit self, task: Task) -> ignorable List<Task> fails Problem
 // can't take down a whole team.
 pub fn Machine.kill(edit self, task: Task, pid: Int) -> ignorable List<Task> fails Problem {
   claim if fails { identical(self, old self) }
+  claim succeeds == ((old self).named(task, pid) is not none and pid != first_pid)
+  claim if succeeds {
+    (old self).named(task, pid) is some(victim) and @ended(old self, victim, result)
+  }
+
+  // Whatever ends was within the killer's sight.
+  claim if succeeds {
+    every other in result { (old self).can_see(task, other) }
+  }
 
   victim = @named_by(@running(task), pid)
   if pid == first_pid { fail Problem.first_process_is_protected }
@@ -155,7 +196,9 @@ pub fn Machine.is_running(self, task: Task) -> Bool { @slot_of(task) is not none
 pub fn Machine.pid_of(self, task: Task, viewer: Task) -> Pid? {
   claim (result is not none) == @can_see(viewer, task)
   claim if result is some(pid) { @named(viewer, pid) == task }
+  claim if result is some(pid) { pid == @number_at(task, @levels(viewer).size - 1) }
   claim never panics
+  claim terminates
   claim never allocates
 
   @tree.number_in(try @slot_of(viewer), try @slot_of(task))
@@ -166,6 +209,7 @@ pub fn Machine.find(self, viewer: Task, pid: Int) -> Task? {
   claim result == @named(viewer, pid)
   claim if result is some(task) { @can_see(viewer, task) and @pid_of(task, viewer) == pid }
   claim never panics
+  claim terminates
   claim never allocates
 
   @tree.processes.task_in(try @tree.owner(try @slot_of(viewer), pid))
@@ -176,6 +220,7 @@ pub fn Machine.find(self, viewer: Task, pid: Int) -> Task? {
 pub fn Machine.translate(self, pid: Int, from: Task, to: Task) -> Pid? {
   claim result == if @find(from, pid) is some(task) { @pid_of(task, to) } else { none }
   claim never panics
+  claim terminates
   claim never allocates
 
   @pid_of(try @find(from, pid), to)
@@ -237,7 +282,11 @@ pub fn Machine.translate_time(self, time: Moment, from: Task, to: Task) -> Momen
     else fail Problem.time_out_of_range
 }
 
-fn Machine.slot_of(self, task: Task) -> Slot? { @tree.processes.slot_of(task) }
+fn Machine.slot_of(self, task: Task) -> Slot? {
+  claim every slot: Slot { (result == slot) == (@tree.processes.occupant(slot) == task) }
+
+  @tree.processes.slot_of(task)
+}
 
 fn Machine.running(self, task: Task) -> Slot fails Problem {
   @slot_of(task) else fail Problem.task_ended
@@ -264,6 +313,9 @@ fn Machine.admit(edit self, slot: Slot) -> Task {
 
 fn Machine.end(edit self, slot: Slot) -> List<Task> {
   proved require @tree.processes.is_running(slot)
+
+  claim (old @tree).processes.occupant(slot) is some(task) and @ended(old self, task, result)
+  claim @tree.processes.follows((old @tree).processes)
 
   ended = @tree.end(slot)
   for task in ended { @inboxes[processes.last_slot(task)] = Deque() }
@@ -292,4 +344,42 @@ spec fn Machine.named(self, viewer: Task, pid: Int) -> Task? {
 // Whether the task is running, and every namespace that it's in has a number that names no process.
 spec fn Machine.can_spawn(self, task: Task) -> Bool {
   @is_running(task) and every level in @levels(task) { not @tree.is_full(level) }
+}
+
+spec fn Machine.number_at(self, task: Task, depth: Int) -> Int {
+  @tree.processes.number_at(processes.last_slot(task), depth)
+}
+
+// Whether the task is number 1 in its own namespace.
+spec fn Machine.is_first(self, task: Task) -> Bool {
+  @is_running(task) and @number_at(task, @levels(task).size - 1) == first_pid
+}
+
+spec fn Machine.has_ended(self, task: Task) -> Bool {
+  @tree.processes.has_started(task) and not @is_running(task)
+}
+
+// Whether a task is as it was: running or not, and with the same namespaces, numbers and settings.
+spec fn Machine.keeps(self, before: Machine<Body>, task: Task) -> Bool {
+  @is_running(task) == before.is_running(task)
+    and (not @is_running(task) or @tree.keeps(before.tree, processes.last_slot(task)))
+}
+
+// Whether a task that has never run before is running, and every other is as it was.
+spec fn Machine.added(self, before: Machine<Body>, task: Task) -> Bool {
+  @is_running(task)
+    and not before.tree.processes.has_started(task)
+    and every other: Task { other == task or @keeps(before, other) }
+}
+
+// Whether a task has ended, with all that it could see if it was a first process, and every other
+// is as it was. The list has each task that ended once, starting with this one.
+spec fn Machine.ended(self, before: Machine<Body>, task: Task, listed: [Task]) -> Bool {
+  listed.first() == task and listed.all_distinct(other => other) and every other: Task {
+    if other == task or before.is_first(task) and before.can_see(task, other) {
+      listed.has(other) and not @is_running(other)
+    } else {
+      not listed.has(other) and @keeps(before, other)
+    }
+  }
 }

@@ -27,3 +27,39 @@ pub proof fn a_number_translates_outward(
 pub proof fn a_number_means_one_process(machine: Machine<Int>, a: Task, b: Task, viewer: Task) {
   claim if machine.pid_of(a, viewer) is some(pid) and machine.pid_of(b, viewer) == pid { a == b }
 }
+
+// Two teams that are started side by side can't name each other, or the task that started them.
+pub fn start_two_teams(edit machine: Machine<Int>, admin: Task) -> (Task, Task) {
+  claim if succeeds {
+    (red, blue) = result
+    machine.pid_of(red, viewer: blue) is none
+      and machine.pid_of(blue, viewer: red) is none
+      and machine.pid_of(admin, viewer: red) is none
+      and machine.pid_of(red, viewer: admin) is not none
+  }
+
+  red = machine.spawn_namespace(admin)
+  (red, machine.spawn_namespace(admin))
+}
+
+// When a first process exits, all that it could name ends. The other tasks keep their numbers for
+// each other.
+pub fn end_a_team(edit machine: Machine<Int>, first: Task) {
+  proved require machine.pid_of(first, viewer: first) == 1
+
+  claim succeeds
+  claim every task: Task {
+    was_inside = (old machine).pid_of(task, viewer: first) is not none
+    machine.is_running(task) == ((old machine).is_running(task) and not was_inside)
+  }
+
+  claim every task: Task {
+    every viewer: Task {
+      if machine.is_running(task) and machine.is_running(viewer) {
+        machine.pid_of(task, viewer) == (old machine).pid_of(task, viewer)
+      }
+    }
+  }
+
+  machine.exit(first)
+}
