@@ -76,6 +76,13 @@ pub type Machine<Body: Owned> {
   inboxes: List<Deque<Envelope<Body>>>,
 }
   claim @tree.is_valid()
+  // No other call changes a running task's namespaces, numbers, host name or clock.
+  claim every pub method except [enter, set_host_name] {
+    every task: Task {
+      if (old self).is_running(task) and @is_running(task) { @keeps(old self, task) }
+    }
+  }
+  claim every pub method except [set_time] { @time == old @time }
   // A task that has ended never runs again, whatever takes its slot or its numbers.
   claim every pub method {
     every task: Task {
@@ -88,6 +95,8 @@ pub type Machine<Body: Owned> {
 pub fn Machine.new(host_name: Str = "localhost", max_pid: Pid = default_max_pid) -> Machine<Body> {
   claim every task: Task { result.is_running(task) == (task == result.root) }
   claim result.levels(result.root).size == 1
+  claim result.name_of(result.root) == host_name.bytes and result.limit_of(result.root) == max_pid
+  claim result.offset_of(result.root) == 0 and result.time == Moment.epoch()
 
   new_tree = Tree.new(host_name, max_pid)
   Machine {
@@ -104,6 +113,7 @@ pub fn Machine.spawn(edit self, parent: Task) -> Task fails Problem {
   claim succeeds == (old self).can_spawn(parent)
   claim if succeeds { @added(old self, result) }
   claim if succeeds { @levels(result) == @levels(parent) and not @is_first(result) }
+  claim if succeeds { @settings(result) == @settings(parent) }
 
   slot = @running(parent)
   @check_room(slot, 0)
@@ -114,7 +124,9 @@ pub fn Machine.spawn(edit self, parent: Task) -> Task fails Problem {
 pub fn Machine.spawn_namespace(edit self, parent: Task, options: Options = Options {}) -> Task
     fails Problem {
   claim if fails { identical(self, old self) }
-  claim if options.clock_offset == 0s { succeeds == (old self).can_spawn(parent) }
+  claim succeeds
+    == ((old self).can_spawn(parent)
+      and ((old self).offset_of(parent) + options.clock_offset.micros()).abs() <= 1 << 58)
   claim if succeeds { @added(old self, result) and @is_first(result) }
   claim if succeeds {
     @levels(result).size == @levels(parent).size + 1
@@ -123,6 +135,13 @@ pub fn Machine.spawn_namespace(edit self, parent: Task, options: Options = Optio
 
   claim if succeeds {
     every task: Task { @can_see(result, task) == (task == result) }
+  }
+
+  claim if succeeds {
+    @offset_of(result) == @offset_of(parent) + options.clock_offset.micros()
+      and @name_of(result)
+        == (if options.host_name is some(name) { name.bytes } else { @name_of(parent) })
+      and @limit_of(result) == options.max_pid
   }
 
   slot = @running(parent)
@@ -140,7 +159,9 @@ pub fn Machine.spawn_namespace(edit self, parent: Task, options: Options = Optio
 pub fn Machine.enter(edit self, task: Task, pid: Int) fails Problem {
   claim if fails { identical(self, old self) }
   claim if succeeds {
-    (old self).named(task, pid) is some(guide) and @levels(task) == (old self).levels(guide)
+    (old self).named(task, pid) is some(guide)
+      and @levels(task) == (old self).levels(guide)
+      and @settings(task) == (old self).settings(guide)
   }
 
   claim if succeeds { (old self).levels(task).is_prefix_of(@levels(task)) }
@@ -254,30 +275,62 @@ pub fn Machine.members(self, viewer: Task) -> List<Pid> fails Problem {
 }
 
 pub fn Machine.host_name(self, viewer: Task) -> Str fails Problem {
+  claim succeeds == @is_running(viewer)
+  claim if succeeds {
+    @settings(viewer) is some(settings) and result == settings.host_name
+  }
+
   @tree.host_name(@running(viewer))
 }
 
 // Renames the task's own namespace. Those around it and inside it keep their names.
 pub fn Machine.set_host_name(edit self, task: Task, name: Str) fails Problem {
   claim if fails { identical(self, old self) }
+  claim succeeds == (old self).is_running(task)
+  claim if succeeds {
+    every other: Task {
+      if (old self).can_see(task, other) and (old self).can_see(other, task) {
+        @name_of(other) == name.bytes and @offset_of(other) == (old self).offset_of(other)
+      } else {
+        @keeps(old self, other) and @settings(other) == (old self).settings(other)
+      }
+    }
+  }
 
-  @tree.rename(@running(task), name)
+  claim every other: Task { @levels(other) == (old self).levels(other) }
+  claim identical(@tree.processes, old @tree.processes)
+
+  slot = @running(task)
+  proof @tree.only_neighbors_see_each_other(slot)
+  @tree.rename(slot, name)
 }
 
 // Sets the root namespace's clock. All the others move with it.
 pub fn Machine.set_time(edit self, time: Moment) fails Problem {
   claim if fails { identical(self, old self) }
+  claim succeeds == (time.micros().abs() <= 1 << 58)
+  claim if succeeds { @time == time }
 
   @time = MachineTime.of(time) else fail Problem.time_out_of_range
 }
 
 // Returns the time on the viewer's clock.
 pub fn Machine.now(self, viewer: Task) -> Moment fails Problem {
+  claim succeeds == @is_running(viewer)
+  claim if succeeds { result.micros() == @time.micros() + @offset_of(viewer) }
+
   clocks.reading(@time, @tree.offset(@running(viewer)))
 }
 
 // Turns a time on one task's clock, such as a deadline, into the same instant on another's.
 pub fn Machine.translate_time(self, time: Moment, from: Task, to: Task) -> Moment fails Problem {
+  spec exact = time.micros() - @offset_of(from) + @offset_of(to)
+
+  claim if succeeds { result.micros() == exact }
+  claim if fails {
+    not @is_running(from) or not @is_running(to) or exact.abs() > 1 << 59
+  }
+
   clocks.translate(time, @tree.offset(@running(from)), @tree.offset(@running(to)))
     else fail Problem.time_out_of_range
 }
@@ -353,6 +406,24 @@ spec fn Machine.number_at(self, task: Task, depth: Int) -> Int {
 // Whether the task is number 1 in its own namespace.
 spec fn Machine.is_first(self, task: Task) -> Bool {
   @is_running(task) and @number_at(task, @levels(task).size - 1) == first_pid
+}
+
+// The settings of the task's own namespace.
+spec fn Machine.settings(self, task: Task) -> tree.Settings? {
+  if @slot_of(task) is some(slot) { @tree.settings(slot) } else { none }
+}
+
+spec fn Machine.name_of(self, task: Task) -> [u8] {
+  if @settings(task) is some(settings) { settings.host_name.bytes } else { [] }
+}
+
+// How many microseconds the task's clock is ahead of the root's.
+spec fn Machine.offset_of(self, task: Task) -> Int {
+  if @settings(task) is some(settings) { settings.offset.micros() } else { 0 }
+}
+
+spec fn Machine.limit_of(self, task: Task) -> Int {
+  if @settings(task) is some(settings) { settings.max_pid } else { 0 }
 }
 
 spec fn Machine.has_ended(self, task: Task) -> Bool {

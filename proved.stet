@@ -63,3 +63,22 @@ pub fn end_a_team(edit machine: Machine<Int>, first: Task) {
 
   machine.exit(first)
 }
+
+// A translated time is the same instant: it's as far from now on one clock as it was on the other.
+pub proof fn a_deadline_is_as_far_off(machine: Machine<Int>, time: Moment, from: Task, to: Task) {
+  claim if machine.translate_time(time, from, to) returns theirs {
+    theirs.micros() - machine.now(to).micros() == time.micros() - machine.now(from).micros()
+  }
+}
+
+// A new name is only seen by tasks that share the namespace, and so can name each other.
+pub fn rename_a_team(edit machine: Machine<Int>, member: Task, name: Str, other: Task) {
+  spec is_seen = (old machine).pid_of(other, viewer: member) is not none
+  spec sees_back = (old machine).pid_of(member, viewer: other) is not none
+
+  claim if succeeds and (old machine).host_name(other) returns was {
+    machine.host_name(other) == if is_seen and sees_back { name } else { was }
+  }
+
+  machine.set_host_name(member, name)
+}

@@ -105,7 +105,11 @@ pub fn Tree.is_first(self, slot: Slot) -> Bool {
   @processes.number(slot, @depth(slot)) == first_pid
 }
 
-pub fn Tree.host_name(self, slot: Slot) -> Str { @home(slot).host_name }
+pub fn Tree.host_name(self, slot: Slot) -> Str {
+  claim @settings(slot) is some(settings) and result == settings.host_name
+
+  @home(slot).host_name
+}
 
 pub fn Tree.offset(self, slot: Slot) -> Offset {
   claim @settings(slot) is some(settings) and result == settings.offset
@@ -140,6 +144,7 @@ pub fn Tree.spawn(edit self, parent: Slot) -> Slot {
 
   claim @is_valid() and @added(old self, result)
   claim @levels(result) == (old self).levels(parent) and not @is_first_process(result)
+  claim @settings(result) == (old self).settings(parent)
 
   @start_process(@processes.namespace(parent))
 }
@@ -178,7 +183,7 @@ pub fn Tree.enter(edit self, slot: Slot, guide: Slot) {
     and @keeps_others(old self, slot)
     and @processes.size() == (old @processes).size()
   claim @processes.occupant(slot) == (old @processes).occupant(slot)
-  claim @levels(slot) == (old self).levels(guide)
+  claim @levels(slot) == (old self).levels(guide) and @settings(slot) == (old self).settings(guide)
   claim every depth in 0..(old self).levels(slot).size {
     @processes.number_at(slot, depth) == (old @processes).number_at(slot, depth)
   }

@@ -359,3 +359,25 @@ proof fn Tree.is_valid_after_end(self, before: Tree, slot: Slot) {
     if @has(id) { @has_first(id) }
   }
 }
+
+// Two processes see each other exactly when they're in the same namespace.
+pub proof fn Tree.only_neighbors_see_each_other(self, slot: Slot) {
+  require @is_valid(), @processes.is_running(slot)
+
+  claim every other: Slot {
+    if @processes.is_running(other) {
+      (@sees(slot, other) and @sees(other, slot))
+        == (@processes.home_of(other) == @processes.home_of(slot))
+    }
+  }
+
+  @know_view(slot)
+  prove every other: Slot {
+    if @processes.is_running(other) {
+      (@sees(slot, other) and @sees(other, slot))
+        == (@processes.home_of(other) == @processes.home_of(slot))
+    }
+  } by {
+    if @processes.is_running(other) { @know_view(other) }
+  }
+}
