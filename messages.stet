@@ -37,6 +37,10 @@ type Envelope<Body: Owned> {
 // Queues a message for the process that the sender knows by this number.
 pub fn Machine.send(edit self, sender: Task, pid: Int, take body: Body) fails Problem {
   claim if fails { identical(self, old self) }
+  claim succeeds == ((old self).named(sender, pid) is not none)
+  claim if succeeds {
+    (old self).named(sender, pid) is some(to) and @delivered(old self, sender, to, body)
+  }
 
   from = @running(sender)
   @deliver(from, @named_by(from, pid), body)
@@ -45,6 +49,8 @@ pub fn Machine.send(edit self, sender: Task, pid: Int, take body: Body) fails Pr
 // Answers a message that the task has received, even one that came from outside its namespace.
 pub fn Machine.reply(edit self, task: Task, address: ReturnAddress, take body: Body) fails Problem {
   claim if fails { identical(self, old self) }
+  claim succeeds == (task == address.receiver and @is_running(task) and @is_running(address.sender))
+  claim if succeeds { @delivered(old self, task, address.sender, body) }
 
   from = @running(task)
 
@@ -57,7 +63,23 @@ pub fn Machine.reply(edit self, task: Task, address: ReturnAddress, take body: B
 
 // Takes the task's oldest message, or returns none if it has none.
 pub fn Machine.receive(edit self, task: Task) -> Message<Body>? fails Problem {
+  spec waiting = (old self).mail(task)
+
   claim if fails { identical(self, old self) }
+  claim succeeds == @is_running(task)
+  claim every other: Task {
+    other == task or identical(@mail(other), (old self).mail(other))
+  }
+
+  claim if succeeds {
+    if result is some(message) {
+      waiting.size > 0
+        and identical(@mail(task), waiting[1..])
+        and @shows(message, waiting[0], task)
+    } else {
+      waiting.is_empty() and @mail(task).is_empty()
+    }
+  }
 
   slot = @running(task)
   envelope = try @inboxes[slot].pop_front()
@@ -66,6 +88,21 @@ pub fn Machine.receive(edit self, task: Task) -> Message<Body>? fails Problem {
     sent_at: clocks.reading(envelope.sent_at, @tree.offset(slot)),
     return_address: ReturnAddress { sender: envelope.sender, receiver: task },
     body: take envelope.body,
+  }
+}
+
+// A new process has either a slot whose inbox was emptied, or the one after the last.
+fn add_inbox<Body: Owned>(edit inboxes: List<Deque<Envelope<Body>>>, slot: Slot) {
+  if slot == inboxes.size { inboxes.push(Deque()) }
+}
+
+fn empty_inboxes<Body: Owned>(edit inboxes: List<Deque<Envelope<Body>>>, tasks: [Task]) {
+  claim are_emptied(inboxes, old inboxes, tasks)
+
+  for at, task in tasks {
+    invariant are_emptied(inboxes, old inboxes, tasks[..at])
+
+    inboxes[processes.last_slot(task)] = Deque()
   }
 }
 
@@ -94,4 +131,65 @@ fn Machine.identify_sender(self, envelope: Envelope<Body>, receiver: Slot) -> Se
   // A task only moves inward, so a change of depth shows that the number is from another view.
   if @tree.depth(receiver) != envelope.receiver_depth { return :outside }
   if envelope.sender_pid is some(pid) { :ended(pid) } else { :outside }
+}
+
+// The claims are written in terms of these definitions, which are never compiled.
+
+// A task's waiting messages, oldest first.
+spec fn Machine.mail(self, task: Task) -> [Envelope<Body>] {
+  slot = @slot_of(task) else return []
+  inbox = @inboxes.get(slot) else return []
+  inbox.items()
+}
+
+// Whether one task has one more message, which is stamped with its sender, and no other has any.
+spec fn Machine.delivered(self, before: Machine<Body>, from: Task, to: Task, body: Body) -> Bool {
+  mail = @mail(to)
+  (every other: Task { other == to or identical(@mail(other), before.mail(other)) })
+    and mail.last() is some(envelope)
+    and identical(mail[..mail.size - 1], before.mail(to))
+    and identical(envelope.body, body)
+    and envelope.sender == from
+    and envelope.sender_pid
+      == (if @can_see(to, from) { Pid.of(@number_at(from, @levels(to).size - 1)) } else { none })
+    and envelope.receiver_depth == @levels(to).size - 1
+    and envelope.sent_at == @time
+}
+
+// Whether a message is this envelope, in the receiver's numbers and on its clock.
+spec fn Machine.shows(
+  self,
+  message: Message<Body>,
+  envelope: Envelope<Body>,
+  receiver: Task,
+) -> Bool {
+  identical(message.body, envelope.body)
+    and message.sent_at.micros() == envelope.sent_at.micros() + @offset_of(receiver)
+    and message.return_address.sender == envelope.sender
+    and message.return_address.receiver == receiver
+    and match message.sender {
+      :process(pid) => @named(receiver, pid) == envelope.sender
+      :ended(pid) => not @is_running(envelope.sender)
+        and envelope.sender_pid == pid
+        and envelope.receiver_depth == @levels(receiver).size - 1
+      :outside => not @can_see(receiver, envelope.sender)
+        and (@is_running(envelope.sender)
+          or envelope.sender_pid is none
+          or envelope.receiver_depth != @levels(receiver).size - 1)
+    }
+}
+
+// Whether these tasks' inboxes are empty, and the others are as they were.
+spec fn are_emptied<Body: Owned>(
+  inboxes: [Deque<Envelope<Body>>],
+  before: [Deque<Envelope<Body>>],
+  tasks: [Task],
+) -> Bool {
+  inboxes.size == before.size and every slot, inbox in inboxes {
+    if any task in tasks { processes.last_slot(task) == slot } {
+      inbox.items().is_empty()
+    } else {
+      identical(inbox, before[slot])
+    }
+  }
 }

@@ -12,7 +12,7 @@ part messages
 import ./src/clocks { MachineTime }
 import ./src/numbers
 import ./src/processes { NamespaceId, Slot }
-import ./src/tree { Tree }
+import ./tree { Tree }
 
 // A process's number in one namespace, from 1 to 2^31 - 1.
 pub type Pid = numbers.Pid
@@ -76,10 +76,20 @@ pub type Machine<Body: Owned> {
   inboxes: List<Deque<Envelope<Body>>>,
 }
   claim @tree.is_valid()
+  // A free slot has no mail for the next process to find.
+  claim @inboxes.size == @tree.processes.size()
+  claim every slot: Slot {
+    slot >= @inboxes.size or @tree.processes.is_running(slot) or @inboxes[slot].items().is_empty()
+  }
   // No other call changes a running task's namespaces, numbers, host name or clock.
   claim every pub method except [enter, set_host_name] {
     every task: Task {
       if (old self).is_running(task) and @is_running(task) { @keeps(old self, task) }
+    }
+  }
+  claim every pub method except [send, reply, receive] {
+    every task: Task {
+      if @is_running(task) { identical(@mail(task), (old self).mail(task)) }
     }
   }
   claim every pub method except [set_time] { @time == old @time }
@@ -117,7 +127,9 @@ pub fn Machine.spawn(edit self, parent: Task) -> Task fails Problem {
 
   slot = @running(parent)
   @check_room(slot, 0)
-  @admit(@tree.spawn(slot))
+  child = @tree.spawn(slot)
+  add_inbox(edit @inboxes, child)
+  @tree.processes.task_in(child)
 }
 
 // Creates a namespace inside the parent's, and returns its first process.
@@ -150,7 +162,9 @@ pub fn Machine.spawn_namespace(edit self, parent: Task, options: Options = Optio
 
   // The new namespace always has room for its first process.
   @check_room(slot, 0)
-  @admit(@tree.spawn_namespace(slot, options.max_pid, options.host_name, offset))
+  first = @tree.spawn_namespace(slot, options.max_pid, options.host_name, offset)
+  add_inbox(edit @inboxes, first)
+  @tree.processes.task_in(first)
 }
 
 // Moves a task into the namespace of the process that it knows by this number. It keeps the numbers
@@ -358,20 +372,17 @@ fn Machine.check_room(self, slot: Slot, from_depth: Size) fails Problem {
   if @tree.full_level(slot, from_depth) is some(depth) { fail Problem.out_of_numbers(depth) }
 }
 
-// Gives a new process an inbox, and returns its handle.
-fn Machine.admit(edit self, slot: Slot) -> Task {
-  if slot == @inboxes.size { @inboxes.push(Deque()) }
-  @tree.processes.task_in(slot)
-}
-
 fn Machine.end(edit self, slot: Slot) -> List<Task> {
   proved require @tree.processes.is_running(slot)
 
   claim (old @tree).processes.occupant(slot) is some(task) and @ended(old self, task, result)
   claim @tree.processes.follows((old @tree).processes)
+  claim every task: Task {
+    if @is_running(task) { identical(@mail(task), (old self).mail(task)) }
+  }
 
   ended = @tree.end(slot)
-  for task in ended { @inboxes[processes.last_slot(task)] = Deque() }
+  empty_inboxes(edit @inboxes, ended)
   ended
 }
 

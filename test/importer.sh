@@ -56,7 +56,10 @@ test "a problem can be matched, compared and shown" {
 }
 STET
 stet test
-stet prove
+
+# An importer mustn't be left to prove the package's own claims.
+stet prove > report 2>&1 || { cat report; exit 1; }
+if grep '^Proved' report; then exit 1; fi
 
 # Each of these would let a program get around a rule, so the compiler has to refuse it.
 expect_private() {

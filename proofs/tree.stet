@@ -37,23 +37,50 @@ spec fn Tree.awaits_numbers(self, slot: Slot, from: Int) -> Bool {
     }
 }
 
-// Whether all that has changed is that a process got a free number at each of these depths.
-spec fn Tree.gave_numbers(self, before: Tree, slot: Slot, from: Int, to: Int) -> Bool {
-  home = before.processes.home_of(slot)
+// Whether all that has changed is that a process got a free number in one namespace.
+spec fn Tree.gave_number(self, before: Tree, slot: Slot, depth: Size, level: NamespaceId) -> Bool {
+  pid = @processes.number_at(slot, depth)
+  @renumbered_only(before, slot)
+    and (every other: Size {
+      other == depth or @processes.number_at(slot, other) == before.processes.number_at(slot, other)
+    })
+    and before.may_give(level, pid)
+    and (every id: NamespaceId { id == level or not before.is_new(id) or @is_new(id) })
+    and every id: NamespaceId {
+      every other: Pid {
+        @holder(id, other)
+          == if id == level and other == pid { some(slot) } else { before.holder(id, other) }
+      }
+    }
+}
+
+spec fn Tree.renumbered_only(self, before: Tree, slot: Slot) -> Bool {
   @has_same_namespaces(before)
     and @processes.changed_only(before.processes, slot)
     and @processes.size() == before.processes.size()
     and @processes.occupant(slot) == before.processes.occupant(slot)
-    and @processes.home_of(slot) == home
+    and @processes.home_of(slot) == before.processes.home_of(slot)
+}
+
+// Whether a namespace could hand out this number next.
+spec fn Tree.may_give(self, id: NamespaceId, pid: Int) -> Bool {
+  1 <= pid <= numbers.largest_pid
+    and @holder(id, pid) is none
+    and (not @is_new(id) or pid == first_pid)
+}
+
+// Whether all that has changed is that a process got a free number at each of these depths.
+spec fn Tree.gave_numbers(self, before: Tree, slot: Slot, from: Int, to: Int) -> Bool {
+  home = before.processes.home_of(slot)
+  @renumbered_only(before, slot)
     and (every depth: Size {
       depth >= from or @processes.number_at(slot, depth) == before.processes.number_at(slot, depth)
     })
     and (every depth, level in before.path_of(home) {
-      if from <= depth < to {
-        1 <= @processes.number_at(slot, depth) <= numbers.largest_pid
-          and before.holder(level, @processes.number_at(slot, depth)) is none
-          and (not before.is_new(level) or @processes.number_at(slot, depth) == first_pid)
-      }
+      if from <= depth < to { before.may_give(level, @processes.number_at(slot, depth)) }
+    })
+    and (every id: NamespaceId {
+      before.depth_of(id) < to or not before.is_new(id) or @is_new(id)
     })
     and every id: NamespaceId {
       every pid: Pid {
@@ -129,6 +156,44 @@ proof fn Tree.ignores_processes(self, before: Tree) {
   claim every id: NamespaceId {
     every pid: Pid { @holder(id, pid) == before.holder(id, pid) }
   }
+}
+
+proof fn Tree.gave_one_more(
+  self,
+  earlier: Tree,
+  before: Tree,
+  slot: Slot,
+  from: Size,
+  depth: Size,
+) {
+  require before.is_nested(), from <= depth < before.levels(slot).size
+  require earlier.gave_numbers(before, slot, from, depth)
+  require @gave_number(earlier, slot, depth, before.levels(slot)[depth])
+
+  claim @gave_numbers(before, slot, from, depth + 1)
+
+  level = before.levels(slot)[depth]
+
+  // These two steps keep the search short.
+  prove before.depth_of(level) == depth by { before.know_path(before.processes.home_of(slot)) }
+  prove before.may_give(level, @processes.number_at(slot, depth))
+}
+
+// A new namespace's path extends that of one which is already there, so no other path changes.
+proof fn Tree.stays_nested_after_adding(
+  self,
+  before: Tree,
+  outer: NamespaceId,
+  added: NamespaceId,
+) {
+  require before.is_nested(), before.has(outer), not before.has(added), @has_right_spares()
+  require @path_of(added) == before.path_of(outer) + [added]
+  require every id: NamespaceId { id == added or @path_of(id) == before.path_of(id) }
+
+  claim @is_nested()
+
+  prove every id: NamespaceId { not before.path_of(id).has(added) } by { before.know_path(id) }
+  prove every depth, level in @path_of(added) { @path_of(level) == @path_of(added)[..=depth] }
 }
 
 proof fn Tree.is_valid_once_numbered(self, before: Tree, slot: Slot, from: Size) {
@@ -361,7 +426,7 @@ proof fn Tree.is_valid_after_end(self, before: Tree, slot: Slot) {
 }
 
 // Two processes see each other exactly when they're in the same namespace.
-pub proof fn Tree.only_neighbors_see_each_other(self, slot: Slot) {
+internal proof fn Tree.only_neighbors_see_each_other(self, slot: Slot) {
   require @is_valid(), @processes.is_running(slot)
 
   claim every other: Slot {

@@ -1,19 +1,22 @@
 // The nested namespaces, and the processes in them.
 //
 // A slot that's passed in has to hold a running process. It also stands for that process's own
-// namespace, so no other module deals in namespace ids.
+// namespace, so no other module's code deals in namespace ids.
+//
+// Its names are internal and not pub, since a proved require on a pub function would have every
+// project that imports the package prove all of this again.
 
 part proofs/tree
 
-import ./clocks { Offset }
-import ./numbers { NumberTable, Pid }
-import ./processes { NamespaceId, ProcessTable, Slot, Task }
+import ./src/clocks { Offset }
+import ./src/numbers { NumberTable, Pid }
+import ./src/processes { NamespaceId, ProcessTable, Slot, Task }
 
 // The number that a namespace's first process has there.
-pub const first_pid = 1
+internal const first_pid = 1
 
 // Where a new tree has its only process.
-pub const root_slot: Slot = 0
+internal const root_slot: Slot = 0
 
 type Namespace {
   // The namespaces that enclose this one, from the root down, and then this one. Indexing it by
@@ -27,13 +30,13 @@ type Namespace {
 }
   claim @path.size > 0
 
-pub type Tree {
-  pub readonly processes: ProcessTable,
+internal type Tree {
+  internal readonly processes: ProcessTable,
   namespaces: List<Namespace?>,
   spare_namespaces: List<NamespaceId> = [],
 }
 
-pub fn Tree.new(host_name: Str, max_pid: Pid) -> Tree {
+internal fn Tree.new(host_name: Str, max_pid: Pid) -> Tree {
   claim result.is_valid() and result.processes.size() == 1
   claim every slot: Slot { result.processes.is_running(slot) == (slot == root_slot) }
   claim result.levels(root_slot).size == 1
@@ -49,7 +52,7 @@ pub fn Tree.new(host_name: Str, max_pid: Pid) -> Tree {
 }
 
 // Returns the process that the viewer knows by this number.
-pub fn Tree.owner(self, viewer: Slot, pid: Int) -> Slot? {
+internal fn Tree.owner(self, viewer: Slot, pid: Int) -> Slot? {
   proved require @is_valid() and @processes.is_running(viewer)
 
   claim result == @holder(@processes.home_of(viewer), pid)
@@ -64,7 +67,7 @@ pub fn Tree.owner(self, viewer: Slot, pid: Int) -> Slot? {
 }
 
 // Returns the number that the viewer knows a process by.
-pub fn Tree.number_in(self, viewer: Slot, slot: Slot) -> Pid? {
+internal fn Tree.number_in(self, viewer: Slot, slot: Slot) -> Pid? {
   proved require @is_valid() and @processes.is_running(viewer) and @processes.is_running(slot)
 
   claim (result is not none) == @sees(viewer, slot)
@@ -80,38 +83,38 @@ pub fn Tree.number_in(self, viewer: Slot, slot: Slot) -> Pid? {
 }
 
 // Returns a process's number in each namespace, from the root down to its own.
-pub fn Tree.pids(self, slot: Slot) -> List<Pid> {
+internal fn Tree.pids(self, slot: Slot) -> List<Pid> {
   claim result.size == @levels(slot).size
   claim every depth, pid in result { pid == @processes.number_at(slot, depth) }
 
   List.filled_by(@home(slot).path.size, depth => @processes.number(slot, depth))
 }
 
-pub fn Tree.members(self, viewer: Slot) -> List<Pid> {
+internal fn Tree.members(self, viewer: Slot) -> List<Pid> {
   claim @lists_members(viewer, result)
 
   @home(viewer).numbers.in_use()
 }
 
-pub fn Tree.depth(self, slot: Slot) -> Size {
+internal fn Tree.depth(self, slot: Slot) -> Size {
   claim result == @levels(slot).size - 1
 
   @home(slot).path.size - 1
 }
 
-pub fn Tree.is_first(self, slot: Slot) -> Bool {
+internal fn Tree.is_first(self, slot: Slot) -> Bool {
   claim result == @is_first_process(slot)
 
   @processes.number(slot, @depth(slot)) == first_pid
 }
 
-pub fn Tree.host_name(self, slot: Slot) -> Str {
+internal fn Tree.host_name(self, slot: Slot) -> Str {
   claim @settings(slot) is some(settings) and result == settings.host_name
 
   @home(slot).host_name
 }
 
-pub fn Tree.offset(self, slot: Slot) -> Offset {
+internal fn Tree.offset(self, slot: Slot) -> Offset {
   claim @settings(slot) is some(settings) and result == settings.offset
 
   @home(slot).offset
@@ -119,7 +122,7 @@ pub fn Tree.offset(self, slot: Slot) -> Offset {
 
 // Returns the depth of the outermost namespace around a process, from a depth down, that has no
 // free number.
-pub fn Tree.full_level(self, slot: Slot, from_depth: Size) -> Size? {
+internal fn Tree.full_level(self, slot: Slot, from_depth: Size) -> Size? {
   claim if result is some(depth) {
     from_depth <= depth < @levels(slot).size and @is_full(@levels(slot)[depth])
   }
@@ -139,7 +142,7 @@ pub fn Tree.full_level(self, slot: Slot, from_depth: Size) -> Size? {
 }
 
 // Starts a process in the parent's namespace. No level around the parent may be full.
-pub fn Tree.spawn(edit self, parent: Slot) -> Slot {
+internal fn Tree.spawn(edit self, parent: Slot) -> Slot {
   proved require @is_valid() and @processes.is_running(parent)
 
   claim @is_valid() and @added(old self, result)
@@ -150,7 +153,7 @@ pub fn Tree.spawn(edit self, parent: Slot) -> Slot {
 }
 
 // Starts the first process of a new namespace. No level around the parent may be full.
-pub fn Tree.spawn_namespace(
+internal fn Tree.spawn_namespace(
   edit self,
   parent: Slot,
   max_pid: Pid,
@@ -175,7 +178,7 @@ pub fn Tree.spawn_namespace(
 }
 
 // Moves a process into the namespace of one that's further in. No level that it passes may be full.
-pub fn Tree.enter(edit self, slot: Slot, guide: Slot) {
+internal fn Tree.enter(edit self, slot: Slot, guide: Slot) {
   proved require @is_valid() and @processes.is_running(slot) and @processes.is_running(guide)
   proved require @sees(slot, guide) and not @is_first_process(slot)
 
@@ -198,7 +201,7 @@ pub fn Tree.enter(edit self, slot: Slot, guide: Slot) {
 }
 
 // Ends a process, with everything in its namespace if it's the first, and returns all that ended.
-pub fn Tree.end(edit self, slot: Slot) -> List<Task> {
+internal fn Tree.end(edit self, slot: Slot) -> List<Task> {
   proved require @is_valid() and @processes.is_running(slot)
 
   claim @is_valid() and @ended(old self, slot) and (old self).lists_ended(slot, result)
@@ -215,7 +218,7 @@ pub fn Tree.end(edit self, slot: Slot) -> List<Task> {
   [task]
 }
 
-pub fn Tree.rename(edit self, slot: Slot, name: Str) {
+internal fn Tree.rename(edit self, slot: Slot, name: Str) {
   proved require @is_valid() and @processes.is_running(slot)
 
   claim @is_valid() and identical(@processes, old @processes)
@@ -270,43 +273,19 @@ fn Tree.reserve_numbers(edit self, slot: Slot, from_depth: Size) {
   claim @is_valid() and @gave_numbers(old self, slot, from_depth, (old self).levels(slot).size)
 
   home = @processes.namespace(slot)
-  proof @know_path(home)
   for depth in from_depth..@namespace(home).path.size {
     invariant @gave_numbers(old self, slot, from_depth, depth)
-    invariant every id: NamespaceId {
-      if (old self).depth_of(id) >= depth { @is_new(id) == (old self).is_new(id) }
-    }
 
+    spec earlier = self
     @reserve_number(slot, depth, @namespace(home).path[depth])
+    proof @gave_one_more(earlier, old self, slot, from_depth, depth)
   }
 
   proof @is_valid_once_numbered(old self, slot, from_depth)
 }
 
 fn Tree.reserve_number(edit self, slot: Slot, depth: Size, level: NamespaceId) {
-  claim @has_same_namespaces(old self)
-  claim @processes.changed_only(old @processes, slot)
-    and @processes.size() == (old @processes).size()
-  claim @processes.occupant(slot) == (old @processes).occupant(slot)
-    and @processes.home_of(slot) == (old @processes).home_of(slot)
-  claim every other: Size {
-    other == depth or @processes.number_at(slot, other) == (old @processes).number_at(slot, other)
-  }
-
-  claim 1 <= @processes.number_at(slot, depth) <= numbers.largest_pid
-    and (old self).holder(level, @processes.number_at(slot, depth)) is none
-  claim if (old self).is_new(level) { @processes.number_at(slot, depth) == first_pid }
-  claim every id: NamespaceId { id == level or @is_new(id) == (old self).is_new(id) }
-  claim every id: NamespaceId {
-    every other: Pid {
-      @holder(id, other)
-        == if id == level and other == @processes.number_at(slot, depth) {
-          some(slot)
-        } else {
-          (old self).holder(id, other)
-        }
-    }
-  }
+  claim @gave_number(old self, slot, depth, level)
 
   number = @namespace(level).numbers.reserve(slot)
   @processes.add_number(slot, depth, number)
@@ -346,6 +325,15 @@ fn Tree.add_namespace(
     offset,
   }
 
+  // These steps keep the search short.
+  prove (old self).has_right_spares() and not (old self).has(id)
+  prove every other: NamespaceId {
+    other == id or identical(@entry(other), (old self).entry(other))
+  }
+
+  prove every other: NamespaceId { other == id or @path_of(other) == (old self).path_of(other) }
+  prove @has_right_spares()
+  proof @stays_nested_after_adding(old self, outer, id)
   id
 }
 
@@ -469,7 +457,7 @@ fn Tree.release_number(edit self, level: NamespaceId, pid: Pid) {
 // The claims above are written in terms of these definitions, which are never compiled.
 
 // Every tree that a Machine holds is valid.
-pub spec fn Tree.is_valid(self) -> Bool {
+internal spec fn Tree.is_valid(self) -> Bool {
   opaque
   @is_nested() and @is_numbered() and every id: NamespaceId {
     if @has(id) { @has_first(id) }
@@ -523,33 +511,37 @@ spec fn Tree.has_first(self, id: NamespaceId) -> Bool {
 }
 
 // The namespaces that a process is in, from the root down to its own.
-pub spec fn Tree.levels(self, slot: Slot) -> [NamespaceId] { @path_of(@processes.home_of(slot)) }
+internal spec fn Tree.levels(self, slot: Slot) -> [NamespaceId] {
+  @path_of(@processes.home_of(slot))
+}
 
 // Whether a process is in the viewer's own namespace, or in one that's nested below it.
-pub spec fn Tree.sees(self, viewer: Slot, slot: Slot) -> Bool {
+internal spec fn Tree.sees(self, viewer: Slot, slot: Slot) -> Bool {
   @levels(slot).has(@processes.home_of(viewer))
 }
 
-pub spec fn Tree.is_first_process(self, slot: Slot) -> Bool {
+internal spec fn Tree.is_first_process(self, slot: Slot) -> Bool {
   @processes.number_at(slot, @levels(slot).size - 1) == first_pid
 }
 
-pub spec fn Tree.settings(self, slot: Slot) -> Settings? { @settings_of(@processes.home_of(slot)) }
+internal spec fn Tree.settings(self, slot: Slot) -> Settings? {
+  @settings_of(@processes.home_of(slot))
+}
 
 // Whether a slot has the same task as before, with the same namespaces, numbers and settings.
-pub spec fn Tree.keeps(self, before: Tree, slot: Slot) -> Bool {
+internal spec fn Tree.keeps(self, before: Tree, slot: Slot) -> Bool {
   @processes.keeps(before.processes, slot)
     and (not before.processes.is_running(slot)
       or @keeps_namespace(before, before.processes.home_of(slot)))
 }
 
-pub spec fn Tree.keeps_others(self, before: Tree, slot: Slot) -> Bool {
+internal spec fn Tree.keeps_others(self, before: Tree, slot: Slot) -> Bool {
   @processes.follows(before.processes)
     and every other: Slot { other == slot or @keeps(before, other) }
 }
 
 // Whether a slot that was free has a task that has never run before, and the others are unchanged.
-pub spec fn Tree.added(self, before: Tree, slot: Slot) -> Bool {
+internal spec fn Tree.added(self, before: Tree, slot: Slot) -> Bool {
   @keeps_others(before, slot)
     and not before.processes.is_running(slot)
     and (@processes.occupant(slot) is some(task) and not before.processes.has_started(task))
@@ -558,7 +550,7 @@ pub spec fn Tree.added(self, before: Tree, slot: Slot) -> Bool {
 }
 
 // Whether these are the numbers in use in the viewer's namespace, lowest first.
-pub spec fn Tree.lists_members(self, viewer: Slot, pids: [Pid]) -> Bool {
+internal spec fn Tree.lists_members(self, viewer: Slot, pids: [Pid]) -> Bool {
   (every pid: Pid {
     pids.has(pid) == (@holder(@processes.home_of(viewer), pid) is not none)
   })
@@ -568,12 +560,12 @@ pub spec fn Tree.lists_members(self, viewer: Slot, pids: [Pid]) -> Bool {
 }
 
 // Whether a process is running, and has to end if this one does.
-pub spec fn Tree.ends_with(self, slot: Slot, other: Slot) -> Bool {
+internal spec fn Tree.ends_with(self, slot: Slot, other: Slot) -> Bool {
   @processes.is_running(other) and (other == slot or @is_first_process(slot) and @sees(slot, other))
 }
 
 // Whether the processes that end with this one have ended, and the others are unchanged.
-pub spec fn Tree.ended(self, before: Tree, slot: Slot) -> Bool {
+internal spec fn Tree.ended(self, before: Tree, slot: Slot) -> Bool {
   @processes.follows(before.processes)
     and @processes.size() == before.processes.size()
     and every other: Slot {
@@ -586,7 +578,7 @@ pub spec fn Tree.ended(self, before: Tree, slot: Slot) -> Bool {
 }
 
 // Whether these are the tasks that end with a process, each once, starting with its own.
-pub spec fn Tree.lists_ended(self, slot: Slot, tasks: [Task]) -> Bool {
+internal spec fn Tree.lists_ended(self, slot: Slot, tasks: [Task]) -> Bool {
   tasks.first() == @processes.occupant(slot)
     and tasks.all_distinct(task => task)
     and every task: Task {
@@ -612,15 +604,15 @@ spec fn Tree.encloses(self, outer: NamespaceId, inner: NamespaceId) -> Bool {
 spec fn Tree.entry(self, id: NamespaceId) -> Namespace? { @namespaces.get(id) else none }
 
 // It's empty if there's no such namespace.
-pub spec fn Tree.path_of(self, id: NamespaceId) -> [NamespaceId] {
+internal spec fn Tree.path_of(self, id: NamespaceId) -> [NamespaceId] {
   opaque
   namespace = @entry(id) else return []
   namespace.path
 }
 
-pub spec data Settings { host_name: Text, offset: Offset, max_pid: Pid }
+internal spec data Settings { host_name: Text, offset: Offset, max_pid: Pid }
 
-pub spec fn Tree.settings_of(self, id: NamespaceId) -> Settings? {
+internal spec fn Tree.settings_of(self, id: NamespaceId) -> Settings? {
   opaque
   namespace = @entry(id) else return none
   Settings {
@@ -630,7 +622,7 @@ pub spec fn Tree.settings_of(self, id: NamespaceId) -> Settings? {
   }
 }
 
-pub spec fn Tree.holder(self, id: NamespaceId, pid: Int) -> Slot? {
+internal spec fn Tree.holder(self, id: NamespaceId, pid: Int) -> Slot? {
   opaque
 
   claim if result is not none { @has(id) and 1 <= pid <= numbers.largest_pid }
@@ -641,7 +633,7 @@ pub spec fn Tree.holder(self, id: NamespaceId, pid: Int) -> Slot? {
 
 // Whether each number up to a namespace's limit has a holder. In a valid tree, that's a process
 // which is running inside it.
-pub spec fn Tree.is_full(self, id: NamespaceId) -> Bool {
+internal spec fn Tree.is_full(self, id: NamespaceId) -> Bool {
   opaque
   @settings_of(id) is some(settings)
     and every pid in 1..=settings.max_pid { @holder(id, pid) is not none }
