@@ -172,6 +172,7 @@ pub fn Machine.spawn_namespace(edit self, parent: Task, options: Options = Optio
 // name anything there. Entering its own namespace does nothing.
 pub fn Machine.enter(edit self, task: Task, pid: Int) fails Problem {
   claim if fails { identical(self, old self) }
+  claim succeeds == (old self).can_enter(task, pid)
   claim if succeeds {
     (old self).named(task, pid) is some(guide)
       and @levels(task) == (old self).levels(guide)
@@ -408,6 +409,16 @@ spec fn Machine.named(self, viewer: Task, pid: Int) -> Task? {
 // Whether the task is running, and every namespace that it's in has a number that names no process.
 spec fn Machine.can_spawn(self, task: Task) -> Bool {
   @is_running(task) and every level in @levels(task) { not @tree.is_full(level) }
+}
+
+// Whether the number names a process in the task's own namespace, or else one further in, with a
+// free number at each level that the task would pass. A first process can't move.
+spec fn Machine.can_enter(self, task: Task, pid: Int) -> Bool {
+  guide = @named(task, pid) else return false
+  @levels(guide) == @levels(task)
+    or not @is_first(task) and every depth, level in @levels(guide) {
+      depth < @levels(task).size or not @tree.is_full(level)
+    }
 }
 
 spec fn Machine.number_at(self, task: Task, depth: Int) -> Int {
