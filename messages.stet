@@ -99,11 +99,7 @@ fn add_inbox<Body: Owned>(edit inboxes: List<Deque<Envelope<Body>>>, slot: Slot)
 fn empty_inboxes<Body: Owned>(edit inboxes: List<Deque<Envelope<Body>>>, tasks: [Task]) {
   claim are_emptied(inboxes, old inboxes, tasks)
 
-  for at, task in tasks {
-    invariant are_emptied(inboxes, old inboxes, tasks[..at])
-
-    inboxes[processes.last_slot(task)] = Deque()
-  }
+  for task in tasks { inboxes[processes.last_slot(task)] = Deque() }
 }
 
 fn Machine.deliver(edit self, from: Slot, to: Slot, take body: Body) {

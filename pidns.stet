@@ -188,6 +188,9 @@ pub fn Machine.enter(edit self, task: Task, pid: Int) fails Problem {
 
   slot = @running(task)
   guide = @named_by(slot, pid)
+
+  // Whatever a task can see at its own depth is in its own namespace.
+  proof @tree.sees_only_inward(slot, guide)
   if @tree.depth(guide) == @tree.depth(slot) { return }
   if @tree.is_first(slot) { fail Problem.first_process_cannot_move }
 

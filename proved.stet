@@ -61,7 +61,14 @@ pub fn end_a_team(edit machine: Machine<Int>, first: Task) {
     }
   }
 
-  machine.exit(first)
+  _ended = machine.exit(first)
+
+  // These steps keep the search short.
+  prove every task: Task {
+    _ended.has(task) or machine.is_running(task) == (old machine).is_running(task)
+  }
+
+  prove every task in _ended { (old machine).pid_of(task, viewer: first) is not none }
 }
 
 // A translated time is the same instant: it's as far from now on one clock as it was on the other.

@@ -192,8 +192,6 @@ internal fn Tree.enter(edit self, slot: Slot, guide: Slot) {
   }
 
   first_new_depth = @depth(slot) + 1
-  proof @know_path(@processes.home_of(guide))
-  proof @know_path(@processes.home_of(slot))
   @processes.move(slot, @processes.namespace(guide))
   proof @ignores_processes(old self)
   proof @awaits_numbers_after_move(old self, slot)
@@ -209,7 +207,6 @@ internal fn Tree.end(edit self, slot: Slot) -> List<Task> {
   home = @processes.namespace(slot)
   if @is_first(slot) { return @tear_down(slot) }
 
-  proof @know_path(home)
   @release_numbers([slot], home, @depth(slot) + 1)
   spec released = self
   task = @processes.remove(slot)
@@ -238,8 +235,6 @@ internal fn Tree.rename(edit self, slot: Slot, name: Str) {
   prove every id: NamespaceId {
     every pid: Pid { @holder(id, pid) == (old self).holder(id, pid) }
   }
-
-  prove @is_nested()
 }
 
 fn Tree.namespace(self, id: NamespaceId) -> edit Namespace {
@@ -383,10 +378,7 @@ fn Tree.namespaces_led_by(self, slots: [Slot]) -> List<NamespaceId> {
   claim @lists_led_by(slots, result)
 
   var ids = List<NamespaceId>()
-  for at, slot in slots {
-    invariant @lists_led_by(slots[..at], ids)
-
-    proof @know_first(slot)
+  for slot in slots {
     if @is_first(slot) { ids.push(@processes.namespace(slot)) }
   }
 
@@ -408,7 +400,6 @@ fn Tree.drop_namespaces(edit self, ids: [NamespaceId]) {
   }
 
   for at, id in ids {
-    invariant @namespaces.size == old @namespaces.size
     invariant every other: NamespaceId {
       identical(@entry(other), if ids[..at].has(other) { none } else { (old self).entry(other) })
     }

@@ -175,7 +175,7 @@ proof fn Tree.gave_one_more(
   level = before.levels(slot)[depth]
 
   // These two steps keep the search short.
-  prove before.depth_of(level) == depth by { before.know_path(before.processes.home_of(slot)) }
+  prove before.depth_of(level) == depth
   prove before.may_give(level, @processes.number_at(slot, depth))
 }
 
@@ -191,9 +191,6 @@ proof fn Tree.stays_nested_after_adding(
   require every id: NamespaceId { id == added or @path_of(id) == before.path_of(id) }
 
   claim @is_nested()
-
-  prove every id: NamespaceId { not before.path_of(id).has(added) } by { before.know_path(id) }
-  prove every depth, level in @path_of(added) { @path_of(level) == @path_of(added)[..=depth] }
 }
 
 proof fn Tree.is_valid_once_numbered(self, before: Tree, slot: Slot, from: Size) {
@@ -265,19 +262,6 @@ proof fn Tree.know_number(self, slot: Slot, inner: NamespaceId, depth: Size) {
   }
 
   @know_path(inner)
-  @encloses_is_transitive(level, inner, @processes.home_of(slot))
-}
-
-// A process is only ever number 1 in its own namespace.
-proof fn Tree.know_first(self, slot: Slot) {
-  require @is_valid(), @processes.is_running(slot)
-
-  claim @levels(slot).size > 0
-  claim every id: NamespaceId {
-    (@holder(id, first_pid) == slot) == (@is_first_process(slot) and id == @processes.home_of(slot))
-  }
-
-  @know_path(@processes.home_of(slot))
 }
 
 // A viewer's numbers are held by exactly the processes that it sees, and each holds one.
@@ -304,13 +288,6 @@ proof fn Tree.know_view(self, viewer: Slot) {
         and @processes.number_at(slot, @depth_of(view)) == pid
     }
   }
-
-  @know_path(view)
-  prove every slot: Slot {
-    @sees(viewer, slot) == @encloses(view, @processes.home_of(slot))
-  } by {
-    @know_path(@processes.home_of(slot))
-  }
 }
 
 proof fn Tree.know_members(self, viewer: Slot, pids: [Pid], slots: [Slot]) {
@@ -326,7 +303,6 @@ proof fn Tree.know_members(self, viewer: Slot, pids: [Pid], slots: [Slot]) {
   claim if @is_first_process(viewer) { slots.first() == viewer }
 
   @know_view(viewer)
-  @know_first(viewer)
 }
 
 // A namespace is inside another exactly when its first process is.
@@ -354,7 +330,6 @@ proof fn Tree.know_what_is_inside(self, first: Slot, slots: [Slot], ids: [Namesp
     }
   }
 
-  @know_view(first)
   prove every id: NamespaceId {
     every pid: Pid {
       if @holder(id, pid) is some(slot) {
@@ -366,7 +341,6 @@ proof fn Tree.know_what_is_inside(self, first: Slot, slots: [Slot], ids: [Namesp
   } by {
     if @holder(id, pid) is some(slot) {
       @encloses_is_transitive(home, id, @processes.home_of(slot))
-      if slots.has(slot) { @encloses_is_transitive(id, home, @processes.home_of(slot)) }
     }
   }
 }
@@ -406,13 +380,6 @@ proof fn Tree.is_valid_after_end(self, before: Tree, slot: Slot) {
   claim @is_valid() and @ended(before, slot)
 
   before.know_view(slot)
-  before.know_first(slot)
-  prove every id: NamespaceId {
-    every level in @path_of(id) { @path_of(level) == before.path_of(level) }
-  } by {
-    before.know_path(id)
-    before.encloses_is_transitive(home, level, id)
-  }
 
   prove @is_nested()
   prove every other: Slot {
@@ -420,9 +387,6 @@ proof fn Tree.is_valid_after_end(self, before: Tree, slot: Slot) {
   }
 
   prove @has_no_stray_numbers()
-  prove every id: NamespaceId {
-    if @has(id) { @has_first(id) }
-  }
 }
 
 // Two processes see each other exactly when they're in the same namespace.
@@ -435,14 +399,13 @@ internal proof fn Tree.only_neighbors_see_each_other(self, slot: Slot) {
         == (@processes.home_of(other) == @processes.home_of(slot))
     }
   }
+}
 
-  @know_view(slot)
-  prove every other: Slot {
-    if @processes.is_running(other) {
-      (@sees(slot, other) and @sees(other, slot))
-        == (@processes.home_of(other) == @processes.home_of(slot))
-    }
-  } by {
-    if @processes.is_running(other) { @know_view(other) }
-  }
+internal proof fn Tree.sees_only_inward(self, viewer: Slot, slot: Slot) {
+  require @is_valid(), @processes.is_running(viewer), @sees(viewer, slot)
+
+  claim @levels(viewer).is_prefix_of(@levels(slot))
+  claim (@levels(viewer).size == @levels(slot).size) == (@levels(viewer) == @levels(slot))
+  claim (@levels(viewer).size == @levels(slot).size)
+    == (@processes.home_of(viewer) == @processes.home_of(slot))
 }

@@ -94,11 +94,7 @@ pub fn ProcessTable.remove_all(edit self, slots: [Slot]) -> List<Task> {
 
   var tasks = List<Task>()
   tasks.reserve(slots.size)
-  for at, slot in slots {
-    invariant @removed(old self, slots[..at], tasks)
-
-    tasks.push(@remove(slot))
-  }
+  for slot in slots { tasks.push(@remove(slot)) }
 
   tasks
 }
