@@ -308,7 +308,9 @@ pub fn Machine.set_host_name(edit self, task: Task, name: Str) fails Problem {
   claim if succeeds {
     every other: Task {
       if (old self).can_see(task, other) and (old self).can_see(other, task) {
-        @name_of(other) == name.bytes and @offset_of(other) == (old self).offset_of(other)
+        @name_of(other) == name.bytes
+          and @offset_of(other) == (old self).offset_of(other)
+          and @limit_of(other) == (old self).limit_of(other)
       } else {
         @keeps(old self, other) and @settings(other) == (old self).settings(other)
       }

@@ -378,4 +378,8 @@ proof fn NumberTable.counts_every_number(self) {
   claim if @size == 0 { not @is_used(0) }
 
   @bits_show_holders()
+
+  // These steps keep the search short.
+  count_range(range_list(0, @limit), position => @is_used(position))
+  prove range_list(0, @limit)[0] == 0
 }
