@@ -12,6 +12,7 @@
 5. A message reaches only the process that it was sent to, and is never credited to the wrong sender.
 6. One team's host name and clock never change another's, and a translated time is the same instant.
 7. Translating a known task's number takes constant time.
+8. A machine doesn't grow as processes and namespaces come and go, apart from the index of numbers that README.md describes.
 
 ## Other rules
 - A namespace hands out numbers in rising order, skips those in use, and starts over after `max_pid`. Its first process is always 1.

@@ -64,10 +64,21 @@ A spawn or an exit does a little work for each enclosing namespace, and a teardo
 A namespace also keeps 4 bytes for every 64 numbers that it has ever reached, which is 256 KB at the default `max_pid` and 128 MB at the largest.
 
 ## What's proved, and what's tested
-These are proved, for calls that return and with Int as the message type:
-- A refused call changes nothing. So a spawn that fails at any level leaves no number reserved at any other.
-- `spawn` succeeds exactly when the parent is running and every namespace that it's in counts fewer processes than its limit. So does `spawn_namespace` with no clock offset. That those counts are right is only tested.
-- `pid_of`, `find` and `translate` never allocate. That they take constant time isn't proved: they have no loops, and the benchmark times `pid_of` at several depths.
-- The arithmetic on times and offsets is exact or refused, and is never clamped. That each call uses the right namespace's offset is only tested.
+These are proved for every machine that the calls can make, at any size and depth. The proofs are about calls that return, and use Int as the message type. The claims are on the calls themselves, and proved.stet has those that take several calls.
+- **Who can name whom.** A task has a number for exactly the running processes in its own namespace and those below it. `find`, `members`, `send`, `kill` and `enter` reach no others by number. A new namespace's first process sees only itself.
+- **The round trip.** A number means one process. If a task can see another, it can translate every number that the other uses, and translating it back gives the same number. A running task's numbers never change, though it gains more by `enter`.
+- **Refusals.** A refused call changes nothing, so a spawn that fails at any level leaves no number reserved at any other. `spawn` is refused exactly when the parent has ended, or every number of some namespace that it's in belongs to a running process. `spawn_namespace` is the same, but also refuses a clock that's out of range. Every other call that edits has a claim on exactly when it succeeds too.
+- **What ends.** `exit` and `kill` end one process, with everything that it could see if it's a first process, and return just those. Every other task keeps its numbers, host name, clock and mail. An ended task never runs again.
+- **Messages.** `send` and `reply` add one message to the end of one inbox, and `receive` takes the oldest. Only an address's receiver can reply to it, and the reply goes to the task that wrote. A message from `:process(pid)` was sent by the task that the receiver now knows by that number. A new process has no mail.
+- **Host names and clocks.** A rename reaches only the task's own namespace. A new namespace's clock is ahead of the enclosing one's by exactly its offset, and stays so. `now`, `translate_time` and a message's `sent_at` use the right clock, and are exact or refused.
+- **Lookups.** `pid_of`, `find` and `translate` always return, and never panic or allocate.
+- **What's kept.** A namespace's tables last only as long as its first process, and an inbox is emptied when its process ends. The table of processes only grows when every slot in it is taken.
 
-The rest is only tested: who can name whom, that a number survives a round trip, what a teardown ends, where messages go and who they're credited to, and that host names are private. The tests compare the package with a slow, plain model over generated and long random runs, and test/large.stet tries a full machine and namespaces 3,000 deep. Indexes into the package's own tables are checked at run time.
+These are only tested:
+- **Constant time.** test/constant_time.stet fails if a lookup is four times slower at depth 3,000, or among a million processes, than on a small machine.
+- **Memory in bytes,** and the reuse of namespace ids and pages of numbers. test/turnover.stet runs a million teams within 1 MB.
+- **Which `Problem` a refusal gives, and the order in which numbers are handed out.** The tests compare the whole package with a slow, plain model, over generated and long random runs.
+- **That the other calls return.** Their indexes into the package's own tables are checked at run time, and a bad one would panic. test/large.stet tries a full machine, and namespaces 3,000 deep.
+- **Use from another project.** test/importer.sh adds the package to one, runs the example above, and checks that a task or a return address can't be forged there.
+
+Nothing checks that a Task is used with the machine that made it. On another, it may mean some process there.
