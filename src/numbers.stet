@@ -53,6 +53,8 @@ pub type NumberTable {
   claim every i in 0..@directory.size {
     every j in 0..i { @directory[i] == vacant or @directory[i] != @directory[j] }
   }
+  // No page is kept for numbers that were once in use.
+  claim every page in @pages { page.used != 0 }
   claim every index in @spare_pages { index < @pages.size and @pages[index].used == 0 }
   claim @spare_pages.all_distinct(index => index)
   claim every entry: Size { @full_pages.has(entry) == (@bits_in(entry) == all_bits) }
