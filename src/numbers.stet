@@ -5,6 +5,8 @@
 // memory in step with how many there are, the range is cut into pages, and a page is only kept
 // while one of its numbers is in use.
 
+import ./peaks { Peak }
+
 // The largest number that a C pid_t holds.
 pub const largest_pid = 0x7fff_ffff
 
@@ -22,7 +24,8 @@ const page_size = 64
 
 const all_bits: u64 = 0xffff_ffff_ffff_ffff
 
-type Page { used: u64 = 0, owners: [u32; page_size] = [vacant; page_size] }
+// The entry is its place in the directory.
+type Page { entry: Size, used: u64 = 0, owners: [u32; page_size] = [vacant; page_size] }
   claim every offset in 0..page_size { has_bit(@used, offset) == (@owners[offset] != vacant) }
 
 // A set of the directory's entries, with a bit for each. The summary has a bit for each of those
@@ -43,20 +46,11 @@ pub type NumberTable {
   // The entries of the directory whose numbers are all in use.
   full_pages: FullPages = FullPages {},
   pages: List<Page> = [],
-  spare_pages: List<u32> = [],
+  peak_pages: Peak = Peak.new(),
 }
-  // Each entry of the directory that has a page has its own, with a number in use.
-  claim @pages.size <= vacant
-  claim every index in @directory {
-    index == vacant or index < @pages.size and @pages[index].used != 0
-  }
-  claim every i in 0..@directory.size {
-    every j in 0..i { @directory[i] == vacant or @directory[i] != @directory[j] }
-  }
+  claim are_linked(@directory, @pages)
   // No page is kept for numbers that were once in use.
   claim every page in @pages { page.used != 0 }
-  claim every index in @spare_pages { index < @pages.size and @pages[index].used == 0 }
-  claim @spare_pages.all_distinct(index => index)
   claim every entry: Size { @full_pages.has(entry) == (@bits_in(entry) == all_bits) }
   // The size counts the numbers in use, and none of them is over the limit.
   claim @size == range_list(0, @limit).count(position => @is_used(position))
@@ -130,7 +124,7 @@ fn NumberTable.occupy(edit self, position: Size, owner: Owner) {
   spec before = self
   entry = position / page_size
   if entry == @directory.size { @directory.push(vacant) }
-  if @directory[entry] == vacant { @directory[entry] = @empty_page() }
+  if @directory[entry] == vacant { add_page(edit @directory, edit @pages, entry) }
   edit page = @pages[@directory[entry]]
   page.owners[position % page_size] = owner
   page.used |= bit(position)
@@ -171,7 +165,10 @@ pub fn NumberTable.release(edit self, number: Pid) {
   if page.used == all_bits { @full_pages.remove(entry) }
   page.owners[position % page_size] = vacant
   page.used &= ~bit(position)
-  if page.used == 0 { @spare_pages.push(replace(edit @directory[entry], vacant)) }
+  if page.used == 0 {
+    remove_page(edit @directory, edit @pages, entry)
+    if @peak_pages.should_shrink(@pages.size) { @pages.shrink_to_fit() }
+  }
 
   @size -= 1
   prove every other: Size {
@@ -244,14 +241,45 @@ fn NumberTable.used_in(self, entry: Size) -> u64 {
   @pages.get(index)?.used else 0
 }
 
-fn NumberTable.empty_page(edit self) -> PageIndex {
-  claim result < @pages.size and @pages[result].used == 0 and not @spare_pages.has(result)
-  claim (old @pages).is_prefix_of(@pages)
-  claim identical(self, NumberTable { ..old self, pages: @pages, spare_pages: @spare_pages })
+fn add_page(edit directory: List<u32>, edit pages: List<Page>, entry: Size) {
+  proved require are_linked(directory, pages) and page_at(directory, pages, entry) is none
 
-  if @spare_pages.pop() is some(index) { return index }
-  @pages.push(Page {})
-  u32(@pages.size - 1)
+  claim are_linked(directory, pages)
+  claim every other: Int {
+    page_at(directory, pages, other)
+      == if other == entry {
+        some(Page { entry })
+      } else {
+        page_at(old directory, old pages, other)
+      }
+  }
+
+  index: PageIndex = u32(pages.size)
+  directory[entry] = index
+  pages.push(Page { entry })
+}
+
+// Removes an entry's page. The last page takes its place, so that the list has no gaps.
+fn remove_page(edit directory: List<u32>, edit pages: List<Page>, entry: Size) {
+  proved require are_linked(directory, pages) and page_at(directory, pages, entry) is not none
+
+  claim are_linked(directory, pages)
+  claim every other: Int {
+    page_at(directory, pages, other)
+      == if other == entry { none } else { page_at(old directory, old pages, other) }
+  }
+
+  index = directory[entry]
+
+  // This does what swap_remove would, but skips its copy of a whole page when nothing has to move.
+  last = pages.size - 1
+  if index != last {
+    pages[index] = pages[last]
+    directory[pages[index].entry] = index
+  }
+
+  directory[entry] = vacant
+  pages.truncate(last)
 }
 
 fn FullPages.add(edit self, entry: Size) {
@@ -338,10 +366,26 @@ spec fn NumberTable.is_used(self, position: Int) -> Bool {
   is_used_in(@directory, @pages, position)
 }
 
-// These two take just the fields, so that a step can use them while the table's claims don't hold.
+// These take just the fields, so that a step can use them while the table's claims don't hold.
+spec fn page_at(directory: [u32], pages: [Page], entry: Int) -> Page? {
+  index = directory.get(entry) else return none
+  page = pages.get(index) else return none
+  page
+}
+
+// Whether each page and its entry of the directory point to each other, and the rest are vacant.
+spec fn are_linked(directory: [u32], pages: [Page]) -> Bool {
+  pages.size <= vacant
+    and (every index, page in pages {
+      page.entry < directory.size and directory[page.entry] == index
+    })
+    and every entry, index in directory {
+      index == vacant or index < pages.size and pages[index].entry == entry
+    }
+}
+
 spec fn page_bits(directory: [u32], pages: [Page], entry: Int) -> u64 {
-  index = directory.get(entry) else return 0
-  page = pages.get(index) else return 0
+  page = page_at(directory, pages, entry) else return 0
   page.used
 }
 

@@ -50,7 +50,7 @@ test "a steady turnover needs no more pages" {
   var table = NumberTable.new(10_000)
   _ = table.reserve(0)
   for _ in 0..25_000 { table.release(table.reserve(1)) }
-  expect table.pages.size == 2 and table.entries() == [(1, 0)]
+  expect table.pages.size == 1 and table.entries() == [(1, 0)]
 }
 
 // Steps work on runs of numbers, so that pages fill up and empty.
