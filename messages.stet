@@ -34,6 +34,9 @@ type Envelope<Body: Owned> {
   body: Body,
 }
 
+// A process's waiting messages, oldest first.
+type Inbox<Body: Owned> { envelopes: Deque<Envelope<Body>> = Deque(), peak: Peak = Peak.new() }
+
 // Queues a message for the process that the sender knows by this number.
 pub fn Machine.send(edit self, sender: Task, pid: Int, take body: Body) fails Problem {
   claim if fails { identical(self, old self) }
@@ -82,7 +85,7 @@ pub fn Machine.receive(edit self, task: Task) -> Message<Body>? fails Problem {
   }
 
   slot = @running(task)
-  envelope = try @inboxes[slot].pop_front()
+  envelope = try @inboxes[slot].take_oldest()
   Message {
     sender: @identify_sender(envelope, slot),
     sent_at: clocks.reading(envelope.sent_at, @tree.offset(slot)),
@@ -91,15 +94,21 @@ pub fn Machine.receive(edit self, task: Task) -> Message<Body>? fails Problem {
   }
 }
 
-// A new process has either a slot whose inbox was emptied, or the one after the last.
-fn add_inbox<Body: Owned>(edit inboxes: List<Deque<Envelope<Body>>>, slot: Slot) {
-  if slot == inboxes.size { inboxes.push(Deque()) }
+fn Inbox.take_oldest(edit self) -> Envelope<Body>? {
+  envelope = try @envelopes.pop_front()
+  if @peak.should_shrink(@envelopes.size) { @envelopes.shrink_to_fit() }
+  envelope
 }
 
-fn empty_inboxes<Body: Owned>(edit inboxes: List<Deque<Envelope<Body>>>, tasks: [Task]) {
+// A new process has either a slot whose inbox was emptied, or the one after the last.
+fn add_inbox<Body: Owned>(edit inboxes: List<Inbox<Body>>, slot: Slot) {
+  if slot == inboxes.size { inboxes.push(Inbox {}) }
+}
+
+fn empty_inboxes<Body: Owned>(edit inboxes: List<Inbox<Body>>, tasks: [Task]) {
   claim are_emptied(inboxes, old inboxes, tasks)
 
-  for task in tasks { inboxes[processes.last_slot(task)] = Deque() }
+  for task in tasks { inboxes[processes.last_slot(task)] = Inbox {} }
 }
 
 fn Machine.deliver(edit self, from: Slot, to: Slot, take body: Body) {
@@ -113,7 +122,7 @@ fn Machine.deliver(edit self, from: Slot, to: Slot, take body: Body) {
     body,
   }
 
-  @inboxes[to].push_back(envelope)
+  @inboxes[to].envelopes.push_back(envelope)
 }
 
 fn Machine.identify_sender(self, envelope: Envelope<Body>, receiver: Slot) -> Sender {
@@ -135,7 +144,7 @@ fn Machine.identify_sender(self, envelope: Envelope<Body>, receiver: Slot) -> Se
 spec fn Machine.mail(self, task: Task) -> [Envelope<Body>] {
   slot = @slot_of(task) else return []
   inbox = @inboxes.get(slot) else return []
-  inbox.items()
+  inbox.envelopes.items()
 }
 
 // Whether one task has one more message, which is stamped with its sender, and no other has any.
@@ -177,13 +186,13 @@ spec fn Machine.shows(
 
 // Whether these tasks' inboxes are empty, and the others are as they were.
 spec fn are_emptied<Body: Owned>(
-  inboxes: [Deque<Envelope<Body>>],
-  before: [Deque<Envelope<Body>>],
+  inboxes: [Inbox<Body>],
+  before: [Inbox<Body>],
   tasks: [Task],
 ) -> Bool {
   inboxes.size == before.size and every slot, inbox in inboxes {
     if any task in tasks { processes.last_slot(task) == slot } {
-      inbox.items().is_empty()
+      inbox.envelopes.items().is_empty()
     } else {
       identical(inbox, before[slot])
     }

@@ -11,6 +11,7 @@ part messages
 
 import ./src/clocks { MachineTime }
 import ./src/numbers
+import ./src/peaks { Peak }
 import ./src/processes { NamespaceId, Slot }
 import ./tree { Tree }
 
@@ -72,14 +73,16 @@ pub type Machine<Body: Owned> {
   pub readonly root: Task,
   time: MachineTime,
   tree: Tree,
-  // Each slot's waiting messages, oldest first.
-  inboxes: List<Deque<Envelope<Body>>>,
+  // There's one for each slot.
+  inboxes: List<Inbox<Body>>,
 }
   claim @tree.is_valid()
   // A free slot has no mail for the next process to find.
   claim @inboxes.size == @tree.processes.size()
   claim every slot: Slot {
-    slot >= @inboxes.size or @tree.processes.is_running(slot) or @inboxes[slot].items().is_empty()
+    slot >= @inboxes.size
+      or @tree.processes.is_running(slot)
+      or @inboxes[slot].envelopes.items().is_empty()
   }
   // No other call changes a running task's namespaces, numbers, host name or clock.
   claim every pub method except [enter, set_host_name] {
@@ -113,7 +116,7 @@ pub fn Machine.new(host_name: Str = "localhost", max_pid: Pid = default_max_pid)
     root: new_tree.processes.task_in(tree.root_slot),
     time: Moment.epoch(),
     tree: new_tree,
-    inboxes: [Deque()],
+    inboxes: [Inbox {}],
   }
 }
 

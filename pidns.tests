@@ -124,7 +124,7 @@ test "a teardown drops the unread mail of everything inside" {
   for pid in 2..=4 { machine.send(root, pid, "unread") }
 
   machine.exit(team)
-  expect machine.inboxes.all(inbox => inbox.is_empty())
+  expect machine.inboxes.all(inbox => inbox.envelopes.is_empty())
 }
 
 test "a task that enters a namespace keeps its outer numbers, sees only that view, and ends with it" {

@@ -18,6 +18,24 @@ test "messages arrive in order, and only at the process that has the number in t
   expect machine.receive(each(machine.root, red, blue, worker)) is none
 }
 
+test "messages stay in order as an inbox fills and drains" {
+  var machine = Machine<Text>.new(), sent = 0, received = 0
+  root = machine.root
+  for waiting in [100, 70, 120, 3, 40, 9, 0, 5, 0] {
+    while sent - received < waiting {
+      machine.send(root, 1, "{sent}")
+      sent += 1
+    }
+
+    while sent - received > waiting {
+      expect next_message(edit machine, root).body == "{received}"
+      received += 1
+    }
+  }
+
+  expect machine.receive(root) is none
+}
+
 test "a message and its reply are each translated for the receiver" {
   var machine = Machine<Text>.new()
   root = machine.root
