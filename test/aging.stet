@@ -1,21 +1,49 @@
 // Checks that a call takes about as long on a machine that has handed out millions of numbers as on
-// a new one with the same processes.
+// one that has the same processes, and can never reach more than a few numbers.
 
-import pidns { Machine, Task, default_max_pid }
+import pidns { Machine, Options, Pid, Task, default_max_pid }
 import extra/timing
 
 // This leaves room for a busy computer. Walking every number ever used is over 100 times slower.
 const max_slowdown = 4.0
 
-// The worker has the latest number, so the team's two are as far apart as they can be.
+type Call = members | lookups | spawn_and_exit | teardown | enter_and_kill | mail | settings
+
 type Scene { name: Text, machine: Machine<Int>, team: Task, worker: Task }
 
-fn Scene.new(name: Str, ended: Int) -> Scene {
-  var machine = Machine<Int>.new()
-  team = machine.spawn_namespace(machine.root)
-  for _ in 0..ended { machine.exit(machine.spawn(team)) }
+// The worker has the last number, so the team's two processes are as far apart as they can be.
+fn Scene.new(name: Str, max_pid: Pid) -> Scene {
+  var machine = Machine<Int>.new(max_pid: max_pid)
+  team = machine.spawn_namespace(machine.root, Options { max_pid })
+  for _ in 0..max_pid - 3 { machine.exit(machine.spawn(team)) }
   worker = machine.spawn(team)
   Scene { name, machine, team, worker }
+}
+
+fn Scene.pid_of(self, task: Task) -> Pid {
+  @machine.pid_of(task, @machine.root) else panic("the root sees every process")
+}
+
+// Each call leaves the same processes running. It returns a number so that it can't be dropped.
+fn Scene.make(edit self, call: Call) -> Int {
+  root = @machine.root
+  match call {
+    :members => @machine.members(@team).size
+    :lookups =>
+      @machine.translate(@pid_of(@worker), from: root, to: @team) else panic("it's inside")
+    :spawn_and_exit => @machine.exit(@machine.spawn(@team)).size
+    :teardown => @machine.exit(@machine.spawn_namespace(@team)).size
+    :enter_and_kill => {
+      visitor = @machine.spawn(root)
+      @machine.enter(visitor, @pid_of(@team))
+      @machine.kill(root, @pid_of(visitor)).size
+    }
+    :mail => {
+      @machine.send(@worker, 1, 0)
+      @machine.receive(@team)?.body else panic("a message was just sent")
+    }
+    :settings => @machine.host_name(@worker).size + @machine.now(@worker).micros()
+  }
 }
 
 // Other work on the computer only ever adds time, so the best round is the one to use.
@@ -23,17 +51,24 @@ fn best_time(report: timing.Report, name: Str) -> F64 {
   (report.get(name) else panic("it was timed")).best()
 }
 
-fn main() {
-  scenes = [Scene.new("new", ended: 0), Scene.new("old", ended: default_max_pid - 3)]
+fn main() -> u8 {
+  var scenes = [Scene.new("small", max_pid: 8), Scene.new("old", max_pid: default_max_pid)]
   report = timing.run(timing.Options { time_per_case: 100ms }, (edit bench) => {
-    for scene in scenes {
-      viewers = timing.inputs([scene.team, scene.worker])
-      bench.time(scene.name, viewers, viewer => scene.machine.members(viewer).size)
+    for edit scene in scenes {
+      for call in Call.all {
+        bench.time("{call} {scene.name}", timing.inputs([call]), asked => scene.make(asked))
+      }
     }
   })
 
   Console.print(report.text())
-  if best_time(report, "old") > max_slowdown * best_time(report, "new") {
-    panic("broken: members doesn't slow with age")
+  var code: u8 = 0
+  for call in Call.all {
+    if best_time(report, "{call} old") > max_slowdown * best_time(report, "{call} small") {
+      Log.line("broken: {call} slows with age")
+      code = 1
+    }
   }
+
+  code
 }
