@@ -202,8 +202,9 @@ pub fn NumberTable.in_use(self) -> List<Pid> {
 
   proof @bits_show_holders()
   var numbers = List<Pid>()
-  for entry in 0..@directory.size {
-    invariant @lists_up_to(numbers, entry * page_size)
+  entries = @entries_in_use()
+  for at, entry in entries {
+    invariant @lists_up_to(numbers, if at == 0 { 0 } else { (entries[at - 1] + 1) * page_size })
 
     var rest = @used_in(entry)
     spec var done = 0
@@ -221,6 +222,17 @@ pub fn NumberTable.in_use(self) -> List<Pid> {
   }
 
   numbers
+}
+
+// Returns the entries that have pages, lowest first. It doesn't walk the directory, whose size
+// depends on how many numbers have ever been used.
+fn NumberTable.entries_in_use(self) -> List<Size> {
+  claim every entry: Size { @bits_in(entry) == 0 or result.has(entry) }
+  claim every i in 0..result.size {
+    every j in 0..i { result[j] < result[i] }
+  }
+
+  @pages.map(page => page.entry).sorted()
 }
 
 // Returns the first free position at or after start. It may be past the limit.
