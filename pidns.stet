@@ -84,6 +84,10 @@ pub type Machine<Body: Owned> {
       or @tree.processes.is_running(slot)
       or @inboxes[slot].envelopes.items().is_empty()
   }
+  // No other call starts or ends a task.
+  claim every pub method except [spawn, spawn_namespace, exit, kill] {
+    every task: Task { @is_running(task) == (old self).is_running(task) }
+  }
   // No other call changes a running task's namespaces, numbers, host name or clock.
   claim every pub method except [enter, set_host_name] {
     every task: Task {
@@ -96,6 +100,7 @@ pub type Machine<Body: Owned> {
     }
   }
   claim every pub method except [set_time] { @time == old @time }
+  claim every pub method { @root == old @root }
   // A task that has ended never runs again, whatever takes its slot or its numbers.
   claim every pub method {
     every task: Task {
