@@ -45,6 +45,8 @@ pub fn Machine.send(edit self, sender: Task, pid: Int, take body: Body) fails Pr
     (old self).named(sender, pid) is some(to) and @delivered(old self, sender, to, body)
   }
 
+  claim never panics
+
   from = @running(sender)
   @deliver(from, @named_by(from, pid), body)
 }
@@ -54,6 +56,7 @@ pub fn Machine.reply(edit self, task: Task, address: ReturnAddress, take body: B
   claim if fails { identical(self, old self) }
   claim succeeds == (task == address.receiver and @is_running(task) and @is_running(address.sender))
   claim if succeeds { @delivered(old self, task, address.sender, body) }
+  claim never panics
 
   from = @running(task)
 
@@ -83,6 +86,8 @@ pub fn Machine.receive(edit self, task: Task) -> Message<Body>? fails Problem {
       waiting.is_empty() and @mail(task).is_empty()
     }
   }
+
+  claim never panics
 
   slot = @running(task)
   envelope = try @inboxes[slot].take_oldest()

@@ -283,6 +283,8 @@ pub fn Machine.pids(self, task: Task) -> List<Pid> fails Problem {
     }
   }
 
+  claim never panics
+
   @tree.pids(@running(task))
 }
 
@@ -297,6 +299,8 @@ pub fn Machine.members(self, viewer: Task) -> List<Pid> fails Problem {
     every i in 1..result.size { result[i - 1] < result[i] }
   }
 
+  claim never panics
+
   @tree.members(@running(viewer))
 }
 
@@ -305,6 +309,8 @@ pub fn Machine.host_name(self, viewer: Task) -> Str fails Problem {
   claim if succeeds {
     @settings(viewer) is some(settings) and result == settings.host_name
   }
+
+  claim never panics
 
   @tree.host_name(@running(viewer))
 }
@@ -327,6 +333,7 @@ pub fn Machine.set_host_name(edit self, task: Task, name: Str) fails Problem {
 
   claim every other: Task { @levels(other) == (old self).levels(other) }
   claim identical(@tree.processes, old @tree.processes)
+  claim never panics
 
   slot = @running(task)
   proof @tree.only_neighbors_see_each_other(slot)
@@ -338,6 +345,7 @@ pub fn Machine.set_time(edit self, time: Moment) fails Problem {
   claim if fails { identical(self, old self) }
   claim succeeds == (time.micros().abs() <= 1 << 58)
   claim if succeeds { @time == time }
+  claim never panics
 
   @time = MachineTime.of(time) else fail Problem.time_out_of_range
 }
@@ -346,6 +354,7 @@ pub fn Machine.set_time(edit self, time: Moment) fails Problem {
 pub fn Machine.now(self, viewer: Task) -> Moment fails Problem {
   claim succeeds == @is_running(viewer)
   claim if succeeds { result.micros() == @time.micros() + @offset_of(viewer) }
+  claim never panics
 
   clocks.reading(@time, @tree.offset(@running(viewer)))
 }
@@ -358,6 +367,8 @@ pub fn Machine.translate_time(self, time: Moment, from: Task, to: Task) -> Momen
   claim if fails {
     not @is_running(from) or not @is_running(to) or exact.abs() > 1 << 59
   }
+
+  claim never panics
 
   clocks.translate(time, @tree.offset(@running(from)), @tree.offset(@running(to)))
     else fail Problem.time_out_of_range

@@ -215,6 +215,7 @@ pub fn NumberTable.in_use(self) -> List<Pid> {
       }
 
       offset = Int(rest.trailing_zeros())
+      prove @is_used(entry * page_size + offset)
       numbers.push(entry * page_size + offset + 1)
       spec done = offset + 1
       rest &= rest - 1
