@@ -61,6 +61,32 @@ stet test
 stet prove > report 2>&1 || { cat report; exit 1; }
 if grep '^Proved' report; then exit 1; fi
 
+# An importer's own claim may rest on the package's, for a body that isn't an Int and can't be
+# copied. `stet add` leaves out proofs/found, so this also shows that those aren't needed.
+cat > src/main.stet <<'STET'
+import local/pidns { Machine, Task }
+
+unique type Ticket { seat: Int }
+
+fn outward(machine: Machine<Ticket>, pid: Int, inner: Task, outer: Task) -> Int? {
+  claim if result is some(theirs) { machine.translate(theirs, outer, inner) == pid }
+
+  Int(try machine.translate(pid, inner, outer))
+}
+
+fn main() {
+  var machine = Machine<Ticket>.new()
+  team = machine.spawn_namespace(machine.root)
+  pid = outward(machine, 1, team, machine.root) else panic("the root sees every process")
+  machine.send(machine.root, pid, Ticket { seat: 7 })
+  if machine.receive(team) is some(message) { Console.print("{message.body.seat}") }
+}
+STET
+rm src/main.tests
+stet prove --thorough > report 2>&1 || { cat report; exit 1; }
+grep -q '^Proved' report
+test "$(stet run src/main.stet)" = 7
+
 # Each of these would let a program get around a rule, so the compiler has to refuse it.
 expect_private() {
   cat > src/misuse.stet <<STET
