@@ -26,7 +26,7 @@ fn main() {
 demo/main.stet is a longer example. Build it with `stet build demo/main.stet -o tmp/demo`, and run `tmp/demo`.
 
 ## The calls
-Your program holds a `Task` for each process, and passes it to say who is acting or looking. A Task never comes to mean another process, and belongs to the machine that made it. Whoever has one can act as that process, so give simulated code only numbers. A namespace is named by any task in it.
+Your program holds a `Task` for each process, and passes it to say who is acting or looking. A Task belongs to the machine that made it, and there it never comes to mean another process. Whoever has one can act as that process, so give simulated code only numbers. A namespace is named by any task in it.
 
 | Call | What it does |
 |-|-|
@@ -47,7 +47,9 @@ Your program holds a `Task` for each process, and passes it to say who is acting
 
 `pid_of`, `find` and `translate` return none for what can't be seen or has ended. Other calls fail with a `Problem`. `kill` is the signal that can't be handled. For one that can, send a case of your `Body`, as the demo does with `hang_up`.
 
-`max_pid` is 4,194,304 unless you set it, and may be up to 2^31 - 1. It limits the processes in a namespace and below it. Depth and inboxes have no limit.
+`max_pid` is 4,194,304 unless you set it, and may be up to 2^31 - 1. It limits the processes in a namespace and below it. A team's processes use the root's numbers too, so give each team a lower limit than the root's, or one can leave the others unable to spawn.
+
+Inboxes, host names and depth have no limit. Memory grows with the square of the depth, and a chain of 10,000 namespaces takes 1 GB.
 
 ## Speed
 A spawn or an exit does a little work for each enclosing namespace, and a teardown does that for each process that it ends. These times are from bench/main.stet, on one core of a shared machine. The full machine takes about 600 MB, counting the benchmark's own lists.
@@ -61,24 +63,24 @@ A spawn or an exit does a little work for each enclosing namespace, and a teardo
 | `exit` and `spawn`, at random with every number in use | 850 ns |
 | A teardown, for each of 4 million processes | 150 ns |
 
-A namespace also keeps 4 bytes for every 64 numbers that it has ever reached, which is 256 KB at the default `max_pid` and 128 MB at the largest.
+The machine keeps room for the most processes and namespaces that it has had at once. A namespace's numbers and a process's inbox give their room back as they empty, except that a namespace keeps an index of about 4 bytes for every 64 numbers that it has ever reached. That's 256 KB at the default `max_pid`, and 128 MB at the largest.
 
 ## What's proved, and what's tested
 These are proved for every machine that the calls can make, at any size and depth. The proofs are about calls that return, and use Int as the message type. The claims are on the calls themselves, and proved.stet has those that take several calls.
 - **Who can name whom.** A task has a number for exactly the running processes in its own namespace and those below it. `find`, `members`, `send`, `kill` and `enter` reach no others by number. A new namespace's first process sees only itself.
 - **The round trip.** A number means one process. If a task can see another, it can translate every number that the other uses, and translating it back gives the same number. A running task's numbers never change, though it gains more by `enter`.
 - **Refusals.** A refused call changes nothing, so a spawn that fails at any level leaves no number reserved at any other. `spawn` is refused exactly when the parent has ended, or every number of some namespace that it's in belongs to a running process. `spawn_namespace` is the same, but also refuses a clock that's out of range. Every other call that edits has a claim on exactly when it succeeds too.
-- **What ends.** `exit` and `kill` end one process, with everything that it could see if it's a first process, and return just those. Every other task keeps its numbers, host name, clock and mail. An ended task never runs again.
+- **What ends.** `exit` and `kill` end one process, with everything that it could see if it's a first process, and return just those. Every other task keeps its numbers, host name, clock and mail. No other call ends a task, and only a spawn starts one. An ended task never runs again, and `machine.root` is always the same task.
 - **Messages.** `send` and `reply` add one message to the end of one inbox, and `receive` takes the oldest. Only an address's receiver can reply to it, and the reply goes to the task that wrote. A message from `:process(pid)` was sent by the task that the receiver now knows by that number. A new process has no mail.
 - **Host names and clocks.** A rename reaches only the task's own namespace. A new namespace's clock is ahead of the enclosing one's by exactly its offset, and stays so. `now`, `translate_time` and a message's `sent_at` use the right clock, and are exact or refused.
-- **Lookups.** `pid_of`, `find` and `translate` always return, and never panic or allocate.
-- **What's kept.** A namespace's tables last only as long as its first process, and an inbox is emptied when its process ends. The table of processes only grows when every slot in it is taken.
+- **No panics.** `pid_of`, `find` and `translate` always return, and never panic or allocate. `members`, `pids` and the calls for messages, host names and clocks never panic either.
+- **What's kept.** A namespace's tables last only as long as its first process, a page of 64 numbers lasts only while one is in use, and an inbox is emptied when its process ends. The table of processes only grows when every slot in it is taken.
 
 These are only tested:
-- **Constant time.** test/constant_time.stet fails if a lookup is four times slower at depth 3,000, or among a million processes, than on a small machine.
-- **Memory in bytes,** and the reuse of namespace ids and pages of numbers. test/turnover.stet runs a million teams within 1 MB.
+- **Constant time.** test/constant_time.stet fails if a lookup is four times slower at depth 3,000, or among a million processes, than on a small machine. test/aging.stet does the same for each kind of call, after 4 million processes have come and gone.
+- **Memory in bytes,** and the reuse of namespace ids. test/turnover.stet runs a million teams within 1 MB, and test/bursts.stet has 200 teams take turns at being busy within twice what one needs.
 - **Which `Problem` a refusal gives, and the order in which numbers are handed out.** The tests compare the whole package with a slow, plain model, over generated and long random runs.
-- **That the other calls return.** Their indexes into the package's own tables are checked at run time, and a bad one would panic. test/large.stet tries a full machine, and namespaces 3,000 deep.
-- **Use from another project.** test/importer.sh adds the package to one, runs the example above, and checks that a task or a return address can't be forged there.
+- **That `new`, `spawn`, `spawn_namespace`, `enter`, `exit` and `kill` never panic.** Their indexes into the package's own tables are checked at run time, and a bad one would panic. test/large.stet tries a full machine, and namespaces 3,000 deep.
+- **Use from another project.** test/importer.sh adds the package to one, runs the example above, proves a claim that rests on the package's, and checks that a task or a return address can't be forged there.
 
-Nothing checks that a Task is used with the machine that made it. On another, it may mean some process there.
+Nothing checks that a Task or a return address is used with the machine that made it. On another, it may mean some process there. That includes a copy of the machine from before the task started.
