@@ -193,7 +193,6 @@ internal fn Tree.enter(edit self, slot: Slot, guide: Slot) {
 
   first_new_depth = @depth(slot) + 1
   @processes.move(slot, @processes.namespace(guide))
-  proof @ignores_processes(old self)
   proof @awaits_numbers_after_move(old self, slot)
   @reserve_numbers(slot, first_new_depth)
 }

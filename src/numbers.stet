@@ -120,7 +120,6 @@ fn NumberTable.occupy(edit self, position: Size, owner: Owner) {
     other == position + 1 or @holder(other) == (old self).holder(other)
   }
 
-  proof @bits_show_holders()
   spec before = self
   entry = position / page_size
   if entry == @directory.size { @directory.push(vacant) }
@@ -131,11 +130,6 @@ fn NumberTable.occupy(edit self, position: Size, owner: Owner) {
   if page.used == all_bits { @full_pages.add(entry) }
 
   @size += 1
-  prove every other: Size {
-    @bits_in(other)
-      == if other == entry { before.bits_in(entry) | bit(position) } else { before.bits_in(other) }
-  }
-
   prove every other: Size {
     @is_used(other) == (other == position or before.is_used(other))
   }
