@@ -47,7 +47,8 @@ Your program holds a `Task` for each process, and passes it to say who is acting
 
 `pid_of`, `find` and `translate` return none for what can't be seen or has ended. Other calls fail with a `Problem`. `kill` is the signal that can't be handled. For one that can, send a case of your `Body`, as the demo does with `hang_up`.
 
-`max_pid` is 4,194,304 unless you set it, and may be up to 2^31 - 1. It limits the processes in a namespace and below it. A team's processes use the root's numbers too, so give each team a lower limit than the root's, or one can leave the others unable to spawn.
+## Limits
+**Numbers.** `max_pid` limits the processes in a namespace and below it, and may be up to 2^31 - 1. Unless you set it, it's 4,194,304 for the root and 32,768 for any other namespace. A limit reserves nothing, and a team's processes use the root's numbers too. So teams can still crowd each other where their limits add up to the root's or more, as those of 128 teams do by default.
 
 Inboxes, host names and depth have no limit. Memory grows with the square of the depth, and a chain of 10,000 namespaces takes 1 GB.
 
@@ -63,7 +64,7 @@ A spawn or an exit does a little work for each enclosing namespace, and a teardo
 | `exit` and `spawn`, at random with every number in use | 850 ns |
 | A teardown, for each of 4 million processes | 150 ns |
 
-The machine keeps room for the most processes and namespaces that it has had at once. A namespace's numbers and a process's inbox give their room back as they empty, except that a namespace keeps an index of about 4 bytes for every 64 numbers that it has ever reached. That's 256 KB at the default `max_pid`, and 128 MB at the largest.
+The machine keeps room for the most processes and namespaces that it has had at once. A namespace's numbers and a process's inbox give their room back as they empty, except that a namespace keeps an index of about 4 bytes for every 64 numbers that it has ever reached. That's 2 KB at a team's default `max_pid`, 256 KB at the root's, and 128 MB at the largest.
 
 ## What's proved, and what's tested
 These are proved for every machine that the calls can make, at any size and depth. The proofs are about calls that return, and use Int as the message type. The claims are on the calls themselves, and proved.stet has those that take several calls.

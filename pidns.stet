@@ -25,7 +25,7 @@ pub type Task = processes.Task
 // The number that a namespace's first process has there.
 pub const first_pid = tree.first_pid
 
-// The same as the highest pid_max that Linux allows.
+// The root's max_pid unless it's given. It's the same as the highest pid_max that Linux allows.
 pub const default_max_pid = 1 << 22
 
 // Why a call was refused. A call that fails has changed nothing.
@@ -64,7 +64,7 @@ pub data Options {
   // How far its clock is ahead of the enclosing namespace's. It may be negative.
   clock_offset: Duration = 0s,
   // The highest number, and so the most processes, counting those in namespaces nested below it.
-  max_pid: Pid = default_max_pid,
+  max_pid: Pid = 32_768,
 }
 
 // Body is the type of what its tasks send each other.

@@ -1,6 +1,6 @@
 // Times each call on a full machine, and the translation of a number at several depths.
 
-import pidns { Machine, Task, default_max_pid }
+import pidns { Machine, Options, Task, default_max_pid }
 import random
 
 const teams = 64
@@ -36,8 +36,9 @@ fn time_depth(depth: Int) {
 fn time_full_machine() {
   var machine = Machine<Int>.new(), tasks = List<Task>()
   root = machine.root
-  team_firsts = List.filled_by(teams, _ => machine.spawn_namespace(root))
-  jobs = team_firsts.map(team => machine.spawn_namespace(team))
+  roomy = Options { max_pid: default_max_pid }
+  team_firsts = List.filled_by(teams, _ => machine.spawn_namespace(root, roomy))
+  jobs = team_firsts.map(team => machine.spawn_namespace(team, roomy))
   count = default_max_pid - machine.members(root).size
   Console.print("{default_max_pid.with_commas()} processes at depth 2, in {teams} teams:")
 

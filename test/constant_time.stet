@@ -3,7 +3,7 @@
 // A lookup that searched the path or a table would be at least 15 times slower there. Each machine
 // is asked about the same number of tasks, so that the processor's cache doesn't favor any of them.
 
-import pidns { Machine, Task }
+import pidns { Machine, Options, Task, default_max_pid }
 import extra/timing
 
 const asked_about = 64
@@ -21,7 +21,8 @@ type Scene { name: Text, machine: Machine<Int>, questions: timing.Inputs<Questio
 fn Scene.new(depth: Int, crowd: Int) -> Scene {
   var machine = Machine<Int>.new()
   var firsts: List<Task> = [machine.root]
-  for level in 0..depth { firsts.push(machine.spawn_namespace(firsts[level])) }
+  roomy = Options { max_pid: default_max_pid }
+  for level in 0..depth { firsts.push(machine.spawn_namespace(firsts[level], roomy)) }
   innermost = firsts[depth]
   stranger = machine.spawn_namespace(firsts[depth - 1])
   for _ in 0..crowd { _ = machine.spawn(innermost) }

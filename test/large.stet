@@ -1,16 +1,17 @@
 // Runs the package at sizes that the other tests don't reach.
 
-import pidns { Machine, Task, default_max_pid }
+import pidns { Machine, Options, Task, default_max_pid }
 
 fn check(holds: Bool, rule: Str) {
   if not holds { panic("broken: {rule}") }
 }
 
-// Uses every number that the default limit allows, and then tears down half of the machine.
+// Uses every number that the root's default limit allows, and then tears down half of the machine.
 fn fill_the_machine() {
   var machine = Machine<Int>.new()
   root = machine.root
-  teams = [machine.spawn_namespace(root), machine.spawn_namespace(root)]
+  roomy = Options { max_pid: default_max_pid }
+  teams = [machine.spawn_namespace(root, roomy), machine.spawn_namespace(root, roomy)]
   for index in 0..default_max_pid - 3 { _ = machine.spawn(teams[index % 2]) }
 
   refusal = {
