@@ -30,7 +30,7 @@ Your program holds a `Task` for each process, and passes it to say who is acting
 
 | Call | What it does |
 |-|-|
-| `Machine<Body>.new(host_name, max_pid)` | Makes the root namespace, whose first process is `machine.root`. |
+| `Machine<Body>.new(host_name, max_pid, max_depth)` | Makes the root namespace, whose first process is `machine.root`. |
 | `spawn(parent)` | Starts a process in the parent's namespace. |
 | `spawn_namespace(parent, options)` | Makes a namespace inside the parent's, and returns its first process. The options are `host_name`, `clock_offset` and `max_pid`. |
 | `enter(task, pid)` | Moves the task, for good, into the namespace of a process that it can see. |
@@ -50,7 +50,9 @@ Your program holds a `Task` for each process, and passes it to say who is acting
 ## Limits
 **Numbers.** `max_pid` limits the processes in a namespace and below it, and may be up to 2^31 - 1. Unless you set it, it's 4,194,304 for the root and 32,768 for any other namespace. A limit reserves nothing, and a team's processes use the root's numbers too. So teams can still crowd each other where their limits add up to the root's or more, as those of 128 teams do by default.
 
-Inboxes, host names and depth have no limit. Memory grows with the square of the depth, and a chain of 10,000 namespaces takes 1 GB.
+**Depth.** The root's depth is 0, and a namespace deeper than the machine's `max_depth` is refused with `too_deep`. That's 32 unless you set it. Memory grows with the square of the depth, and a chain of 10,000 namespaces takes 1 GB.
+
+Inboxes and host names have no limit.
 
 ## Speed
 A spawn or an exit does a little work for each enclosing namespace, and a teardown does that for each process that it ends. These times are from bench/main.stet, on one core of a shared machine. The full machine takes about 600 MB, counting the benchmark's own lists.
@@ -70,7 +72,7 @@ The machine keeps room for the most processes and namespaces that it has had at 
 These are proved for every machine that the calls can make, at any size and depth. The proofs are about calls that return, and use Int as the message type. The claims are on the calls themselves, and proved.stet has those that take several calls.
 - **Who can name whom.** A task has a number for exactly the running processes in its own namespace and those below it. `find`, `members`, `send`, `kill` and `enter` reach no others by number. A new namespace's first process sees only itself.
 - **The round trip.** A number means one process. If a task can see another, it can translate every number that the other uses, and translating it back gives the same number. A running task's numbers never change, though it gains more by `enter`.
-- **Refusals.** A refused call changes nothing, so a spawn that fails at any level leaves no number reserved at any other. `spawn` is refused exactly when the parent has ended, or every number of some namespace that it's in belongs to a running process. `spawn_namespace` is the same, but also refuses a clock that's out of range. Every other call that edits has a claim on exactly when it succeeds too.
+- **Refusals.** A refused call changes nothing, so a spawn that fails at any level leaves no number reserved at any other. `spawn` is refused exactly when the parent has ended, or every number of some namespace that it's in belongs to a running process. `spawn_namespace` is the same, but also refuses a clock that's out of range, or a depth over `max_depth`. Every other call that edits has a claim on exactly when it succeeds too.
 - **What ends.** `exit` and `kill` end one process, with everything that it could see if it's a first process, and return just those. Every other task keeps its numbers, host name, clock and mail. No other call ends a task, and only a spawn starts one. An ended task never runs again, and `machine.root` is always the same task.
 - **Messages.** `send` and `reply` add one message to the end of one inbox, and `receive` takes the oldest. Only an address's receiver can reply to it, and the reply goes to the task that wrote. A message from `:process(pid)` was sent by the task that the receiver now knows by that number. A new process has no mail.
 - **Host names and clocks.** A rename reaches only the task's own namespace. A new namespace's clock is ahead of the enclosing one's by exactly its offset, and stays so. `now`, `translate_time` and a message's `sent_at` use the right clock, and are exact or refused.

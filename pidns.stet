@@ -43,6 +43,8 @@ pub type Problem =
   // The machine's time is over 9,000 years from 1970, a clock is that far from the machine's, or a
   // translated time doesn't fit in a Moment.
   | time_out_of_range
+  // The new namespace would be deeper than the machine's max_depth.
+  | too_deep
 
 Problem is Shown {
   fn text(self) -> Text {
@@ -53,6 +55,7 @@ Problem is Shown {
       :first_process_is_protected => "a namespace's first process can't be killed from inside it"
       :out_of_numbers(depth) => "the namespace at depth {depth} has no free number up to max_pid"
       :time_out_of_range => "the time or clock offset is too large to translate exactly"
+      :too_deep => "the new namespace would be deeper than max_depth"
     }
   }
 }
@@ -71,12 +74,14 @@ pub data Options {
 pub type Machine<Body: Owned> {
   // The first process of the root namespace.
   pub readonly root: Task,
+  max_depth: Size,
   time: MachineTime,
   tree: Tree,
   // There's one for each slot.
   inboxes: List<Inbox<Body>>,
 }
   claim @tree.is_valid()
+  claim every task: Task { @levels(task).size - 1 <= @max_depth }
   // A free slot has no mail for the next process to find.
   claim @inboxes.size == @tree.processes.size()
   claim every slot: Slot {
@@ -100,7 +105,7 @@ pub type Machine<Body: Owned> {
     }
   }
   claim every pub method except [set_time] { @time == old @time }
-  claim every pub method { @root == old @root }
+  claim every pub method { @root == old @root and @max_depth == old @max_depth }
   // A task that has ended never runs again, whatever takes its slot or its numbers.
   claim every pub method {
     every task: Task {
@@ -109,16 +114,22 @@ pub type Machine<Body: Owned> {
   }
 
 // Makes a machine with a root namespace, and that namespace's first process. Its clock stands at
-// the start of 1970 until set_time moves it.
-pub fn Machine.new(host_name: Str = "localhost", max_pid: Pid = default_max_pid) -> Machine<Body> {
+// the start of 1970 until set_time moves it. The root's depth is 0, and no namespace may be deeper
+// than max_depth, whose default is Linux's limit.
+pub fn Machine.new(
+  host_name: Str = "localhost",
+  max_pid: Pid = default_max_pid,
+  max_depth: Size = 32,
+) -> Machine<Body> {
   claim every task: Task { result.is_running(task) == (task == result.root) }
-  claim result.levels(result.root).size == 1
+  claim result.levels(result.root).size == 1 and result.max_depth == max_depth
   claim result.name_of(result.root) == host_name.bytes and result.limit_of(result.root) == max_pid
   claim result.offset_of(result.root) == 0 and result.time == Moment.epoch()
 
   new_tree = Tree.new(host_name, max_pid)
   Machine {
     root: new_tree.processes.task_in(tree.root_slot),
+    max_depth,
     time: Moment.epoch(),
     tree: new_tree,
     inboxes: [Inbox {}],
@@ -146,7 +157,8 @@ pub fn Machine.spawn_namespace(edit self, parent: Task, options: Options = Optio
   claim if fails { identical(self, old self) }
   claim succeeds
     == ((old self).can_spawn(parent)
-      and ((old self).offset_of(parent) + options.clock_offset.micros()).abs() <= 1 << 58)
+      and ((old self).offset_of(parent) + options.clock_offset.micros()).abs() <= 1 << 58
+      and (old self).levels(parent).size <= @max_depth)
   claim if succeeds { @added(old self, result) and @is_first(result) }
   claim if succeeds {
     @levels(result).size == @levels(parent).size + 1
@@ -170,6 +182,8 @@ pub fn Machine.spawn_namespace(edit self, parent: Task, options: Options = Optio
 
   // The new namespace always has room for its first process.
   @check_room(slot, 0)
+  if @tree.depth(slot) >= @max_depth { fail Problem.too_deep }
+
   first = @tree.spawn_namespace(slot, options.max_pid, options.host_name, offset)
   add_inbox(edit @inboxes, first)
   @tree.processes.task_in(first)

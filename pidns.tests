@@ -27,7 +27,7 @@ test "a task can't name a process outside its namespace, or in one beside it" {
 }
 
 test "numbers are translated through many levels" {
-  var machine = Machine<Text>.new()
+  var machine = Machine<Text>.new(max_depth: 40)
   var firsts: List<Task> = [machine.root]
   for depth in 0..40 { firsts.push(machine.spawn_namespace(firsts[depth])) }
 

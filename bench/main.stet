@@ -24,7 +24,7 @@ fn sum_of_pids(machine: Machine<Int>, tasks: [Task], viewer: Task) -> Int {
 }
 
 fn time_depth(depth: Int) {
-  var machine = Machine<Int>.new()
+  var machine = Machine<Int>.new(max_depth: depth)
   var first = machine.root
   for _ in 0..depth { first = machine.spawn_namespace(first) }
   tasks = sample(List.filled_by(1000, _ => machine.spawn(first)))

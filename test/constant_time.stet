@@ -19,7 +19,7 @@ type Question { task: Task, pid: Int, viewer: Task }
 type Scene { name: Text, machine: Machine<Int>, questions: timing.Inputs<Question> }
 
 fn Scene.new(depth: Int, crowd: Int) -> Scene {
-  var machine = Machine<Int>.new()
+  var machine = Machine<Int>.new(max_depth: depth)
   var firsts: List<Task> = [machine.root]
   roomy = Options { max_pid: default_max_pid }
   for level in 0..depth { firsts.push(machine.spawn_namespace(firsts[level], roomy)) }

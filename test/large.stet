@@ -44,7 +44,7 @@ fn fill_the_machine() {
 
 fn nest_deeply() {
   levels = 3000
-  var machine = Machine<Int>.new()
+  var machine = Machine<Int>.new(max_depth: levels)
   var firsts: List<Task> = [machine.root]
   for depth in 0..levels { firsts.push(machine.spawn_namespace(firsts[depth])) }
 

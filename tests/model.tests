@@ -10,6 +10,9 @@ type Limit = Int where 1 <= it <= 24
 // The numbers that may be in use, and one on each side.
 type Number = Int where 0 <= it <= 25
 
+// With so few numbers, the highest of these is never reached.
+type Depth = Int where 0 <= it <= 24
+
 type Settings { max_pid: Limit, name: u8?, offset_seconds: i16 }
 
 fn Settings.options(self) -> Options {
@@ -59,9 +62,9 @@ type Pair {
   addresses: List<ReturnAddress> = [],
 }
 
-fn Pair.new(max_pid: Limit) -> Pair {
-  real = Machine<Int>.new(max_pid: max_pid)
-  Pair { tasks: [real.root], real, plain: PlainMachine.new(max_pid) }
+fn Pair.new(max_pid: Limit, max_depth: Depth) -> Pair {
+  real = Machine<Int>.new(max_pid: max_pid, max_depth: max_depth)
+  Pair { tasks: [real.root], real, plain: PlainMachine.new(max_pid, max_depth) }
 }
 
 fn Pair.index_of(self, actor: Actor) -> Int {
@@ -126,12 +129,13 @@ fn Pair.act_on_plain(edit self, task: Int, action: Action) -> Outcome fails Prob
   :done
 }
 
-fn Pair.take_step(edit self, step: Step) {
+fn Pair.take_step(edit self, step: Step) -> ignorable Outcome {
   index = @index_of(step.actor)
   task = @tasks[index]
   actual = outcome(() => @act_on_real(task, step.action))
   expect actual == outcome(() => @act_on_plain(index, step.action))
   @compare_view(index)
+  actual
 }
 
 fn Pair.compare_view(self, index: Int) {
@@ -195,8 +199,8 @@ fn Pair.compare_all(self) {
   }
 }
 
-test "a machine agrees with the plain one" (max_pid: Limit, steps: List<Step>) {
-  var pair = Pair.new(max_pid)
+test "a machine agrees with the plain one" (max_pid: Limit, max_depth: Depth, steps: List<Step>) {
+  var pair = Pair.new(max_pid, max_depth)
   for step in steps { pair.take_step(step) }
   pair.compare_all()
 }
@@ -263,7 +267,7 @@ fn Pair.reply_case(self, step: Step) -> ReplyCase? {
 test "it still agrees after long runs" {
   var deepest = 0, replies = Set<ReplyCase>()
   for seed in 0..12 {
-    var rng = random.new(seed), pair = Pair.new(24)
+    var rng = random.new(seed), pair = Pair.new(24, max_depth: 24)
     for count in 1..=600 {
       step = pair.random_step(edit rng)
       if pair.reply_case(step) is some(case) { replies.add(case) }
@@ -277,4 +281,12 @@ test "it still agrees after long runs" {
   // The runs have to reach the numbers that aren't stored inline.
   expect deepest > 6
   expect replies == Set.of(ReplyCase.all)
+}
+
+test "it still agrees when namespaces can't nest far" {
+  max_depth = each(0..=3)
+  var rng = random.new(max_depth), pair = Pair.new(24, max_depth)
+  outcomes = List.filled_by(600, _ => pair.take_step(pair.random_step(edit rng)))
+  pair.compare_all()
+  expect outcomes.has(:refused(:too_deep))
 }

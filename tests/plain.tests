@@ -36,14 +36,16 @@ pub data PlainAddress { sender: Int, receiver: Int }
 pub data PlainMachine {
   spaces: List<PlainSpace>,
   processes: List<PlainProcess>,
+  max_depth: Int,
   time: Moment,
   addresses: List<PlainAddress> = [],
 }
 
-pub fn PlainMachine.new(max_pid: Int) -> PlainMachine {
+pub fn PlainMachine.new(max_pid: Int, max_depth: Int) -> PlainMachine {
   PlainMachine {
     spaces: [PlainSpace { outer: none, first: 0, max_pid, host_name: "localhost", last_pid: 1 }],
     processes: [PlainProcess { space: 0, pids: Map.of_pairs([(0, 1)]) }],
+    max_depth,
     time: Moment.epoch(),
   }
 }
@@ -51,6 +53,7 @@ pub fn PlainMachine.new(max_pid: Int) -> PlainMachine {
 pub fn PlainMachine.spawn(edit self, parent: Int) -> Int fails Problem { @start(@space_of(parent)) }
 
 pub fn PlainMachine.spawn_namespace(edit self, parent: Int, options: Options) -> Int fails Problem {
+  before = self
   outer = @space_of(parent)
   @spaces.push(PlainSpace {
     outer,
@@ -60,7 +63,14 @@ pub fn PlainMachine.spawn_namespace(edit self, parent: Int, options: Options) ->
     clock_offset: options.clock_offset,
   })
 
-  @start(@spaces.size - 1)
+  first = @start(@spaces.size - 1)
+  depth = @pids(first).size - 1
+  if depth > @max_depth {
+    self = before
+    fail Problem.too_deep
+  }
+
+  first
 }
 
 pub fn PlainMachine.enter(edit self, task: Int, pid: Int) fails Problem {
