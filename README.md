@@ -32,7 +32,7 @@ Your program holds a `Task` for each process, and passes it to say who is acting
 |-|-|
 | `Machine<Body>.new(host_name, max_pid, max_depth)` | Makes the root namespace, whose first process is `machine.root`. |
 | `spawn(parent)` | Starts a process in the parent's namespace. |
-| `spawn_namespace(parent, options)` | Makes a namespace inside the parent's, and returns its first process. The options are `host_name`, `clock_offset` and `max_pid`. |
+| `spawn_namespace(parent, options)` | Makes a namespace inside the parent's, and returns its first process. The options are `host_name`, `clock_offset`, `max_pid` and `max_mail`. |
 | `enter(task, pid)` | Moves the task, for good, into the namespace of a process that it can see. |
 | `exit(task)`, `kill(task, pid)` | End a process, and everything in its namespace if it's the first. They return the tasks that ended. |
 | `pid_of(task, viewer)`, `find(viewer, pid)` | Turn a task into the viewer's number for it, and back. |
@@ -52,7 +52,9 @@ Your program holds a `Task` for each process, and passes it to say who is acting
 
 **Depth.** The root's depth is 0, and a namespace deeper than the machine's `max_depth` is refused with `too_deep`. That's 32 unless you set it. Memory grows with the square of the depth, and a chain of 10,000 namespaces takes 1 GB.
 
-Inboxes and host names have no limit.
+**Mail.** A namespace's `max_mail` is the most unread messages that were sent from it and those below it, wherever they wait. It's 65,536 unless you set it, and the root has no such limit. A `send` or `reply` that would put any level over is refused with `too_much_mail(depth)`, which names the outermost. A message counts against the namespaces that its sender was in when it was sent, until it's received or its receiver ends. So a full inbox never blocks another team, but a team's replies keep counting for as long as a task outside leaves them unread.
+
+The size of a host name or of a message's body has no limit.
 
 ## Speed
 A spawn or an exit does a little work for each enclosing namespace, and a teardown does that for each process that it ends. These times are from bench/main.stet, on one core of a shared machine. The full machine takes about 600 MB, counting the benchmark's own lists.

@@ -31,6 +31,7 @@ type Envelope<Body: Owned> {
   sender_pid: Pid?,
   receiver_depth: Size,
   sent_at: MachineTime,
+  postmark: Postmark,
   body: Body,
 }
 
@@ -90,13 +91,24 @@ pub fn Machine.receive(edit self, task: Task) -> Message<Body>? fails Problem {
   claim never panics
 
   slot = @running(task)
-  envelope = try @inboxes[slot].take_oldest()
+  envelope = try take_mail(edit @inboxes, edit @allowances, slot)
   Message {
     sender: @identify_sender(envelope, slot),
     sent_at: clocks.reading(envelope.sent_at, @tree.offset(slot)),
     return_address: ReturnAddress { sender: envelope.sender, receiver: task },
     body: take envelope.body,
   }
+}
+
+// Every message leaves its inbox here, whether it's received or dropped, and so stops counting.
+fn take_mail<Body: Owned>(
+  edit inboxes: List<Inbox<Body>>,
+  edit allowances: Allowances,
+  slot: Slot,
+) -> Envelope<Body>? {
+  envelope = try inboxes[slot].take_oldest()
+  allowances.refund(envelope.postmark)
+  envelope
 }
 
 fn Inbox.take_oldest(edit self) -> Envelope<Body>? {
@@ -110,20 +122,35 @@ fn add_inbox<Body: Owned>(edit inboxes: List<Inbox<Body>>, slot: Slot) {
   if slot == inboxes.size { inboxes.push(Inbox {}) }
 }
 
-fn empty_inboxes<Body: Owned>(edit inboxes: List<Inbox<Body>>, tasks: [Task]) {
+fn empty_inboxes<Body: Owned>(
+  edit inboxes: List<Inbox<Body>>,
+  edit allowances: Allowances,
+  tasks: [Task],
+) {
   claim are_emptied(inboxes, old inboxes, tasks)
 
-  for task in tasks { inboxes[processes.last_slot(task)] = Inbox {} }
+  for task in tasks {
+    slot = processes.last_slot(task)
+    while not inboxes[slot].envelopes.is_empty() {
+      _ = take_mail(edit inboxes, edit allowances, slot)
+    }
+
+    inboxes[slot] = Inbox {}
+  }
 }
 
-fn Machine.deliver(edit self, from: Slot, to: Slot, take body: Body) {
+fn Machine.deliver(edit self, from: Slot, to: Slot, take body: Body) fails Problem {
   proved require @tree.processes.is_running(from) and @tree.processes.is_running(to)
+
+  path = @tree.path(from)
+  if @allowances.spent_level(path.value) is some(depth) { fail Problem.too_much_mail(depth) }
 
   envelope = Envelope {
     sender: @tree.processes.task_in(from),
     sender_pid: @tree.number_in(to, from),
     receiver_depth: @tree.depth(to),
     sent_at: @time,
+    postmark: @allowances.charge(path),
     body,
   }
 

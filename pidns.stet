@@ -9,6 +9,7 @@ pub module
 
 part messages
 
+import ./src/allowances { Allowances, Postmark }
 import ./src/clocks { MachineTime }
 import ./src/numbers
 import ./src/peaks { Peak }
@@ -45,6 +46,8 @@ pub type Problem =
   | time_out_of_range
   // The new namespace would be deeper than the machine's max_depth.
   | too_deep
+  // The namespace at this depth around the sender has already sent max_mail unread messages.
+  | too_much_mail(Size)
 
 Problem is Shown {
   fn text(self) -> Text {
@@ -56,6 +59,7 @@ Problem is Shown {
       :out_of_numbers(depth) => "the namespace at depth {depth} has no free number up to max_pid"
       :time_out_of_range => "the time or clock offset is too large to translate exactly"
       :too_deep => "the new namespace would be deeper than max_depth"
+      :too_much_mail(depth) => "the namespace at depth {depth} has sent max_mail unread messages"
     }
   }
 }
@@ -68,6 +72,8 @@ pub data Options {
   clock_offset: Duration = 0s,
   // The highest number, and so the most processes, counting those in namespaces nested below it.
   max_pid: Pid = 32_768,
+  // The most unread messages that were sent from it and those below it, wherever they wait.
+  max_mail: Size = 65_536,
 }
 
 // Body is the type of what its tasks send each other.
@@ -79,6 +85,7 @@ pub type Machine<Body: Owned> {
   tree: Tree,
   // There's one for each slot.
   inboxes: List<Inbox<Body>>,
+  allowances: Allowances,
 }
   claim @tree.is_valid()
   claim every task: Task { @levels(task).size - 1 <= @max_depth }
@@ -133,6 +140,7 @@ pub fn Machine.new(
     time: Moment.epoch(),
     tree: new_tree,
     inboxes: [Inbox {}],
+    allowances: Allowances.new(),
   }
 }
 
@@ -186,6 +194,7 @@ pub fn Machine.spawn_namespace(edit self, parent: Task, options: Options = Optio
 
   first = @tree.spawn_namespace(slot, options.max_pid, options.host_name, offset)
   add_inbox(edit @inboxes, first)
+  @allowances.grant(@tree.processes.namespace(first), options.max_mail)
   @tree.processes.task_in(first)
 }
 
@@ -421,7 +430,7 @@ fn Machine.end(edit self, slot: Slot) -> List<Task> {
   }
 
   ended = @tree.end(slot)
-  empty_inboxes(edit @inboxes, ended)
+  empty_inboxes(edit @inboxes, edit @allowances, ended)
   ended
 }
 

@@ -1,7 +1,7 @@
 // The nested namespaces, and the processes in them.
 //
 // A slot that's passed in has to hold a running process. It also stands for that process's own
-// namespace, so no other module's code deals in namespace ids.
+// namespace, so other modules only need namespace ids to count mail.
 //
 // Its names are internal and not pub, since a proved require on a pub function would have every
 // project that imports the package prove all of this again.
@@ -22,13 +22,15 @@ type Namespace {
   // The namespaces that enclose this one, from the root down, and then this one. Indexing it by
   // depth tells in one step whether another namespace encloses this one.
   path: List<NamespaceId>,
+  // The same, for the messages that are sent from here to keep. Lookups would be slower through it.
+  shared_path: Frozen<List<NamespaceId>>,
   // Every process in this namespace or below it.
   numbers: NumberTable,
   host_name: Text,
   // The sum of the offsets along the path, so that reading the clock takes one step.
   offset: Offset,
 }
-  claim @path.size > 0
+  claim @path.size > 0 and @shared_path.value == @path
 
 internal type Tree {
   internal readonly processes: ProcessTable,
@@ -45,7 +47,14 @@ internal fn Tree.new(host_name: Str, max_pid: Pid) -> Tree {
     and settings.offset == 0s
     and settings.max_pid == max_pid
 
-  root = Namespace { path: [0], numbers: NumberTable.new(max_pid), host_name, offset: 0s }
+  root = Namespace {
+    path: [0],
+    shared_path: Frozen.of([0]),
+    numbers: NumberTable.new(max_pid),
+    host_name,
+    offset: 0s,
+  }
+
   var tree = Tree { processes: ProcessTable.new(), namespaces: [root] }
   _ = tree.start_process(0)
   tree
@@ -100,6 +109,13 @@ internal fn Tree.depth(self, slot: Slot) -> Size {
   claim result == @levels(slot).size - 1
 
   @home(slot).path.size - 1
+}
+
+// Returns the namespaces around a process, from the root down to its own.
+internal fn Tree.path(self, slot: Slot) -> read Frozen<List<NamespaceId>> {
+  claim result.value == @levels(slot)
+
+  @home(slot).shared_path
 }
 
 internal fn Tree.is_first(self, slot: Slot) -> Bool {
@@ -312,8 +328,10 @@ fn Tree.add_namespace(
     u32(@namespaces.size - 1)
   }
 
+  path = @namespace(outer).path + [id]
   @namespaces[id] = Namespace {
-    path: @namespace(outer).path + [id],
+    path,
+    shared_path: Frozen.of(path),
     numbers: NumberTable.new(max_pid),
     host_name: host_name else @namespace(outer).host_name,
     offset,

@@ -13,13 +13,16 @@ type Number = Int where 0 <= it <= 25
 // With so few numbers, the highest of these is never reached.
 type Depth = Int where 0 <= it <= 24
 
-type Settings { max_pid: Limit, name: u8?, offset_seconds: i16 }
+type MailLimit = Int where 0 <= it <= 5
+
+type Settings { max_pid: Limit, name: u8?, offset_seconds: i16, max_mail: MailLimit? = none }
 
 fn Settings.options(self) -> Options {
   Options {
     host_name: @name.map(name => "host {name}"),
     clock_offset: Int(@offset_seconds) * 1s,
     max_pid: @max_pid,
+    max_mail: if @max_mail is some(limit) { limit } else { 65_536 },
   }
 }
 
@@ -289,4 +292,38 @@ test "it still agrees when namespaces can't nest far" {
   outcomes = List.filled_by(600, _ => pair.take_step(pair.random_step(edit rng)))
   pair.compare_all()
   expect outcomes.has(:refused(:too_deep))
+}
+
+// Whether a message is waiting that was sent from a namespace which has since ended.
+fn Pair.has_orphaned_mail(self) -> Bool {
+  @plain.running().any(process => @plain.processes[process].inbox.any(letter => {
+    not @plain.processes[@plain.spaces[letter.sent_from].first].is_running
+  }))
+}
+
+// Has a task write to itself, on a copy, until any small limit would be reached. That shows a count
+// which is wrong, even if no later step would have run into it.
+fn Pair.compare_allowance(self, back: u8) {
+  var trial = copy self
+  task = @index_of(:running(back))
+  pid = @plain.pid_of(task, task) else panic("it's running")
+  for _ in 0..6 {
+    trial.take_step(Step { actor: :running(back), action: :send(pid, 0) })
+  }
+}
+
+test "it still agrees when namespaces may send little mail" {
+  var refused_depths = Set<Int>(), had_orphans = false
+  for seed in 0..8 {
+    var rng = random.new(seed), pair = Pair.new(24, max_depth: 4)
+    for count in 1..=600 {
+      var step = pair.random_step(edit rng)
+      if edit step.action is :spawn_namespace(settings) { settings.max_mail = rng.below(6) }
+      if pair.take_step(step) is :refused(:too_much_mail(depth)) { refused_depths.add(depth) }
+      if pair.has_orphaned_mail() { had_orphans = true }
+      if count % 10 == 0 { pair.compare_allowance(u8(rng.below(256))) }
+    }
+  }
+
+  expect refused_depths == Set.of([1, 2, 3, 4]) and had_orphans
 }

@@ -8,14 +8,17 @@ pub data PlainSpace {
   outer: Int?,
   first: Int,
   max_pid: Int,
+  max_mail: Int? = none,
   host_name: Text,
   clock_offset: Duration = 0s,
   last_pid: Int = 0,
 }
 
-// sender_pids is a copy of all the sender's numbers, and space is where the receiver was.
+// sent_from is where the sender was, sender_pids is a copy of all its numbers, and space is where
+// the receiver was.
 pub data PlainLetter {
   sender: Int,
+  sent_from: Int,
   sender_pids: Map<Int, Int>,
   space: Int,
   time: Moment,
@@ -59,6 +62,7 @@ pub fn PlainMachine.spawn_namespace(edit self, parent: Int, options: Options) ->
     outer,
     first: @processes.size,
     max_pid: options.max_pid,
+    max_mail: options.max_mail,
     host_name: options.host_name else @spaces[outer].host_name,
     clock_offset: options.clock_offset,
   })
@@ -221,9 +225,24 @@ fn PlainMachine.start(edit self, space: Int) -> Int fails Problem {
   @processes.size - 1
 }
 
-fn PlainMachine.post(edit self, sender: Int, receiver: Int, body: Int) {
+// Counts the letters, in every running process's inbox, that were sent from inside a namespace.
+fn PlainMachine.unread_from(self, space: Int) -> Int {
+  @running().sum(process => {
+    @processes[process].inbox.count(letter => @levels(letter.sent_from).has(space))
+  })
+}
+
+fn PlainMachine.post(edit self, sender: Int, receiver: Int, body: Int) fails Problem {
+  sent_from = @processes[sender].space
+  for depth, level in @levels(sent_from) {
+    if @spaces[level].max_mail is some(limit) and @unread_from(level) + 1 > limit {
+      fail Problem.too_much_mail(depth)
+    }
+  }
+
   letter = PlainLetter {
     sender,
+    sent_from,
     sender_pids: @processes[sender].pids,
     space: @processes[receiver].space,
     time: @time,
