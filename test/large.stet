@@ -58,7 +58,31 @@ fn nest_deeply() {
   check(machine.members(machine.root) == [1], "only the root is left")
 }
 
+fn is_refused(edit machine: Machine<Int>, sender: Task) -> Bool {
+  machine.send(sender, 1, 0) catch :too_much_mail(1) { return true }
+  false
+}
+
+// Uses up a team's mail from a depth inside it, and then drops it all.
+fn flood(depth: Size, max_mail: Size) {
+  var machine = Machine<Int>.new(max_depth: depth)
+  team = machine.spawn_namespace(machine.root, Options { max_mail })
+  var sender = team
+  for _ in 1..depth {
+    sender = machine.spawn_namespace(sender, Options { max_mail })
+  }
+
+  for body in 0..max_mail { machine.send(sender, 1, body) }
+  check(is_refused(edit machine, team), "mail counts at every level")
+
+  machine.kill(team, 2)
+  for body in 0..max_mail { machine.send(team, 1, body) }
+  check(is_refused(edit machine, team), "dropped mail gives back just what it took")
+}
+
 fn main() {
   fill_the_machine()
   nest_deeply()
+  flood(depth: 2, max_mail: 2_000_000)
+  flood(depth: 3000, max_mail: 65_536)
 }

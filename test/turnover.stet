@@ -9,13 +9,16 @@ const rounds = 1_000_000
 const memory_limit = 1 << 20
 
 // Makes a team that's deep enough for numbers that aren't stored inline, and ends its processes in
-// each of the three ways, with mail unread.
+// each of the three ways, with mail unread. One of its messages outlasts it.
 fn run_a_team(edit machine: Machine<Text>, outer: Task) {
   team = machine.spawn_namespace(outer, Options { host_name: "a team with a long name" })
   job = machine.spawn_namespace(team)
   quitter = machine.spawn(job)
   debugger = machine.spawn(team)
   machine.enter(debugger, 2)
+  machine.send(outer, machine.pid_of(job, outer) else panic("it's inside"), "a question")
+  question = machine.receive(job) else panic("a message was just sent")
+  machine.reply(job, question.return_address, "an answer that's read late")
   for pid in machine.members(team) { machine.send(team, pid, "a message that's never read") }
 
   machine.send(quitter, 1, "a message that's read")
@@ -23,6 +26,7 @@ fn run_a_team(edit machine: Machine<Text>, outer: Task) {
   machine.exit(quitter)
   machine.kill(team, 4)
   machine.exit(team)
+  _ = machine.receive(outer)
 }
 
 fn turn_over() -> Int {

@@ -1,0 +1,66 @@
+// Checks that with the default options, a team's endless loop is soon refused, takes little memory,
+// and leaves another team able to work.
+
+import pidns { Machine, Problem, Task }
+import tasks
+
+// No loop needs over 24 MB. Without the limits, each needs hundreds.
+const memory_limit = 32 << 20
+
+table Loop     | refusal: Problem {
+  spawning     | :out_of_numbers(1)
+  nesting      | :too_deep
+  sending      | :too_much_mail(1)
+  leaving_mail | :too_much_mail(1)
+}
+
+// Makes a job as deep as it can be, which ends with its reply to the admin unread.
+fn leave_mail(edit machine: Machine<Int>, team: Task) {
+  job = machine.spawn_namespace(team)
+  var deepest = job
+  for _ in 3..=32 { deepest = machine.spawn_namespace(deepest) }
+
+  machine.send(machine.root, machine.pids(deepest)[0], 0)
+  question = machine.receive(deepest) else panic("a message was just sent")
+  machine.reply(deepest, question.return_address, 0)
+  machine.exit(job)
+}
+
+fn run_away(edit machine: Machine<Int>, team: Task, kind: Loop) {
+  var deepest = team
+  loop {
+    match kind {
+      :spawning => _ = machine.spawn(team)
+      :nesting => deepest = machine.spawn_namespace(deepest)
+      :sending => machine.send(team, 1, 0)
+      :leaving_mail => leave_mail(edit machine, team)
+    }
+  }
+}
+
+fn share_a_machine(kind: Loop) {
+  var machine = Machine<Int>.new()
+  red = machine.spawn_namespace(machine.root)
+  blue = machine.spawn_namespace(machine.root)
+  run_away(edit machine, red, kind) catch problem {
+    if problem != kind.refusal { fail problem }
+  }
+
+  worker = machine.spawn(machine.spawn_namespace(blue))
+  machine.send(worker, 1, 0)
+}
+
+fn main() -> u8 {
+  var code: u8 = 0
+  for kind in Loop.all {
+    tasks.isolated(
+      limits: tasks.Limits { memory: memory_limit },
+      () => share_a_machine(kind),
+    ) catch problem {
+      Log.line("broken by a team that keeps {kind}: {problem}")
+      code = 1
+    }
+  }
+
+  code
+}
