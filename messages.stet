@@ -41,7 +41,7 @@ type Inbox<Body: Owned> { envelopes: Deque<Envelope<Body>> = Deque(), peak: Peak
 // Queues a message for the process that the sender knows by this number.
 pub fn Machine.send(edit self, sender: Task, pid: Int, take body: Body) fails Problem {
   claim if fails { identical(self, old self) }
-  claim succeeds == ((old self).named(sender, pid) is not none)
+  claim succeeds == ((old self).named(sender, pid) is not none and (old self).can_send(sender))
   claim if succeeds {
     (old self).named(sender, pid) is some(to) and @delivered(old self, sender, to, body)
   }
@@ -55,7 +55,11 @@ pub fn Machine.send(edit self, sender: Task, pid: Int, take body: Body) fails Pr
 // Answers a message that the task has received, even one that came from outside its namespace.
 pub fn Machine.reply(edit self, task: Task, address: ReturnAddress, take body: Body) fails Problem {
   claim if fails { identical(self, old self) }
-  claim succeeds == (task == address.receiver and @is_running(task) and @is_running(address.sender))
+  claim succeeds
+    == (task == address.receiver
+      and @is_running(task)
+      and @is_running(address.sender)
+      and (old self).can_send(task))
   claim if succeeds { @delivered(old self, task, address.sender, body) }
   claim never panics
 
@@ -106,7 +110,24 @@ fn take_mail<Body: Owned>(
   edit allowances: Allowances,
   slot: Slot,
 ) -> Envelope<Body>? {
+  proved require is_counted(inboxes, allowances) and slot < inboxes.size
+
+  spec waiting = (old inboxes)[slot].envelopes.items()
+
+  claim is_counted(inboxes, allowances) and allowances.has_same_terms(old allowances)
+  claim differ_only_at(inboxes, old inboxes, slot)
+  claim if result is some(envelope) {
+    waiting.size > 0
+      and identical(envelope, waiting[0])
+      and identical(inboxes[slot].envelopes.items(), waiting[1..])
+  } else {
+    waiting.is_empty() and inboxes[slot].envelopes.items().is_empty()
+  }
+
+  claim never panics
+
   envelope = try inboxes[slot].take_oldest()
+  proof totals_follow_one_inbox(inboxes, old inboxes, slot)
   allowances.refund(envelope.postmark)
   envelope
 }
@@ -119,6 +140,21 @@ fn Inbox.take_oldest(edit self) -> Envelope<Body>? {
 
 // A new process has either a slot whose inbox was emptied, or the one after the last.
 fn add_inbox<Body: Owned>(edit inboxes: List<Inbox<Body>>, slot: Slot) {
+  claim inboxes.size == (if slot == old inboxes.size { slot + 1 } else { old inboxes.size })
+  claim every at, inbox in inboxes {
+    if at < old inboxes.size {
+      identical(inbox, (old inboxes)[at])
+    } else {
+      inbox.envelopes.items().is_empty()
+    }
+  }
+
+  claim every id: NamespaceId {
+    every terms: Terms? {
+      total_from(inboxes, id, terms) == total_from(old inboxes, id, terms)
+    }
+  }
+
   if slot == inboxes.size { inboxes.push(Inbox {}) }
 }
 
@@ -127,20 +163,56 @@ fn empty_inboxes<Body: Owned>(
   edit allowances: Allowances,
   tasks: [Task],
 ) {
+  proved require is_counted(inboxes, allowances)
+  proved require every task in tasks { processes.last_slot(task) < inboxes.size }
+
   claim are_emptied(inboxes, old inboxes, tasks)
+  claim is_counted(inboxes, allowances) and allowances.has_same_terms(old allowances)
 
-  for task in tasks {
-    slot = processes.last_slot(task)
-    while not inboxes[slot].envelopes.is_empty() {
-      _ = take_mail(edit inboxes, edit allowances, slot)
-    }
+  for at, task in tasks {
+    invariant are_emptied(inboxes, old inboxes, tasks[..at])
+    invariant is_counted(inboxes, allowances) and allowances.has_same_terms(old allowances)
 
-    inboxes[slot] = Inbox {}
+    drop_mail(edit inboxes, edit allowances, processes.last_slot(task))
   }
+}
+
+fn drop_mail<Body: Owned>(
+  edit inboxes: List<Inbox<Body>>,
+  edit allowances: Allowances,
+  slot: Slot,
+) {
+  proved require is_counted(inboxes, allowances) and slot < inboxes.size
+
+  claim is_counted(inboxes, allowances) and allowances.has_same_terms(old allowances)
+  claim differ_only_at(inboxes, old inboxes, slot) and inboxes[slot].envelopes.items().is_empty()
+
+  while not inboxes[slot].envelopes.is_empty() {
+    invariant is_counted(inboxes, allowances) and allowances.has_same_terms(old allowances)
+    invariant differ_only_at(inboxes, old inboxes, slot)
+
+    _ = take_mail(edit inboxes, edit allowances, slot)
+  }
+
+  spec drained = inboxes
+  inboxes[slot] = Inbox {}
+  proof totals_follow_one_inbox(inboxes, drained, slot)
 }
 
 fn Machine.deliver(edit self, from: Slot, to: Slot, take body: Body) fails Problem {
   proved require @tree.processes.is_running(from) and @tree.processes.is_running(to)
+
+  claim if fails { identical(self, old self) }
+  claim identical(self, Machine { ..old self, inboxes: @inboxes, allowances: @allowances })
+  claim @allowances.has_same_terms(old @allowances)
+  claim @tree.processes.occupant(from) is some(sender) and succeeds == (old self).can_send(sender)
+  claim if succeeds {
+    @tree.processes.occupant(from) is some(sender)
+      and @tree.processes.occupant(to) is some(receiver)
+      and @delivered(old self, sender, receiver, body)
+  }
+
+  claim never panics
 
   path = @tree.path(from)
   if @allowances.spent_level(path.value) is some(depth) { fail Problem.too_much_mail(depth) }
@@ -155,6 +227,7 @@ fn Machine.deliver(edit self, from: Slot, to: Slot, take body: Body) fails Probl
   }
 
   @inboxes[to].envelopes.push_back(envelope)
+  proof totals_follow_one_inbox(@inboxes, old @inboxes, to)
 }
 
 fn Machine.identify_sender(self, envelope: Envelope<Body>, receiver: Slot) -> Sender {
@@ -179,6 +252,46 @@ spec fn Machine.mail(self, task: Task) -> [Envelope<Body>] {
   inbox.envelopes.items()
 }
 
+// How many of its messages were sent from inside the namespace that has this id and these terms.
+spec fn Inbox.count_from(self, id: NamespaceId, terms: Terms?) -> Int {
+  opaque
+
+  claim result >= 0
+
+  @envelopes.items().count(envelope => envelope.postmark.counts_against(id, terms))
+}
+
+spec fn total_from<Body: Owned>(inboxes: [Inbox<Body>], id: NamespaceId, terms: Terms?) -> Int {
+  opaque
+
+  claim result >= 0
+
+  inboxes.sum(inbox => inbox.count_from(id, terms))
+}
+
+// Whether each allowance's count is what a search of every inbox would find.
+spec fn is_counted<Body: Owned>(inboxes: [Inbox<Body>], allowances: Allowances) -> Bool {
+  opaque
+  (every inbox in inboxes {
+    every envelope in inbox.envelopes.items() { allowances.issued(envelope.postmark) }
+  })
+    and every id: NamespaceId {
+      allowances.unread(id) == total_from(inboxes, id, allowances.terms(id))
+    }
+}
+
+// How many messages that were sent from inside a namespace are waiting, in all the inboxes.
+spec fn Machine.unread_from(self, id: NamespaceId) -> Int {
+  total_from(@inboxes, id, @allowances.terms(id))
+}
+
+// Whether each namespace around the task has sent fewer unread messages than its limit.
+spec fn Machine.can_send(self, task: Task) -> Bool {
+  every level in @levels(task) {
+    if @allowances.terms(level) is some(terms) { @unread_from(level) < terms.limit }
+  }
+}
+
 // Whether one task has one more message, which is stamped with its sender, and no other has any.
 spec fn Machine.delivered(self, before: Machine<Body>, from: Task, to: Task, body: Body) -> Bool {
   mail = @mail(to)
@@ -191,6 +304,10 @@ spec fn Machine.delivered(self, before: Machine<Body>, from: Task, to: Task, bod
       == (if @can_see(to, from) { Pid.of(@number_at(from, @levels(to).size - 1)) } else { none })
     and envelope.receiver_depth == @levels(to).size - 1
     and envelope.sent_at == @time
+    and every id: NamespaceId {
+      envelope.postmark.counts_against(id, @allowances.terms(id))
+        == (@levels(from).has(id) and id != @levels(from).first())
+    }
 }
 
 // Whether a message is this envelope, in the receiver's numbers and on its clock.

@@ -7,9 +7,9 @@
 
 pub module
 
-part messages
+part messages, proofs/messages
 
-import ./src/allowances { Allowances, Postmark }
+import ./allowances { Allowances, Postmark, Terms }
 import ./src/clocks { MachineTime }
 import ./src/numbers
 import ./src/peaks { Peak }
@@ -96,6 +96,13 @@ pub type Machine<Body: Owned> {
       or @tree.processes.is_running(slot)
       or @inboxes[slot].envelopes.items().is_empty()
   }
+  claim is_counted(@inboxes, @allowances)
+  // Only the root has no limit on mail.
+  claim every task: Task {
+    every depth, level in @levels(task) { (@allowances.terms(level) is none) == (depth == 0) }
+  }
+  // No other call changes a limit on mail, or which namespaces a message counts against.
+  claim every pub method except [spawn_namespace] { @allowances.has_same_terms(old @allowances) }
   // No other call starts or ends a task.
   claim every pub method except [spawn, spawn_namespace, exit, kill] {
     every task: Task { @is_running(task) == (old self).is_running(task) }
@@ -184,6 +191,17 @@ pub fn Machine.spawn_namespace(edit self, parent: Task, options: Options = Optio
       and @limit_of(result) == options.max_pid
   }
 
+  // No earlier message counts against it, even if it has the id of a namespace that has ended.
+  claim if succeeds {
+    every id: NamespaceId {
+      if id == @levels(result).last() {
+        @allowances.terms(id)?.limit == options.max_mail and @unread_from(id) == 0
+      } else {
+        @allowances.terms(id) == (old @allowances).terms(id)
+      }
+    }
+  }
+
   slot = @running(parent)
   offset = clocks.nested_offset(@tree.offset(slot), options.clock_offset)
     else fail Problem.time_out_of_range
@@ -194,7 +212,9 @@ pub fn Machine.spawn_namespace(edit self, parent: Task, options: Options = Optio
 
   first = @tree.spawn_namespace(slot, options.max_pid, options.host_name, offset)
   add_inbox(edit @inboxes, first)
-  @allowances.grant(@tree.processes.namespace(first), options.max_mail)
+  home = @tree.processes.namespace(first)
+  @allowances.grant(home, options.max_mail)
+  proof is_counted_after_grant(@inboxes, @allowances, old @allowances, home)
   @tree.processes.task_in(first)
 }
 
@@ -227,6 +247,8 @@ pub fn Machine.enter(edit self, task: Task, pid: Int) fails Problem {
 
   @check_room(guide, @tree.depth(slot) + 1)
   @tree.enter(slot, guide)
+  prove (old self).named(task, pid) is some(leader) and @levels(task) == (old self).levels(leader)
+  prove every other: Task { other == task or @levels(other) == (old self).levels(other) }
 }
 
 // Ends a task. If it's the first process of its namespace, then everything in that namespace and
@@ -425,6 +447,7 @@ fn Machine.end(edit self, slot: Slot) -> List<Task> {
 
   claim (old @tree).processes.occupant(slot) is some(task) and @ended(old self, task, result)
   claim @tree.processes.follows((old @tree).processes)
+  claim @allowances.has_same_terms(old @allowances)
   claim every task: Task {
     if @is_running(task) { identical(@mail(task), (old self).mail(task)) }
   }

@@ -113,8 +113,11 @@ internal fn Tree.depth(self, slot: Slot) -> Size {
 
 // Returns the namespaces around a process, from the root down to its own.
 internal fn Tree.path(self, slot: Slot) -> read Frozen<List<NamespaceId>> {
-  claim result.value == @levels(slot)
+  proved require @is_valid()
 
+  claim result.value == @levels(slot) and result.value.all_distinct(id => id)
+
+  proof @know_path(@processes.home_of(slot))
   @home(slot).shared_path
 }
 

@@ -1,0 +1,48 @@
+// The definitions and lemmas that only the proofs about mail use. None of them is compiled.
+
+part of pidns
+
+spec fn differ_only_at<Body: Owned>(
+  inboxes: [Inbox<Body>],
+  before: [Inbox<Body>],
+  slot: Slot,
+) -> Bool {
+  inboxes.size == before.size
+    and every other, inbox in inboxes { other == slot or identical(inbox, before[other]) }
+}
+
+proof fn totals_follow_one_inbox<Body: Owned>(
+  inboxes: [Inbox<Body>],
+  before: [Inbox<Body>],
+  slot: Slot,
+) {
+  require slot < before.size, differ_only_at(inboxes, before, slot)
+
+  claim every id: NamespaceId {
+    every terms: Terms? {
+      total_from(inboxes, id, terms) - inboxes[slot].count_from(id, terms)
+        == total_from(before, id, terms) - before[slot].count_from(id, terms)
+    }
+  }
+}
+
+// Every waiting message is older than a new allowance, so none of them counts against it.
+proof fn is_counted_after_grant<Body: Owned>(
+  inboxes: [Inbox<Body>],
+  allowances: Allowances,
+  before: Allowances,
+  id: NamespaceId,
+) {
+  require is_counted(inboxes, before), allowances.granted_only(before, id)
+
+  claim is_counted(inboxes, allowances) and total_from(inboxes, id, allowances.terms(id)) == 0
+
+  prove every inbox in inboxes { inbox.count_from(id, allowances.terms(id)) == 0 } by {
+    count_range(
+      inbox.envelopes.items(),
+      envelope => envelope.postmark.counts_against(id, allowances.terms(id)),
+    )
+  }
+
+  prove total_from(inboxes, id, allowances.terms(id)) == 0
+}
