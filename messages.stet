@@ -46,6 +46,7 @@ pub fn Machine.send(edit self, sender: Task, pid: Int, take body: Body) fails Pr
     (old self).named(sender, pid) is some(to) and @delivered(old self, sender, to, body)
   }
 
+  claim @spared_other_teams(old self, sender)
   claim never panics
 
   from = @running(sender)
@@ -61,6 +62,7 @@ pub fn Machine.reply(edit self, task: Task, address: ReturnAddress, take body: B
       and @is_running(address.sender)
       and (old self).can_send(task))
   claim if succeeds { @delivered(old self, task, address.sender, body) }
+  claim @spared_other_teams(old self, task)
   claim never panics
 
   from = @running(task)
@@ -212,6 +214,7 @@ fn Machine.deliver(edit self, from: Slot, to: Slot, take body: Body) fails Probl
       and @delivered(old self, sender, receiver, body)
   }
 
+  claim @tree.processes.occupant(from) is some(sender) and @spared_other_teams(old self, sender)
   claim never panics
 
   path = @tree.path(from)
@@ -228,6 +231,7 @@ fn Machine.deliver(edit self, from: Slot, to: Slot, take body: Body) fails Probl
 
   @inboxes[to].envelopes.push_back(envelope)
   proof totals_follow_one_inbox(@inboxes, old @inboxes, to)
+  proof @charges_only_its_own_team(old self, @tree.processes.task_in(from))
 }
 
 fn Machine.identify_sender(self, envelope: Envelope<Body>, receiver: Slot) -> Sender {
@@ -289,6 +293,17 @@ spec fn Machine.unread_from(self, id: NamespaceId) -> Int {
 spec fn Machine.can_send(self, task: Task) -> Bool {
   every level in @levels(task) {
     if @allowances.terms(level) is some(terms) { @unread_from(level) < terms.limit }
+  }
+}
+
+// The namespace just below the root that a task is in, at any depth.
+spec fn Machine.team_of(self, task: Task) -> NamespaceId? { @levels(task).get(1) }
+
+// Whether every task outside the sender's team is as free to send as it was.
+spec fn Machine.spared_other_teams(self, before: Machine<Body>, sender: Task) -> Bool {
+  opaque
+  every other: Task {
+    @team_of(other) == @team_of(sender) or @can_send(other) == before.can_send(other)
   }
 }
 

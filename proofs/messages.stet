@@ -46,3 +46,23 @@ proof fn is_counted_after_grant<Body: Owned>(
 
   prove total_from(inboxes, id, allowances.terms(id)) == 0
 }
+
+proof fn Machine.charges_only_its_own_team(self, before: Machine<Body>, sender: Task) {
+  require identical(@tree, before.tree), @allowances.has_same_terms(before.allowances)
+  require every id: NamespaceId {
+    @levels(sender).has(id) or @allowances.unread(id) == before.allowances.unread(id)
+  }
+
+  claim @spared_other_teams(before, sender)
+
+  @tree.teams_share_only_the_root()
+  prove every id: NamespaceId {
+    @levels(sender).has(id) or @unread_from(id) == before.unread_from(id)
+  }
+
+  prove every other: Task {
+    @team_of(other) == @team_of(sender) or every level in @levels(other) {
+      @allowances.terms(level) is none or not @levels(sender).has(level)
+    }
+  }
+}

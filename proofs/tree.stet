@@ -409,3 +409,15 @@ internal proof fn Tree.sees_only_inward(self, viewer: Slot, slot: Slot) {
   claim (@levels(viewer).size == @levels(slot).size)
     == (@processes.home_of(viewer) == @processes.home_of(slot))
 }
+
+internal proof fn Tree.teams_share_only_the_root(self) {
+  require @is_valid()
+
+  claim every a: NamespaceId {
+    every b: NamespaceId {
+      every depth, level in @path_of(a) {
+        if depth > 0 and @path_of(b).has(level) { @path_of(a).get(1) == @path_of(b).get(1) }
+      }
+    }
+  }
+}
