@@ -92,14 +92,8 @@ internal fn Allowances.refund(edit self, postmark: Postmark) {
     @unread(id) == (old self).unread(id) - Int(postmark.counts_against(id, @terms(id)))
   }
 
-  for at, id in postmark.path.value {
+  for id in postmark.path.value {
     invariant @has_same_terms(old self)
-    invariant every other: NamespaceId {
-      @unread(other)
-        == (old self).unread(other) - Int(
-          postmark.path.value[..at].has(other) and postmark.counts_against(other, @terms(other))
-        )
-    }
 
     if edit @granted.get(id) is some(some(allowance)) and allowance.serial <= postmark.last_serial {
       allowance.unread -= 1

@@ -129,7 +129,6 @@ fn take_mail<Body: Owned>(
   claim never panics
 
   envelope = try inboxes[slot].take_oldest()
-  proof totals_follow_one_inbox(inboxes, old inboxes, slot)
   allowances.refund(envelope.postmark)
   envelope
 }
@@ -171,10 +170,7 @@ fn empty_inboxes<Body: Owned>(
   claim are_emptied(inboxes, old inboxes, tasks)
   claim is_counted(inboxes, allowances) and allowances.has_same_terms(old allowances)
 
-  for at, task in tasks {
-    invariant are_emptied(inboxes, old inboxes, tasks[..at])
-    invariant is_counted(inboxes, allowances) and allowances.has_same_terms(old allowances)
-
+  for task in tasks {
     drop_mail(edit inboxes, edit allowances, processes.last_slot(task))
   }
 }
@@ -191,7 +187,6 @@ fn drop_mail<Body: Owned>(
 
   while not inboxes[slot].envelopes.is_empty() {
     invariant is_counted(inboxes, allowances) and allowances.has_same_terms(old allowances)
-    invariant differ_only_at(inboxes, old inboxes, slot)
 
     _ = take_mail(edit inboxes, edit allowances, slot)
   }

@@ -37,14 +37,7 @@ proof fn is_counted_after_grant<Body: Owned>(
 
   claim is_counted(inboxes, allowances) and total_from(inboxes, id, allowances.terms(id)) == 0
 
-  prove every inbox in inboxes { inbox.count_from(id, allowances.terms(id)) == 0 } by {
-    count_range(
-      inbox.envelopes.items(),
-      envelope => envelope.postmark.counts_against(id, allowances.terms(id)),
-    )
-  }
-
-  prove total_from(inboxes, id, allowances.terms(id)) == 0
+  prove every inbox in inboxes { inbox.count_from(id, allowances.terms(id)) == 0 }
 }
 
 proof fn Machine.charges_only_its_own_team(self, before: Machine<Body>, sender: Task) {
@@ -58,11 +51,5 @@ proof fn Machine.charges_only_its_own_team(self, before: Machine<Body>, sender: 
   @tree.teams_share_only_the_root()
   prove every id: NamespaceId {
     @levels(sender).has(id) or @unread_from(id) == before.unread_from(id)
-  }
-
-  prove every other: Task {
-    @team_of(other) == @team_of(sender) or every level in @levels(other) {
-      @allowances.terms(level) is none or not @levels(sender).has(level)
-    }
   }
 }
