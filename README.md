@@ -50,20 +50,20 @@ Your program holds a `Task` for each process, and passes it to say who is acting
 ## Limits
 **Numbers.** `max_pid` limits the processes in a namespace and below it, and may be up to 2^31 - 1. Unless you set it, it's 4,194,304 for the root and 32,768 for any other namespace. A limit reserves nothing, and a team's processes use the root's numbers too. So teams can still crowd each other where their limits add up to the root's or more, as those of 128 teams do by default.
 
-**Depth.** The root's depth is 0, and a namespace deeper than the machine's `max_depth` is refused with `too_deep`. That's 32 unless you set it. Memory grows with the square of the depth, and a chain of 10,000 namespaces takes 1 GB.
+**Depth.** The root's depth is 0, and a namespace deeper than the machine's `max_depth` is refused with `too_deep`. That's 32 unless you set it. Memory grows with the square of the depth, and a chain of 10,000 namespaces takes 1.2 GB.
 
 **Mail.** A namespace's `max_mail` is the most unread messages that were sent from it and those below it, wherever they wait. It's 65,536 unless you set it, and the root has no such limit. A `send` or `reply` that would put any level over is refused with `too_much_mail(depth)`, which names the outermost. A message counts against the namespaces that its sender was in when it was sent, until it's received or its receiver ends. So a full inbox never blocks another team, but a team's replies keep counting for as long as a task outside leaves them unread.
 
 The size of a host name or of a message's body has no limit.
 
 ## Speed
-A spawn or an exit does a little work for each enclosing namespace, and a teardown does that for each process that it ends. These times are from bench/main.stet, on one core of a shared machine. The full machine takes about 600 MB, counting the benchmark's own lists.
+A spawn or an exit does a little work for each enclosing namespace, and a teardown does that for each process that it ends. So does sending, receiving or dropping a message. These times are from bench/main.stet, on one core of a shared machine. The full machine takes about 600 MB, counting the benchmark's own lists.
 
 | Call | Time |
 |-|-|
 | `pid_of`, among 1,000 processes at depth 1 or depth 1,000 | 4 to 7 ns |
 | `pid_of`, at random among 4 million | 35 ns |
-| `send` and `receive`, at random among 4 million | 110 ns |
+| `send` and `receive`, at random among 4 million | 200 ns |
 | `spawn` and `exit`, on an empty machine | 30 ns |
 | `exit` and `spawn`, at random with every number in use | 850 ns |
 | A teardown, for each of 4 million processes | 150 ns |
@@ -77,6 +77,7 @@ These are proved for every machine that the calls can make, at any size and dept
 - **Refusals.** A refused call changes nothing, so a spawn that fails at any level leaves no number reserved at any other. `spawn` is refused exactly when the parent has ended, or every number of some namespace that it's in belongs to a running process. `spawn_namespace` is the same, but also refuses a clock that's out of range, or a depth over `max_depth`. Every other call that edits has a claim on exactly when it succeeds too.
 - **What ends.** `exit` and `kill` end one process, with everything that it could see if it's a first process, and return just those. Every other task keeps its numbers, host name, clock and mail. No other call ends a task, and only a spawn starts one. An ended task never runs again, and `machine.root` is always the same task.
 - **Messages.** `send` and `reply` add one message to the end of one inbox, and `receive` takes the oldest. Only an address's receiver can reply to it, and the reply goes to the task that wrote. A message from `:process(pid)` was sent by the task that the receiver now knows by that number. A new process has no mail.
+- **Limits.** No task is ever deeper than `max_depth`. A message that could otherwise be sent is refused exactly when a namespace around its sender already has `max_mail` unread messages that were sent from inside it, counting those in every inbox. A message counts against just the namespaces that its sender was in, apart from the root, and never against one that's made later. So what's sent from a namespace just below the root, or from any inside it, never stops a task outside it from sending.
 - **Host names and clocks.** A rename reaches only the task's own namespace. A new namespace's clock is ahead of the enclosing one's by exactly its offset, and stays so. `now`, `translate_time` and a message's `sent_at` use the right clock, and are exact or refused.
 - **No panics.** `pid_of`, `find` and `translate` always return, and never panic or allocate. `members`, `pids` and the calls for messages, host names and clocks never panic either.
 - **What's kept.** A namespace's tables last only as long as its first process, a page of 64 numbers lasts only while one is in use, and an inbox is emptied when its process ends. The table of processes only grows when every slot in it is taken.
@@ -84,8 +85,9 @@ These are proved for every machine that the calls can make, at any size and dept
 These are only tested:
 - **Constant time.** test/constant_time.stet fails if a lookup is four times slower at depth 3,000, or among a million processes, than on a small machine. test/aging.stet does the same for each kind of call, after 4 million processes have come and gone.
 - **Memory in bytes,** and the reuse of namespace ids. test/turnover.stet runs a million teams within 1 MB, and test/bursts.stet has 200 teams take turns at being busy within twice what one needs.
-- **Which `Problem` a refusal gives, and the order in which numbers are handed out.** The tests compare the whole package with a slow, plain model, over generated and long random runs.
-- **That `new`, `spawn`, `spawn_namespace`, `enter`, `exit` and `kill` never panic.** Their indexes into the package's own tables are checked at run time, and a bad one would panic. test/large.stet tries a full machine, and namespaces 3,000 deep.
+- **The default limits.** tests/limits.tests checks each one. test/runaway.stet has a team spawn, nest and send without end, and checks that it's stopped within 32 MB and that another team can still work.
+- **Which `Problem` a refusal gives, with the depth that it names, and the order in which numbers are handed out.** The tests compare the whole package with a slow, plain model, over generated and long random runs.
+- **That `new`, `spawn`, `spawn_namespace`, `enter`, `exit` and `kill` never panic.** Their indexes into the package's own tables are checked at run time, and a bad one would panic. test/large.stet tries a full machine, namespaces 3,000 deep, and dropping 2 million messages.
 - **Use from another project.** test/importer.sh adds the package to one, runs the example above, proves a claim that rests on the package's, and checks that a task or a return address can't be forged there.
 
 Nothing checks that a Task or a return address is used with the machine that made it. On another, it may mean some process there. That includes a copy of the machine from before the task started.
