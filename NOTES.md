@@ -11,12 +11,15 @@ None.
 5. A message reaches only the process that it was sent to, and is never credited to the wrong sender.
 6. One team's host name and clock never change another's, and a translated time is the same instant.
 7. Translating a known task's number takes constant time.
-8. A machine's memory follows the most that it has held at once, and not the sum of each team's busiest moment. It doesn't grow as processes, namespaces and mail come and go, apart from the index of numbers that README.md describes.
+8. A machine's memory follows the most that it has held at once, and not the sum of each team's busiest moment. It doesn't grow as processes, namespaces, mail and reports come and go, apart from the index of numbers that README.md describes.
 9. A call doesn't get slower because more processes have come and gone.
 10. A message that could otherwise be sent is refused exactly when a namespace around its sender already has `max_mail` unread messages that were sent from inside it. So what a team sends never uses up the allowance of a team beside it.
+11. Each child that ends while its parent is a supervisor gets exactly one report. Only its parent, or the first process that takes over, can take it. It's dropped only if that first process isn't a supervisor, or the namespace where it waits ends. While it waits, its `pid` goes to no other process in that namespace.
+12. No number is lost. A spawn is refused for want of numbers exactly when, at some level, every number belongs to a running process or is held for a waiting report.
+13. Ending or entering may do a little work for each child or report that's handed over or dropped. Otherwise no call gets slower with the number of children or reports that a task has, and `parent_of` takes constant time.
 
 ## Other rules
-- A namespace hands out numbers in rising order, skips those in use, and starts over after `max_pid`. Its first process is always 1.
+- A namespace hands out numbers in rising order, skips those in use or held, and starts over after `max_pid`. Its first process is always 1.
 - A new namespace's `max_pid` is 32,768 unless it's given, and the root's is 4,194,304. A limit reserves nothing.
 - A `spawn_namespace` that would go deeper than the machine's `max_depth` is refused with `too_deep`. That's 32 unless it's given, and may be 0, which is the root's depth.
 - If several levels are out of numbers, or have too much mail, the failure names the outermost.
@@ -24,7 +27,11 @@ None.
 - `enter` moves the task itself, for good, and it keeps its outer numbers.
 - A first process can't be killed from inside its namespace, even by itself, though it may exit. It can't enter another namespace.
 - When the root's first process exits, every task ends, and no more can be started.
-- Processes have no parents once they've started. One that ends leaves no zombie, tells nobody, and takes its children with it only if it's a first process.
+- A process's parent is the task that started it, even if the process enters another namespace. When a task ends or enters another namespace, its running children go to the first process of the one that it leaves. So do its reports, in their order and ahead of any on the task itself.
+- Entering one's own namespace hands nothing over. A supervisor that enters another is still a supervisor there.
+- What counts is whether the parent is a supervisor when the child ends, and not when it started.
+- The process that `exit` or `kill` names is `:exited` or `:killed`. All that end with it are `:torn_down`, even the first processes of namespaces inside. One parent's reports from one call join lowest `pid` first.
+- A report holds the child's numbers in its parent's namespace and the enclosing ones. They count toward `max_pid` for `enter` as they do for a spawn.
 - A new namespace starts with a copy of the enclosing one's host name, unless it's given one. Any task may rename its own namespace, to any text.
 - A clock offset is measured from the enclosing namespace's clock, and is fixed when the namespace is made.
 - The root's clock starts at 1970, moves only when it's set, and may be set back. A time over 2^58 microseconds (about 9,000 years) from 1970 is refused, and so is a clock that far from the root's.
