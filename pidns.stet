@@ -7,9 +7,10 @@
 
 pub module
 
-part messages, proofs/messages
+part messages, supervisors, proofs/messages
 
 import ./allowances { Allowances, Postmark, Terms }
+import ./families { Families }
 import ./src/clocks { MachineTime }
 import ./src/numbers
 import ./src/peaks { Peak }
@@ -86,6 +87,7 @@ pub type Machine<Body: Owned> {
   // There's one for each slot.
   inboxes: List<Inbox<Body>>,
   allowances: Allowances,
+  families: Families,
 }
   claim @tree.is_valid()
   claim every task: Task { @levels(task).size - 1 <= @max_depth }
@@ -148,6 +150,7 @@ pub fn Machine.new(
     tree: new_tree,
     inboxes: [Inbox {}],
     allowances: Allowances.new(),
+    families: Families.new(),
   }
 }
 
@@ -163,6 +166,7 @@ pub fn Machine.spawn(edit self, parent: Task) -> Task fails Problem {
   @check_room(slot, 0)
   child = @tree.spawn(slot)
   add_inbox(edit @inboxes, child)
+  @families.attach(child, slot)
   @tree.processes.task_in(child)
 }
 
@@ -212,6 +216,7 @@ pub fn Machine.spawn_namespace(edit self, parent: Task, options: Options = Optio
 
   first = @tree.spawn_namespace(slot, options.max_pid, options.host_name, offset)
   add_inbox(edit @inboxes, first)
+  @families.attach(first, slot)
   home = @tree.processes.namespace(first)
   @allowances.grant(home, options.max_mail)
   proof is_counted_after_grant(@inboxes, @allowances, old @allowances, home)
@@ -220,7 +225,8 @@ pub fn Machine.spawn_namespace(edit self, parent: Task, options: Options = Optio
 
 // Moves a task into the namespace of the process that it knows by this number. It keeps the numbers
 // that it had, and gets one in each level that it passes. There's no way back out, since it can't
-// name anything there. Entering its own namespace does nothing.
+// name anything there. Its children go to the first process of the namespace that it leaves.
+// Entering its own namespace does nothing.
 pub fn Machine.enter(edit self, task: Task, pid: Int) fails Problem {
   claim if fails { identical(self, old self) }
   claim succeeds == (old self).can_enter(task, pid)
@@ -246,6 +252,7 @@ pub fn Machine.enter(edit self, task: Task, pid: Int) fails Problem {
   if @tree.is_first(slot) { fail Problem.first_process_cannot_move }
 
   @check_room(guide, @tree.depth(slot) + 1)
+  @families.hand_over(slot, @tree.first_process(slot))
   @tree.enter(slot, guide)
   prove (old self).named(task, pid) is some(leader) and @levels(task) == (old self).levels(leader)
   prove every other: Task { other == task or @levels(other) == (old self).levels(other) }
@@ -452,7 +459,9 @@ fn Machine.end(edit self, slot: Slot) -> List<Task> {
     if @is_running(task) { identical(@mail(task), (old self).mail(task)) }
   }
 
+  if not @tree.is_first(slot) { @families.hand_over(slot, @tree.first_process(slot)) }
   ended = @tree.end(slot)
+  for task in ended { @families.detach(processes.last_slot(task)) }
   empty_inboxes(edit @inboxes, edit @allowances, ended)
   ended
 }

@@ -127,6 +127,13 @@ internal fn Tree.is_first(self, slot: Slot) -> Bool {
   @processes.number(slot, @depth(slot)) == first_pid
 }
 
+// Returns the first process of a process's own namespace.
+internal fn Tree.first_process(self, slot: Slot) -> Slot {
+  proved require @is_valid() and @processes.is_running(slot)
+
+  @owner(slot, first_pid) else panic("a namespace lasts only as long as its first process")
+}
+
 internal fn Tree.host_name(self, slot: Slot) -> Str {
   claim @settings(slot) is some(settings) and result == settings.host_name
 

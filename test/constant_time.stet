@@ -11,7 +11,7 @@ const asked_about = 64
 // This leaves room for a busy computer, and for the second read that a deep number takes.
 const max_slowdown = 4.0
 
-const lookups: List<Text> = ["pid_of", "find", "translate"]
+const lookups: List<Text> = ["pid_of", "find", "translate", "parent_of"]
 
 // A task in the deepest namespace, its number there, and who asks about it.
 type Question { task: Task, pid: Int, viewer: Task }
@@ -46,6 +46,8 @@ fn Scene.time_lookups(self, edit bench: timing.Bench) {
   bench.time("translate {@name}", @questions, asked => {
     @machine.translate(asked.pid, from: asked.task, to: asked.viewer)
   })
+
+  bench.time("parent_of {@name}", @questions, asked => @machine.parent_of(asked.viewer, asked.pid))
 }
 
 // Other work on the computer only ever adds time, so the best round is the one to use.

@@ -149,6 +149,7 @@ fn Pair.compare_view(self, index: Int) {
 
   for pid in 0..=25 {
     expect @real.find(viewer, pid) == @plain.find(index, pid).map(found => @tasks[found])
+    expect @real.parent_of(viewer, pid).map(parent => Int(parent)) == @plain.parent_of(index, pid)
   }
 
   for other, task in @tasks {

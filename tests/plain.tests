@@ -29,6 +29,7 @@ pub data PlainLetter {
 pub data PlainProcess {
   space: Int,
   pids: Map<Int, Int>,
+  parent: Int? = none,
   is_running: Bool = true,
   inbox: List<PlainLetter> = [],
 }
@@ -53,7 +54,9 @@ pub fn PlainMachine.new(max_pid: Int, max_depth: Int) -> PlainMachine {
   }
 }
 
-pub fn PlainMachine.spawn(edit self, parent: Int) -> Int fails Problem { @start(@space_of(parent)) }
+pub fn PlainMachine.spawn(edit self, parent: Int) -> Int fails Problem {
+  @start(@space_of(parent), parent)
+}
 
 pub fn PlainMachine.spawn_namespace(edit self, parent: Int, options: Options) -> Int fails Problem {
   before = self
@@ -67,7 +70,7 @@ pub fn PlainMachine.spawn_namespace(edit self, parent: Int, options: Options) ->
     clock_offset: options.clock_offset,
   })
 
-  first = @start(@spaces.size - 1)
+  first = @start(@spaces.size - 1, parent)
   depth = @pids(first).size - 1
   if depth > @max_depth {
     self = before
@@ -84,12 +87,14 @@ pub fn PlainMachine.enter(edit self, task: Int, pid: Int) fails Problem {
   pids = @numbered(to, @processes[task].pids)
   @processes[task].pids = pids
   @processes[task].space = to
+  if to != from { @leave(task, from) }
 }
 
 pub fn PlainMachine.exit(edit self, task: Int) -> List<Int> fails Problem {
   space = @space_of(task)
   ended: List<Int> = if @spaces[space].first == task { @inside(space) } else { [task] }
   for process in ended { @processes[process].is_running = false }
+  @leave(task, space)
   ended
 }
 
@@ -107,6 +112,10 @@ pub fn PlainMachine.pid_of(self, task: Int, viewer: Int) -> Int? {
 pub fn PlainMachine.find(self, viewer: Int, pid: Int) -> Int? {
   if not @processes[viewer].is_running { return none }
   @owner(@processes[viewer].space, pid)
+}
+
+pub fn PlainMachine.parent_of(self, viewer: Int, pid: Int) -> Int? {
+  @pid_of(try @processes[try @find(viewer, pid)].parent, viewer)
 }
 
 pub fn PlainMachine.pids(self, task: Int) -> List<Int> fails Problem {
@@ -219,10 +228,17 @@ fn PlainMachine.numbered(edit self, space: Int, take pids: Map<Int, Int>) -> Map
   all
 }
 
-fn PlainMachine.start(edit self, space: Int) -> Int fails Problem {
+fn PlainMachine.start(edit self, space: Int, parent: Int) -> Int fails Problem {
   pids = @numbered(space, Map())
-  @processes.push(PlainProcess { space, pids })
+  @processes.push(PlainProcess { space, pids, parent })
   @processes.size - 1
+}
+
+fn PlainMachine.leave(edit self, task: Int, space: Int) {
+  first = @spaces[space].first
+  for edit process in @processes {
+    if process.is_running and process.parent == task { process.parent = first }
+  }
 }
 
 // Counts the letters, in every running process's inbox, that were sent from inside a namespace.
