@@ -4,6 +4,9 @@
 // soon after its process ends. The ones in use therefore drift across the whole range. To keep the
 // memory in step with how many there are, the range is cut into pages, and a page is only kept
 // while one of its numbers is in use.
+//
+// A number that has no owner may be held, and then it isn't handed out. One that's in use or held
+// is taken.
 
 import ./peaks { Peak }
 
@@ -35,18 +38,24 @@ type FullPages { words: List<u64> = [], summary: List<u64> = [] }
     has_bit_at(@summary, index) == (word_or_zero(@words, index) == all_bits)
   }
 
+// The positions that are held, with a word of bits for each entry of the directory that has any.
+// They aren't in the pages, since listing the numbers in use would then have to pass over them.
+type HeldPositions { words: Map<Int, u64> = Map(), peak: Peak = Peak.new() }
+
 // A number's position is one less than the number, so that the first page can fill like any other.
 pub type NumberTable {
   pub readonly limit: Pid,
+  // How many numbers are taken.
   pub readonly size: Size = 0,
   // The position where the search for a free number starts.
   cursor: Size = 0,
   // For each run of page_size positions that the cursor has reached, its index in pages.
   directory: List<u32> = [],
-  // The entries of the directory whose numbers are all in use.
+  // The entries of the directory whose numbers are all taken.
   full_pages: FullPages = FullPages {},
   pages: List<Page> = [],
   peak_pages: Peak = Peak.new(),
+  held: HeldPositions = HeldPositions {},
 }
   claim are_linked(@directory, @pages)
   // No page is kept for numbers that were once in use.
@@ -127,7 +136,7 @@ fn NumberTable.occupy(edit self, position: Size, owner: Owner) {
   edit page = @pages[@directory[entry]]
   page.owners[position % page_size] = owner
   page.used |= bit(position)
-  if page.used == all_bits { @full_pages.add(entry) }
+  if (page.used | @held.word(entry)) == all_bits { @full_pages.add(entry) }
 
   @size += 1
   prove every other: Size {
@@ -156,7 +165,7 @@ pub fn NumberTable.release(edit self, number: Pid) {
   position = number - 1
   entry = position / page_size
   edit page = @pages[@directory[entry]]
-  if page.used == all_bits { @full_pages.remove(entry) }
+  if (page.used | @held.word(entry)) == all_bits { @full_pages.remove(entry) }
   page.owners[position % page_size] = vacant
   page.used &= ~bit(position)
   if page.used == 0 {
@@ -181,6 +190,28 @@ pub fn NumberTable.release(edit self, number: Pid) {
     at => is_used_in(directory, pages, at),
     at => before.is_used(at),
   )
+}
+
+// Keeps a number that has been released from being handed out again.
+pub fn NumberTable.hold(edit self, number: Pid) {
+  require number <= @limit and (@taken_in((number - 1) / page_size) & bit(number - 1)) == 0
+
+  position = number - 1
+  entry = position / page_size
+  if (@taken_in(entry) | bit(position)) == all_bits { @full_pages.add(entry) }
+  @held.add(position)
+  @size += 1
+}
+
+// Frees a number that's held.
+pub fn NumberTable.release_held(edit self, number: Pid) {
+  require (@held.word((number - 1) / page_size) & bit(number - 1)) != 0
+
+  position = number - 1
+  entry = position / page_size
+  if @taken_in(entry) == all_bits { @full_pages.remove(entry) }
+  @held.remove(position)
+  @size -= 1
 }
 
 // Returns the numbers that are in use, lowest first.
@@ -236,10 +267,10 @@ fn NumberTable.first_free_from(self, start: Size) -> Size {
   claim every position in start..result { @is_used(position) }
 
   entry = start / page_size
-  if first_clear_in_word(@used_in(entry), start) is some(position) { return position }
+  if first_clear_in_word(@taken_in(entry), start) is some(position) { return position }
 
   open = @full_pages.first_missing_from(entry + 1)
-  open * page_size + Int((~@used_in(open)).trailing_zeros())
+  open * page_size + Int((~@taken_in(open)).trailing_zeros())
 }
 
 // An entry that has no page has no numbers in use.
@@ -247,6 +278,8 @@ fn NumberTable.used_in(self, entry: Size) -> u64 {
   index = @directory.get(entry) else return 0
   @pages.get(index)?.used else 0
 }
+
+fn NumberTable.taken_in(self, entry: Size) -> u64 { @used_in(entry) | @held.word(entry) }
 
 fn add_page(edit directory: List<u32>, edit pages: List<Page>, entry: Size) {
   proved require are_linked(directory, pages) and page_at(directory, pages, entry) is none
@@ -287,6 +320,27 @@ fn remove_page(edit directory: List<u32>, edit pages: List<Page>, entry: Size) {
 
   directory[entry] = vacant
   pages.truncate(last)
+}
+
+fn HeldPositions.word(self, entry: Size) -> u64 {
+  // This saves each spawn and exit from hashing, where no report is waiting.
+  if @words.is_empty() { return 0 }
+  @words.get(entry) else 0
+}
+
+fn HeldPositions.add(edit self, position: Size) {
+  @words.get_or_insert(position / page_size, 0) |= bit(position)
+}
+
+// The position has to be held.
+fn HeldPositions.remove(edit self, position: Size) {
+  entry = position / page_size
+  edit word = @words[entry]
+  word &= ~bit(position)
+  if word == 0 {
+    @words.swap_remove(entry)
+    if @peak.should_shrink(@words.size) { @words.shrink_to_fit() }
+  }
 }
 
 fn FullPages.add(edit self, entry: Size) {

@@ -53,31 +53,60 @@ test "a steady turnover needs no more pages" {
   expect table.pages.size == 1 and table.entries() == [(1, 0)]
 }
 
+test "held numbers are skipped, and keep no pages" {
+  var table = filled(200)
+  for number in 2..=200 {
+    table.release(number)
+    table.hold(number)
+  }
+
+  expect table.is_full() and table.entries() == [(1, 1)] and table.pages.size == 1
+  table.release_held(130)
+  expect table.reserve(7) == 130
+
+  for number in 2..=200 {
+    if number != 130 { table.release_held(number) }
+  }
+
+  expect table.held.words.is_empty() and table.size == 2
+}
+
 // Steps work on runs of numbers, so that pages fill up and empty.
-type Step = reserve(u8) | release(u8, u8)
+type Step = reserve(u8) | release(u8, u8) | hold(u8, u8)
 type Limit = Int where 1 <= it <= 300
 
 test "it agrees with a list that's searched a number at a time" (limit: Limit, steps: List<Step>) {
   var table = NumberTable.new(limit), owners = List<Int?>.filled(limit + 1, none)
-  var last = 0, in_use = 0, next_owner = 0
+  var held = Set<Int>(), last = 0, taken = 0, next_owner = 0
   for step in steps {
     match step {
-      :reserve(count) => for _ in 0..min(Int(count), limit - in_use) {
+      :reserve(count) => for _ in 0..min(Int(count), limit - taken) {
         last = last % limit + 1
-        while owners[last] is not none { last = last % limit + 1 }
+        while owners[last] is not none or held.has(last) { last = last % limit + 1 }
         expect table.reserve(u32(next_owner)) == last
         owners[last] = next_owner
         next_owner += 1
-        in_use += 1
+        taken += 1
       }
       :release(after, count) => for number in Int(after) + 1..=min(Int(after) + count, limit) {
+        if held.has(number) {
+          held.swap_remove(number)
+          table.release_held(number)
+          taken -= 1
+        } else if owners[number].take() is not none {
+          table.release(number)
+          taken -= 1
+        }
+      }
+      :hold(after, count) => for number in Int(after) + 1..=min(Int(after) + count, limit) {
         if owners[number].take() is none { continue }
         table.release(number)
-        in_use -= 1
+        table.hold(number)
+        held.add(number)
       }
     }
 
-    expect table.size == in_use and table.is_full() == (in_use == limit)
+    expect table.size == taken and table.is_full() == (taken == limit)
   }
 
   var expected = List<(Int, Int)>()
