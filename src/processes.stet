@@ -15,6 +15,9 @@ pub type Slot = Owner
 // Where a namespace is stored. An id is reused once its namespace has been torn down.
 pub type NamespaceId = u32
 
+// A number in one namespace.
+pub data Number { level: NamespaceId, pid: Pid }
+
 // The host program's handle for a process. No two processes of a machine ever have the same serial,
 // so a handle never comes to mean another process, as a number can.
 pub type Task { serial: u64, slot: Slot } where serial != no_serial
