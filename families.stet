@@ -22,6 +22,10 @@ internal fn Families.new() -> Families { Families { links: [Links {}] } }
 
 internal fn Families.parent(self, child: Slot) -> Slot? { @links[child].parent }
 
+internal fn Families.has_children(self, parent: Slot) -> Bool {
+  @links[parent].newest_child is not none
+}
+
 // The child has either a slot that has no parent, or the one after the last.
 internal fn Families.attach(edit self, child: Slot, parent: Slot) {
   if child == @links.size { @links.push(Links {}) }

@@ -15,6 +15,7 @@ import ./src/clocks { MachineTime }
 import ./src/numbers
 import ./src/peaks { Peak }
 import ./src/processes { NamespaceId, Slot }
+import ./src/reports { Notice, ReportQueues }
 import ./tree { Tree }
 
 // A process's number in one namespace, from 1 to 2^31 - 1.
@@ -40,7 +41,7 @@ pub type Problem =
   | first_process_cannot_move
   // A namespace's first process can only be killed from an enclosing namespace.
   | first_process_is_protected
-  // The namespace at this depth has used all of its numbers. The root's depth is 0.
+  // The namespace at this depth has no number that isn't in use or held. The root's depth is 0.
   | out_of_numbers(Size)
   // The machine's time is over 9,000 years from 1970, a clock is that far from the machine's, or a
   // translated time doesn't fit in a Moment.
@@ -49,6 +50,10 @@ pub type Problem =
   | too_deep
   // The namespace at this depth around the sender has already sent max_mail unread messages.
   | too_much_mail(Size)
+  // Only a supervisor can wait.
+  | not_a_supervisor
+  // The supervisor has no report to take, and no running child to wait for.
+  | no_children
 
 Problem is Shown {
   fn text(self) -> Text {
@@ -61,6 +66,8 @@ Problem is Shown {
       :time_out_of_range => "the time or clock offset is too large to translate exactly"
       :too_deep => "the new namespace would be deeper than max_depth"
       :too_much_mail(depth) => "the namespace at depth {depth} has sent max_mail unread messages"
+      :not_a_supervisor => "the task isn't a supervisor"
+      :no_children => "the task has no children to wait for"
     }
   }
 }
@@ -88,6 +95,7 @@ pub type Machine<Body: Owned> {
   inboxes: List<Inbox<Body>>,
   allowances: Allowances,
   families: Families,
+  queues: ReportQueues,
 }
   claim @tree.is_valid()
   claim every task: Task { @levels(task).size - 1 <= @max_depth }
@@ -151,6 +159,7 @@ pub fn Machine.new(
     inboxes: [Inbox {}],
     allowances: Allowances.new(),
     families: Families.new(),
+    queues: ReportQueues.new(),
   }
 }
 
@@ -225,8 +234,8 @@ pub fn Machine.spawn_namespace(edit self, parent: Task, options: Options = Optio
 
 // Moves a task into the namespace of the process that it knows by this number. It keeps the numbers
 // that it had, and gets one in each level that it passes. There's no way back out, since it can't
-// name anything there. Its children go to the first process of the namespace that it leaves.
-// Entering its own namespace does nothing.
+// name anything there. Its children and reports go to the first process of the namespace that it
+// leaves. Entering its own namespace does nothing.
 pub fn Machine.enter(edit self, task: Task, pid: Int) fails Problem {
   claim if fails { identical(self, old self) }
   claim succeeds == (old self).can_enter(task, pid)
@@ -252,7 +261,7 @@ pub fn Machine.enter(edit self, task: Task, pid: Int) fails Problem {
   if @tree.is_first(slot) { fail Problem.first_process_cannot_move }
 
   @check_room(guide, @tree.depth(slot) + 1)
-  @families.hand_over(slot, @tree.first_process(slot))
+  @hand_over(slot)
   @tree.enter(slot, guide)
   prove (old self).named(task, pid) is some(leader) and @levels(task) == (old self).levels(leader)
   prove every other: Task { other == task or @levels(other) == (old self).levels(other) }
@@ -260,12 +269,13 @@ pub fn Machine.enter(edit self, task: Task, pid: Int) fails Problem {
 
 // Ends a task. If it's the first process of its namespace, then everything in that namespace and
 // below it ends too. Returns all the tasks that ended, starting with this one.
-pub fn Machine.exit(edit self, task: Task) -> ignorable List<Task> fails Problem {
+pub fn Machine.exit(edit self, task: Task, code: ExitCode = 0) -> ignorable List<Task>
+    fails Problem {
   claim if fails { identical(self, old self) }
   claim succeeds == (old self).is_running(task)
   claim if succeeds { @ended(old self, task, result) }
 
-  @end(@running(task))
+  @end(@running(task), :exited(code))
 }
 
 // The signal that can't be handled. It ends the process that the task knows by this number, as exit
@@ -285,7 +295,7 @@ pub fn Machine.kill(edit self, task: Task, pid: Int) -> ignorable List<Task> fai
 
   victim = @named_by(@running(task), pid)
   if pid == first_pid { fail Problem.first_process_is_protected }
-  @end(victim)
+  @end(victim, :killed)
 }
 
 pub fn Machine.is_running(self, task: Task) -> Bool { @slot_of(task) is not none }
@@ -449,7 +459,7 @@ fn Machine.check_room(self, slot: Slot, from_depth: Size) fails Problem {
   if @tree.full_level(slot, from_depth) is some(depth) { fail Problem.out_of_numbers(depth) }
 }
 
-fn Machine.end(edit self, slot: Slot) -> List<Task> {
+fn Machine.end(edit self, slot: Slot, outcome: Outcome) -> List<Task> {
   proved require @tree.processes.is_running(slot)
 
   claim (old @tree).processes.occupant(slot) is some(task) and @ended(old self, task, result)
@@ -459,10 +469,25 @@ fn Machine.end(edit self, slot: Slot) -> List<Task> {
     if @is_running(task) { identical(@mail(task), (old self).mail(task)) }
   }
 
-  if not @tree.is_first(slot) { @families.hand_over(slot, @tree.first_process(slot)) }
-  ended = @tree.end(slot)
-  for task in ended { @families.detach(processes.last_slot(task)) }
+  if @tree.is_first(slot) { return @end_all(slot, @tree.slots_inside(slot), outcome) }
+
+  @hand_over(slot)
+  @end_all(slot, [slot], outcome)
+}
+
+// The slots are those of the victim and all that end with it. They have no other children.
+fn Machine.end_all(edit self, victim: Slot, slots: [Slot], outcome: Outcome) -> List<Task> {
+  // The reports are written first, while the children still have their numbers.
+  due = @reports_due(victim, slots, outcome)
+  for slot in slots {
+    @families.detach(slot)
+    drop_reports(edit @tree, edit @queues, slot)
+    @queues.close(slot)
+  }
+
+  ended = @tree.end(victim, slots)
   empty_inboxes(edit @inboxes, edit @allowances, ended)
+  post_reports(edit @tree, edit @queues, due)
   ended
 }
 

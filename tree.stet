@@ -1,7 +1,7 @@
 // The nested namespaces, and the processes in them.
 //
 // A slot that's passed in has to hold a running process. It also stands for that process's own
-// namespace, so other modules only need namespace ids to count mail.
+// namespace, so other modules only need namespace ids to count mail and to hold numbers.
 //
 // Its names are internal and not pub, since a proved require on a pub function would have every
 // project that imports the package prove all of this again.
@@ -10,7 +10,7 @@ part proofs/tree
 
 import ./src/clocks { Offset }
 import ./src/numbers { NumberTable, Pid }
-import ./src/processes { NamespaceId, ProcessTable, Slot, Task }
+import ./src/processes { NamespaceId, Number, ProcessTable, Slot, Task }
 
 // The number that a namespace's first process has there.
 internal const first_pid = 1
@@ -97,6 +97,15 @@ internal fn Tree.pids(self, slot: Slot) -> List<Pid> {
   claim every depth, pid in result { pid == @processes.number_at(slot, depth) }
 
   List.filled_by(@home(slot).path.size, depth => @processes.number(slot, depth))
+}
+
+// Returns a process's numbers from the root down to the namespace of a viewer that sees it.
+internal fn Tree.numbers_down_to(self, viewer: Slot, slot: Slot) -> List<Number> {
+  path = @home(viewer).path
+  List.filled_by(path.size, depth => Number {
+    level: path[depth],
+    pid: @processes.number(slot, depth),
+  })
 }
 
 internal fn Tree.members(self, viewer: Slot) -> List<Pid> {
@@ -224,13 +233,14 @@ internal fn Tree.enter(edit self, slot: Slot, guide: Slot) {
 }
 
 // Ends a process, with everything in its namespace if it's the first, and returns all that ended.
-internal fn Tree.end(edit self, slot: Slot) -> List<Task> {
-  proved require @is_valid() and @processes.is_running(slot)
+// The slots are those of all that end.
+internal fn Tree.end(edit self, slot: Slot, slots: [Slot]) -> List<Task> {
+  proved require @is_valid() and @processes.is_running(slot) and @lists_ending(slot, slots)
 
   claim @is_valid() and @ended(old self, slot) and (old self).lists_ended(slot, result)
 
   home = @processes.namespace(slot)
-  if @is_first(slot) { return @tear_down(slot) }
+  if @is_first(slot) { return @tear_down(slot, slots) }
 
   @release_numbers([slot], home, @depth(slot) + 1)
   spec released = self
@@ -238,6 +248,15 @@ internal fn Tree.end(edit self, slot: Slot) -> List<Task> {
   proof @ignores_processes(released)
   proof @is_valid_after_end(old self, slot)
   [task]
+}
+
+// Keeps the numbers of a process that has just ended from being handed out.
+internal fn Tree.hold(edit self, held: [Number]) {
+  for number in held { @namespace(number.level).numbers.hold(number.pid) }
+}
+
+internal fn Tree.release_held(edit self, held: [Number]) {
+  for number in held { @namespace(number.level).numbers.release_held(number.pid) }
 }
 
 internal fn Tree.rename(edit self, slot: Slot, name: Str) {
@@ -361,13 +380,13 @@ fn Tree.add_namespace(
 
 // A namespace's table lists the processes below it too, so one pass finds them all, with no
 // recursion. The tables inside are dropped whole, and only the outer levels' numbers are released.
-fn Tree.tear_down(edit self, first: Slot) -> List<Task> {
+fn Tree.tear_down(edit self, first: Slot, slots: [Slot]) -> List<Task> {
   proved require @is_valid() and @processes.is_running(first) and @is_first_process(first)
+  proved require @lists_ending(first, slots)
 
   claim @is_valid() and @ended(old self, first) and (old self).lists_ended(first, result)
 
   id = @processes.namespace(first)
-  slots = @slots_inside(first)
   inner_levels = @namespaces_led_by(slots)
   proof @know_what_is_inside(first, slots, inner_levels)
   @release_numbers(slots, id, @depth(first))
@@ -381,7 +400,7 @@ fn Tree.tear_down(edit self, first: Slot) -> List<Task> {
 }
 
 // Returns the processes that the viewer can see, in the order of its numbers for them.
-fn Tree.slots_inside(self, viewer: Slot) -> List<Slot> {
+internal fn Tree.slots_inside(self, viewer: Slot) -> List<Slot> {
   proved require @is_valid() and @processes.is_running(viewer)
 
   claim every slot: Slot {
@@ -593,6 +612,13 @@ internal spec fn Tree.ended(self, before: Tree, slot: Slot) -> Bool {
         @keeps(before, other)
       }
     }
+}
+
+// Whether these are the processes that end with this one, each once.
+internal spec fn Tree.lists_ending(self, slot: Slot, slots: [Slot]) -> Bool {
+  slots.first() == slot
+    and slots.all_distinct(other => other)
+    and every other: Slot { slots.has(other) == @ends_with(slot, other) }
 }
 
 // Whether these are the tasks that end with a process, each once, starting with its own.

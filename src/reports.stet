@@ -51,3 +51,10 @@ pub fn ReportQueues.take_oldest(edit self, slot: Slot) -> Notice? {
   if queue.peak.should_shrink(queue.notices.size) { queue.notices.shrink_to_fit() }
   notice
 }
+
+// Moves all of one slot's notices to the end of another's queue, in their order.
+pub fn ReportQueues.hand_over(edit self, from: Slot, to: Slot) {
+  require from != to
+
+  while @take_oldest(from) is some(notice) { @push(to, notice) }
+}

@@ -1,6 +1,6 @@
 // Takes the same steps on a Machine and a PlainMachine, and compares all that can be seen of them.
 
-import pidns { Machine, Options, Problem, ReturnAddress, Sender, Task }
+import pidns { Machine, Options, Problem, Report, ReturnAddress, Sender, Task }
 import random
 import ./plain { PlainMachine }
 
@@ -30,7 +30,7 @@ type Action =
   | spawn
   | spawn_namespace(Settings)
   | enter(Number)
-  | exit
+  | exit(u8)
   | kill(Number)
   | rename(u8)
   | set_time(i16)
@@ -38,6 +38,8 @@ type Action =
   // The address is that of any message that any task has received, counting back from the newest.
   | reply(u8, Int)
   | receive
+  | supervise
+  | wait
 
 // Picks the task that acts, counting back from the newest so that namespaces nest deeply.
 type Actor = running(u8) | running_or_ended(u8)
@@ -50,6 +52,7 @@ type Outcome =
   | listed(List<Int>)
   | time(Moment)
   | received((Sender, Moment, Int)?)
+  | reported(Report?)
   | refused(Problem)
 
 fn outcome(call: fn() -> Outcome fails Problem) -> Outcome {
@@ -97,7 +100,7 @@ fn Pair.act_on_real(edit self, task: Task, action: Action) -> Outcome fails Prob
     :spawn => return @record(@real.spawn(task))
     :spawn_namespace(settings) => return @record(@real.spawn_namespace(task, settings.options()))
     :enter(pid) => @real.enter(task, pid)
-    :exit => return @indexes(@real.exit(task))
+    :exit(code) => return @indexes(@real.exit(task, code))
     :kill(pid) => return @indexes(@real.kill(task, pid))
     :rename(name) => @real.set_host_name(task, "renamed {name}")
     :set_time(seconds) => @real.set_time(Moment.from_seconds(seconds))
@@ -110,6 +113,8 @@ fn Pair.act_on_real(edit self, task: Task, action: Action) -> Outcome fails Prob
       @addresses.push(message.return_address)
       return :received((message.sender, message.sent_at, message.body))
     }
+    :supervise => @real.supervise(task)
+    :wait => return :reported(@real.wait(task))
   }
 
   :done
@@ -120,13 +125,15 @@ fn Pair.act_on_plain(edit self, task: Int, action: Action) -> Outcome fails Prob
     :spawn => return :listed([@plain.spawn(task)])
     :spawn_namespace(settings) => return :listed([@plain.spawn_namespace(task, settings.options())])
     :enter(pid) => @plain.enter(task, pid)
-    :exit => return :listed(@plain.exit(task))
+    :exit(code) => return :listed(@plain.end(task, :exited(code)))
     :kill(pid) => return :listed(@plain.kill(task, pid))
     :rename(name) => @plain.set_host_name(task, "renamed {name}")
     :set_time(seconds) => @plain.time = Moment.from_seconds(seconds)
     :send(pid, body) => @plain.send(task, pid, body)
     :reply(back, body) => if @address_at(back) is some(at) { @plain.reply(task, at, body) }
     :receive => return :received(@plain.receive(task))
+    :supervise => @plain.supervise(task)
+    :wait => return :reported(@plain.wait(task))
   }
 
   :done
@@ -228,7 +235,7 @@ fn Pair.random_step(self, edit rng: random.Rng) -> Step {
     12..=17 => :send(pid, rng.below(1000))
     18..=19 => :reply(@random_address(index, edit rng), rng.below(1000))
     20 => :kill(pid)
-    21..=23 if index != 0 => :exit
+    21..=23 if index != 0 => :exit(0)
     else => :receive
   }
 

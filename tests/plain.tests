@@ -2,7 +2,7 @@
 // package. Processes and namespaces are indexes into lists that only grow, and every question is
 // answered by a search.
 
-import pidns { Options, Problem, Sender }
+import pidns { Options, Outcome, Problem, Report, Sender }
 
 pub data PlainSpace {
   outer: Int?,
@@ -25,6 +25,9 @@ pub data PlainLetter {
   body: Int,
 }
 
+// The time is on the root's clock.
+pub data PlainReport { child: Int, outcome: Outcome, time: Moment }
+
 // The keys of pids are namespaces.
 pub data PlainProcess {
   space: Int,
@@ -32,6 +35,8 @@ pub data PlainProcess {
   parent: Int? = none,
   is_running: Bool = true,
   inbox: List<PlainLetter> = [],
+  is_supervisor: Bool = false,
+  reports: List<PlainReport> = [],
 }
 
 pub data PlainAddress { sender: Int, receiver: Int }
@@ -90,18 +95,30 @@ pub fn PlainMachine.enter(edit self, task: Int, pid: Int) fails Problem {
   if to != from { @leave(task, from) }
 }
 
-pub fn PlainMachine.exit(edit self, task: Int) -> List<Int> fails Problem {
+pub fn PlainMachine.end(edit self, task: Int, outcome: Outcome) -> List<Int> fails Problem {
   space = @space_of(task)
   ended: List<Int> = if @spaces[space].first == task { @inside(space) } else { [task] }
   for process in ended { @processes[process].is_running = false }
   @leave(task, space)
+  for parent in @running() {
+    if not @processes[parent].is_supervisor { continue }
+    children = ended.filter(child => @processes[child].parent == parent)
+    for child in children.sorted_by(child => @processes[child].pids[@processes[parent].space]) {
+      @processes[parent].reports.push(PlainReport {
+        child,
+        outcome: if child == task { outcome } else { :torn_down },
+        time: @time,
+      })
+    }
+  }
+
   ended
 }
 
 pub fn PlainMachine.kill(edit self, task: Int, pid: Int) -> List<Int> fails Problem {
   victim = @named_by(task, pid)
   if victim == @spaces[@space_of(task)].first { fail Problem.first_process_is_protected }
-  @exit(victim)
+  @end(victim, :killed)
 }
 
 pub fn PlainMachine.pid_of(self, task: Int, viewer: Int) -> Int? {
@@ -173,6 +190,23 @@ pub fn PlainMachine.receive(edit self, task: Int) -> (Sender, Moment, Int)? fail
   (sender, @clock_at(task, letter.time), letter.body)
 }
 
+pub fn PlainMachine.supervise(edit self, task: Int) fails Problem {
+  _ = @space_of(task)
+  @processes[task].is_supervisor = true
+}
+
+pub fn PlainMachine.wait(edit self, task: Int) -> Report? fails Problem {
+  space = @space_of(task)
+  if not @processes[task].is_supervisor { fail Problem.not_a_supervisor }
+  if @processes[task].reports.is_empty() {
+    if @running().any(child => @processes[child].parent == task) { return none }
+    fail Problem.no_children
+  }
+
+  PlainReport { child, outcome, time } = @processes[task].reports.remove(0)
+  Report { pid: @processes[child].pids[space], outcome, ended_at: @clock_at(task, time) }
+}
+
 pub fn PlainMachine.running(self) -> List<Int> { @inside(0) }
 
 fn PlainMachine.space_of(self, task: Int) -> Int fails Problem {
@@ -204,10 +238,19 @@ fn PlainMachine.owner(self, space: Int, pid: Int) -> Int? {
   @processes.find_where(process => process.is_running and process.pids.get(space) == pid)
 }
 
+// An ended process's reports count as dropped.
+fn PlainMachine.is_held(self, space: Int, pid: Int) -> Bool {
+  @processes.any(parent => {
+    parent.is_running
+      and parent.reports.any(report => @processes[report.child].pids.get(space) == pid)
+      and @levels(parent.space).has(space)
+  })
+}
+
 fn PlainMachine.next_pid(self, space: Int) -> Int? {
   for step in 0..@spaces[space].max_pid {
     pid = (@spaces[space].last_pid + step) % @spaces[space].max_pid + 1
-    if @owner(space, pid) is none { return pid }
+    if @owner(space, pid) is none and not @is_held(space, pid) { return pid }
   }
 
   none
@@ -239,6 +282,9 @@ fn PlainMachine.leave(edit self, task: Int, space: Int) {
   for edit process in @processes {
     if process.is_running and process.parent == task { process.parent = first }
   }
+
+  reports = replace(edit @processes[task].reports, [])
+  if @processes[first].is_supervisor { @processes[first].reports.append(reports) }
 }
 
 // Counts the letters, in every running process's inbox, that were sent from inside a namespace.
