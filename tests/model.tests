@@ -335,3 +335,44 @@ test "it still agrees when namespaces may send little mail" {
 
   expect refused_depths == Set.of([1, 2, 3, 4]) and had_orphans
 }
+
+// Waits are rare, so that reports pile up, fill namespaces and are handed over.
+fn Pair.random_supervised_step(self, edit rng: random.Rng) -> Step {
+  var step = @random_step(edit rng)
+  if step.action is :send(_, _) | :reply(_, _) {
+    step.action = match rng.below(8) {
+      0..=3 => :supervise
+      4..=5 => :wait
+      else => :spawn
+    }
+  }
+
+  step
+}
+
+// Takes every report on a copy, and then fills the machine. That shows a report or a number that's
+// lost, even if no later step would have run into it. It returns the reports.
+fn Pair.compare_reports(self) -> List<Report> {
+  var trial = copy self, reports = List<Report>()
+  for back in 0..@plain.running().size {
+    step = Step { actor: :running(u8(back)), action: :wait }
+    while trial.take_step(step) is :reported(some(report)) { reports.push(report) }
+  }
+
+  for _ in @plain.running().size..@plain.spaces[0].max_pid { _ = trial.real.spawn(@real.root) }
+  expect trial.real.spawn(@real.root) fails :out_of_numbers(0)
+  reports
+}
+
+test "it still agrees when many tasks are supervisors" {
+  var reports = List<Report>()
+  for seed in 0..16 {
+    var rng = random.new(seed), pair = Pair.new(24, max_depth: if seed % 2 == 0 { 2 } else { 24 })
+    for count in 1..=400 {
+      pair.take_step(pair.random_supervised_step(edit rng))
+      if count % 20 == 0 { reports.append(pair.compare_reports()) }
+    }
+  }
+
+  expect Set.of(reports.map(report => report.outcome)) == Set.of([:exited(0), :killed, :torn_down])
+}
