@@ -53,6 +53,10 @@ fn time_full_machine() {
     picked.sum(task => Int(machine.translate(2, from: task, to: root) else panic("it's running")))
   })
 
+  report("parent_of, at random", lookups, () => {
+    picked.sum(task => Int(machine.parent_of(task, 2) else panic("its job started it")))
+  })
+
   report("members, for each one", default_max_pid, () => machine.members(root).size)
   report("send and receive, at random", lookups, () => {
     var total = 0
@@ -85,6 +89,17 @@ fn time_full_machine() {
     var ended = 0
     for _ in 0..lookups { ended += machine.exit(machine.spawn(root)).size }
     ended
+  })
+
+  machine.supervise(root)
+  report("spawn, exit and wait, on the emptied machine", lookups, () => {
+    var total = 0
+    for _ in 0..lookups {
+      machine.exit(machine.spawn(root))
+      total += machine.wait(root)?.pid else panic("a child has just ended")
+    }
+
+    total
   })
 }
 

@@ -15,7 +15,7 @@ const max_left = 3
 const memory_limit = 8 << 20
 
 // The ways in which a team can make the machine hold more for a while.
-type Burst = workers | visitors | torn_down_job | mail | long_name
+type Burst = workers | visitors | torn_down_job | mail | long_name | reports | reports_left_behind
 
 // Ends all but a few of these tasks, in any order.
 fn thin_out(edit machine: Machine<Int>, take crowd: List<Task>, edit rng: random.Rng) {
@@ -43,6 +43,16 @@ fn run_burst(edit machine: Machine<Int>, burst: Burst, team: Task, edit rng: ran
     :mail => {
       for body in 0..burst_size { machine.send(team, 1, body) }
       for _ in 0..burst_size - rng.below(max_left + 1) { _ = machine.receive(team) }
+    }
+    :reports | :reports_left_behind => {
+      make = machine.spawn(team)
+      _ = machine.spawn_namespace(team)
+      for task in [team, make] { machine.supervise(task) }
+      for _ in 0..burst_size { machine.exit(machine.spawn(make)) }
+
+      if burst == :reports_left_behind { machine.enter(make, 3) }
+      taker = if burst == :reports { make } else { team }
+      for _ in 0..burst_size - rng.below(max_left + 1) { _ = machine.wait(taker) }
     }
     :long_name => {
       machine.set_host_name(team, "name".repeat(burst_size))

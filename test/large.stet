@@ -80,9 +80,60 @@ fn flood(depth: Size, max_mail: Size) {
   check(is_refused(edit machine, team), "dropped mail gives back just what it took")
 }
 
+// Has a supervisor at a depth leave this many reports, and as many children, to its first process.
+// Half of the reports are taken, and a teardown drops the rest.
+fn inherit(depth: Size, count: Size) {
+  max_pid = 2 * count + depth + 2
+  var machine = Machine<Int>.new(max_pid: max_pid, max_depth: depth)
+  var first = machine.root
+  for _ in 0..depth { first = machine.spawn_namespace(first, Options { max_pid }) }
+
+  make = machine.spawn(first)
+  for task in [first, make] { machine.supervise(task) }
+  for index in 0..count { machine.exit(machine.spawn(make), index % 256) }
+  for _ in 0..count { _ = machine.spawn(make) }
+
+  machine.exit(make)
+  check(spawn_until_refused(edit machine) == 0, "held numbers fill the root")
+  check(machine.parent_of(first, 2 * count + 2) == 1, "the first process takes over the children")
+  for index in 0..count / 2 {
+    report = machine.wait(first) else panic("broken: the first process takes over the reports")
+    check(report.pid == index + 3 and report.outcome == :exited(index % 256), "reports keep order")
+  }
+
+  machine.kill(machine.root, 2)
+  check(spawn_until_refused(edit machine) == max_pid - 1, "no number is lost")
+}
+
+fn spawn_until_refused(edit machine: Machine<Int>) -> Int {
+  var spawned = 0
+  loop {
+    _ = machine.spawn(machine.root) catch :out_of_numbers(0) { return spawned }
+    spawned += 1
+  }
+}
+
+// The visitors enter in the opposite order to their parent's numbers for them.
+fn tear_down_visitors(count: Size) {
+  var machine = Machine<Int>.new()
+  root = machine.root
+  machine.supervise(root)
+  _ = machine.spawn_namespace(root, Options { max_pid: default_max_pid })
+  visitors = List.filled_by(count, _ => machine.spawn(root))
+  for visitor in reverse visitors { machine.enter(visitor, 2) }
+
+  machine.kill(root, 2)
+  for pid in 2..=count + 2 {
+    check(machine.wait(root)?.pid == pid, "the lowest pid is first")
+  }
+}
+
 fn main() {
   fill_the_machine()
   nest_deeply()
   flood(depth: 2, max_mail: 2_000_000)
   flood(depth: 3000, max_mail: 65_536)
+  inherit(depth: 2, count: default_max_pid / 2 - 2)
+  inherit(depth: 3000, count: 500)
+  tear_down_visitors(default_max_pid - 2)
 }

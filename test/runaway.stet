@@ -12,6 +12,7 @@ table Loop     | refusal: Problem {
   nesting      | :too_deep
   sending      | :too_much_mail(1)
   leaving_mail | :too_much_mail(1)
+  not_waiting  | :out_of_numbers(1)
 }
 
 // Makes a job as deep as it can be, which ends with its reply to the admin unread.
@@ -34,6 +35,10 @@ fn run_away(edit machine: Machine<Int>, team: Task, kind: Loop) {
       :nesting => deepest = machine.spawn_namespace(deepest)
       :sending => machine.send(team, 1, 0)
       :leaving_mail => leave_mail(edit machine, team)
+      :not_waiting => {
+        machine.supervise(team)
+        machine.exit(machine.spawn(team))
+      }
     }
   }
 }

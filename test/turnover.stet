@@ -29,6 +29,19 @@ fn run_a_team(edit machine: Machine<Text>, outer: Task) {
   _ = machine.receive(outer)
 }
 
+// Has reports taken, handed over and dropped in each of the two ways.
+fn run_a_supervised_team(edit machine: Machine<Text>, outer: Task) {
+  owner = machine.spawn(outer)
+  machine.supervise(owner)
+  team = machine.spawn_namespace(owner)
+  make = machine.spawn(team)
+  for task in [team, make] { machine.supervise(task) }
+  for _ in 0..2 { machine.exit(machine.spawn(make)) }
+
+  _ = machine.wait(make)
+  for task in [make, team, owner] { machine.exit(task) }
+}
+
 fn turn_over() -> Int {
   var machine = Machine<Text>.new()
   var outer = machine.root
@@ -37,6 +50,7 @@ fn turn_over() -> Int {
   }
 
   for _ in 0..rounds { run_a_team(edit machine, outer) }
+  for _ in 0..rounds { run_a_supervised_team(edit machine, outer) }
   machine.members(machine.root).size
 }
 

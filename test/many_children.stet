@@ -1,0 +1,98 @@
+// Checks that a call takes about as long for a supervisor with half a million children or reports
+// as for one with a few.
+
+import pidns { Machine, Options, Task, default_max_pid }
+import extra/timing
+
+// This leaves room for a busy computer. Walking them, even 64 at a time, is over 50 times slower.
+const max_slowdown = 4.0
+
+const few = 64
+const many = 500_000
+
+type Call = members | parent_of | replace_child | teardown | exit_with_family | enter_with_family
+
+// The children are the team's, oldest first.
+type Scene { name: Text, machine: Machine<Int>, team: Task, children: Deque<Task> }
+
+fn Scene.new(children: Int, reports: Int) -> Scene {
+  var machine = Machine<Int>.new()
+  team = machine.spawn_namespace(machine.root, Options { max_pid: default_max_pid })
+  _ = machine.spawn_namespace(team)  // This job is the team's process 2.
+  machine.supervise(team)
+  for _ in 0..reports { machine.exit(machine.spawn(team)) }
+
+  running = Deque.of(List.filled_by(children, _ => machine.spawn(team)))
+  Scene { name: "{children} children, {reports} reports", machine, team, children: running }
+}
+
+// Starts a supervisor that has one report to hand over, and returns it with its one child.
+fn Scene.start_family(edit self) -> (Task, Task) {
+  parent = @machine.spawn(@team)
+  @machine.supervise(parent)
+  @machine.exit(@machine.spawn(parent))
+  (parent, @machine.spawn(parent))
+}
+
+fn Scene.take_reports(edit self, count: Int) -> Int {
+  var total = 0
+  for _ in 0..count {
+    total += @machine.wait(@team)?.pid else panic("a child has just ended")
+  }
+
+  total
+}
+
+// Each call leaves as many children and reports. It returns a number so that it can't be dropped.
+fn Scene.make(edit self, call: Call) -> Int {
+  match call {
+    :members => @machine.members(@team).size
+    :parent_of => @machine.parent_of(@team, 2) else panic("the team started the job")
+    :replace_child => {
+      @children.push_back(@machine.spawn(@team))
+      @machine.exit(@children.pop_front() else panic("a child was just added"))
+      @take_reports(1)
+    }
+    :teardown => {
+      @machine.exit(@machine.spawn_namespace(@team))
+      @take_reports(1)
+    }
+    :exit_with_family | :enter_with_family => {
+      (parent, child) = @start_family()
+      if call == :enter_with_family { @machine.enter(parent, 2) }
+      for task in [parent, child] { @machine.exit(task) }
+      @take_reports(3)
+    }
+  }
+}
+
+// Other work on the computer only ever adds time, so the best round is the one to use.
+fn best_time(report: timing.Report, call: Call, scene: Scene) -> F64 {
+  (report.get("{call} with {scene.name}") else panic("it was timed")).best()
+}
+
+fn main() -> u8 {
+  var scenes = [Scene.new(few, few), Scene.new(many, few), Scene.new(few, many)]
+  report = timing.run(timing.Options { time_per_case: 100ms }, (edit bench) => {
+    for edit scene in scenes {
+      for call in Call.all {
+        bench.time("{call} with {scene.name}", timing.inputs([call]), asked => scene.make(asked))
+      }
+    }
+  })
+
+  Console.print(report.text())
+  var code: u8 = 0
+  for scene in scenes {
+    for call in Call.all {
+      // It has to list the children that are running.
+      if call == :members and scene.children.size == many { continue }
+      if best_time(report, call, scene) > max_slowdown * best_time(report, call, scenes[0]) {
+        Log.line("broken: {call} slows with {scene.name}")
+        code = 1
+      }
+    }
+  }
+
+  code
+}
