@@ -39,6 +39,9 @@ pub fn Machine.wait(edit self, task: Task) -> Report? fails Problem {
 
 // Gives the children and reports of a process that's leaving its namespace to the first process.
 fn Machine.hand_over(edit self, slot: Slot) {
+  // Most processes have nothing to give, and finding the first process would slow their exits.
+  if not @families.has_children(slot) and not @queues.is_open(slot) { return }
+
   first = @tree.first_process(slot)
   @families.hand_over(slot, first)
   if @queues.is_open(first) {
@@ -51,8 +54,13 @@ fn Machine.hand_over(edit self, slot: Slot) {
 // Returns the reports on the processes that are about to end with a victim, lowest pid first. Those
 // that entered its namespace may be in another order there than they are to their parents.
 fn Machine.reports_due(self, victim: Slot, slots: [Slot], outcome: Outcome) -> List<DueReport> {
-  var due = slots.filter_map(child => @report_due(victim, child, outcome))
-  due.sort_by(item => item.notice.report.pid)
+  var due = List<DueReport>()
+  for child in slots {
+    if @report_due(victim, child, outcome) is some(item) { due.push(item) }
+  }
+
+  // Most exits have nothing to sort, and would still pay for the call.
+  if due.size > 1 { due.sort_by(item => item.notice.report.pid) }
   due
 }
 
