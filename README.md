@@ -18,6 +18,12 @@ fn main() {
     Console.print("{message.body} from {pid}")  // ready from 2
   }
 
+  machine.supervise(team)  // From now on, it gets a report on each child that ends.
+  machine.exit(machine.spawn(team), code: 1)
+  if machine.wait(team) is some(report) and report.outcome is :exited(code) {
+    Console.print("{report.pid} exited with {code}")  // 3 exited with 1
+  }
+
   machine.kill(admin, 2)  // That's the team's first process, so the worker ends too.
   Console.print("{machine.members(admin)}")  // [1]
 }
@@ -34,7 +40,9 @@ Your program holds a `Task` for each process, and passes it to say who is acting
 | `spawn(parent)` | Starts a process in the parent's namespace. |
 | `spawn_namespace(parent, options)` | Makes a namespace inside the parent's, and returns its first process. The options are `host_name`, `clock_offset`, `max_pid` and `max_mail`. |
 | `enter(task, pid)` | Moves the task, for good, into the namespace of a process that it can see. |
-| `exit(task)`, `kill(task, pid)` | End a process, and everything in its namespace if it's the first. They return the tasks that ended. |
+| `exit(task, code)`, `kill(task, pid)` | End a process, and everything in its namespace if it's the first. They return the tasks that ended. The code is from 0 to 255, and is 0 unless it's given. |
+| `supervise(task)`, `wait(task)` | Make the task a supervisor for good, and take its oldest report. |
+| `parent_of(viewer, pid)` | Gives the viewer's number for a process's parent. |
 | `pid_of(task, viewer)`, `find(viewer, pid)` | Turn a task into the viewer's number for it, and back. |
 | `translate(pid, from, to)` | Turns one task's number for a process into another's. |
 | `members(viewer)` | Lists the numbers that the viewer can see, lowest first. |
@@ -45,10 +53,19 @@ Your program holds a `Task` for each process, and passes it to say who is acting
 | `set_time(time)`, `now(viewer)` | Set the root's clock, which the others follow, and read the viewer's. |
 | `translate_time(time, from, to)` | Gives the same instant on another task's clock. |
 
-`pid_of`, `find` and `translate` return none for what can't be seen or has ended. Other calls fail with a `Problem`. `kill` is the signal that can't be handled. For one that can, send a case of your `Body`, as the demo does with `hang_up`.
+`pid_of`, `find`, `translate` and `parent_of` return none for what can't be seen or has ended. Other calls fail with a `Problem`. `kill` is the signal that can't be handled. For one that can, send a case of your `Body`, as the demo does with `hang_up`.
+
+## Supervisors
+A process's parent is the task that started it. When a child ends and its parent is then a supervisor, a `Report` joins the parent's queue. It has the parent's `pid` for the child, `ended_at` on the parent's clock, and an `outcome`: `:exited(code)`, `:killed`, or `:torn_down` if it ended only because a first process did. Reports aren't mail, and `max_mail` doesn't limit them.
+
+`wait` never blocks. With no report, it returns none while a child is running, and otherwise fails with `no_children`. A task that isn't a supervisor gets `not_a_supervisor`.
+
+Until its report is taken or dropped, a child's numbers in its parent's namespace and the enclosing ones are held. They name no process, but they aren't handed out, so a supervisor that never waits runs out of numbers.
+
+When a task ends or enters another namespace, the first process of the one that it leaves takes over its running children. It takes the waiting reports too if it's a supervisor, and otherwise they're dropped. So are all those that wait inside a namespace when it ends.
 
 ## Limits
-**Numbers.** `max_pid` limits the processes in a namespace and below it, and may be up to 2^31 - 1. Unless you set it, it's 4,194,304 for the root and 32,768 for any other namespace. A limit reserves nothing, and a team's processes use the root's numbers too. So teams can still crowd each other where their limits add up to the root's or more, as those of 128 teams do by default.
+**Numbers.** `max_pid` limits the processes in a namespace and below it, counting the numbers that are held for reports, and may be up to 2^31 - 1. Unless you set it, it's 4,194,304 for the root and 32,768 for any other namespace. A limit reserves nothing, and a team's processes use the root's numbers too. So teams can still crowd each other where their limits add up to the root's or more, as those of 128 teams do by default.
 
 **Depth.** The root's depth is 0, and a namespace deeper than the machine's `max_depth` is refused with `too_deep`. That's 32 unless you set it. Memory grows with the square of the depth, and a chain of 10,000 namespaces takes 1.2 GB.
 

@@ -78,7 +78,8 @@ pub data Options {
   host_name: Text? = none,
   // How far its clock is ahead of the enclosing namespace's. It may be negative.
   clock_offset: Duration = 0s,
-  // The highest number, and so the most processes, counting those in namespaces nested below it.
+  // The highest number, and so the most processes, counting those in namespaces nested below it
+  // and those whose numbers are held for a report.
   max_pid: Pid = 32_768,
   // The most unread messages that were sent from it and those below it, wherever they wait.
   max_mail: Size = 65_536,

@@ -25,6 +25,27 @@ fn print_message(name: Str, message: Message<Note>) {
   Console.print("{name} gets {text} from {sender}, sent at {message.sent_at}")
 }
 
+// The team's first process supervises two steps. One fails, and the other has to be killed.
+fn run_a_build(edit machine: Machine<Note>, team: Task) {
+  machine.supervise(team)
+  linker = machine.spawn(team)
+  stuck_test = machine.spawn(team)
+  machine.exit(linker, code: 1)
+  machine.kill(team, machine.pid_of(stuck_test, team) else panic("a parent sees its child"))
+}
+
+fn print_reports(edit machine: Machine<Note>, name: Str, supervisor: Task) {
+  while (machine.wait(supervisor) catch :no_children { none }) is some(report) {
+    outcome = match report.outcome {
+      :exited(code) => "exited with code {code}"
+      :killed => "was killed"
+      :torn_down => "was torn down"
+    }
+
+    Console.print("{name} learns that process {report.pid} {outcome} at {report.ended_at}")
+  }
+}
+
 fn main() {
   var machine = Machine<Note>.new("builder")
   admin = machine.root
@@ -48,11 +69,16 @@ fn main() {
 
   while machine.receive(admin) is some(message) { print_message("the admin", message) }
 
+  run_a_build(edit machine, red)
+  print_reports(edit machine, "red", red)
+
   debugger = machine.spawn(admin)
   machine.enter(debugger, pid)
   Console.print("a debugger enters red, and has the numbers {machine.pids(debugger)}")
 
+  machine.supervise(admin)
   ended = machine.exit(red)
   Console.print("red's first process exits, which ends {ended.size} processes")
+  print_reports(edit machine, "the admin", admin)
   print_view(machine, admin)
 }

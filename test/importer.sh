@@ -16,11 +16,11 @@ stet add "$package" local/pidns
 # The README's example prints what its comments say.
 stet build src/main.stet --dev -o example
 ./example > printed
-printf '[3, 2]\nready from 2\n[1]\n' | diff - printed
+printf '[3, 2]\nready from 2\n3 exited with 1\n[1]\n' | diff - printed
 
 cat > src/main.tests <<'STET'
 import local/pidns { Message, Pid, Problem, ReturnAddress, Sender, Task }
-import local/pidns { default_max_pid, first_pid }
+import local/pidns { ExitCode, Outcome, Report, default_max_pid, first_pid }
 
 type Signal = hang_up | note(Text)
 
@@ -46,6 +46,18 @@ test "a message can be taken apart, and its address kept for later" {
   kept: List<ReturnAddress> = [return_address]
   machine.reply(team, kept[0], :note("reloaded"))
   expect machine.receive(root) is some(Message { sender: :process(2), body: :note("reloaded"), .. })
+}
+
+test "a report can be taken apart and compared" {
+  var machine = Machine<Signal>.new()
+  root = machine.root
+  code: ExitCode = 255
+  machine.supervise(root)
+  machine.exit(machine.spawn(root), code)
+
+  Report { pid, outcome, ended_at } = machine.wait(root) else panic("its child has ended")
+  expect pid == 2 and ended_at == Moment.epoch()
+  expect outcome == :exited(255) and outcome != Outcome.killed
 }
 
 test "a problem can be matched, compared and shown" {
