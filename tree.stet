@@ -42,6 +42,7 @@ internal fn Tree.new(host_name: Str, max_pid: Pid) -> Tree {
   claim result.is_valid() and result.processes.size() == 1
   claim every slot: Slot { result.processes.is_running(slot) == (slot == root_slot) }
   claim result.levels(root_slot).size == 1
+  claim every number: Number { not result.is_held(number) }
   claim result.settings(root_slot) is some(settings)
     and settings.host_name == host_name
     and settings.offset == 0s
@@ -101,6 +102,8 @@ internal fn Tree.pids(self, slot: Slot) -> List<Pid> {
 
 // Returns a process's numbers from the root down to the namespace of a viewer that sees it.
 internal fn Tree.numbers_down_to(self, viewer: Slot, slot: Slot) -> List<Number> {
+  claim @lists_numbers(viewer, slot, result)
+
   path = @home(viewer).path
   List.filled_by(path.size, depth => Number {
     level: path[depth],
@@ -139,6 +142,10 @@ internal fn Tree.is_first(self, slot: Slot) -> Bool {
 // Returns the first process of a process's own namespace.
 internal fn Tree.first_process(self, slot: Slot) -> Slot {
   proved require @is_valid() and @processes.is_running(slot)
+
+  claim @holder(@processes.home_of(slot), first_pid) == result
+  claim @processes.is_running(result) and @is_first_process(result)
+  claim @processes.home_of(result) == @processes.home_of(slot)
 
   @owner(slot, first_pid) else panic("a namespace lasts only as long as its first process")
 }
@@ -252,17 +259,51 @@ internal fn Tree.end(edit self, slot: Slot, slots: [Slot]) -> List<Task> {
 
 // Keeps the numbers of a process that has just ended from being handed out.
 internal fn Tree.hold(edit self, held: [Number]) {
-  for number in held { @namespace(number.level).numbers.hold(number.pid) }
+  proved require @is_valid()
+
+  claim @is_valid() and @changed_only_holds(old self)
+  claim every number in held { not (old self).is_held(number) }
+  claim every number: Number {
+    @is_held(number) == ((old self).is_held(number) or held.has(number))
+  }
+
+  for at, number in held {
+    invariant @changed_only_holds(old self)
+    invariant every other in held[..at] { not (old self).is_held(other) }
+    invariant every other: Number {
+      @is_held(other) == ((old self).is_held(other) or held[..at].has(other))
+    }
+
+    @set_held(number, true)
+  }
+
+  proof @ignores_holds(old self)
 }
 
 internal fn Tree.release_held(edit self, held: [Number]) {
-  for number in held { @namespace(number.level).numbers.release_held(number.pid) }
+  proved require @is_valid()
+
+  claim @is_valid() and @changed_only_holds(old self)
+  claim every number: Number {
+    @is_held(number) == ((old self).is_held(number) and not held.has(number))
+  }
+
+  for at, number in held {
+    invariant @changed_only_holds(old self)
+    invariant every other: Number {
+      @is_held(other) == ((old self).is_held(other) and not held[..at].has(other))
+    }
+
+    @set_held(number, false)
+  }
+
+  proof @ignores_holds(old self)
 }
 
 internal fn Tree.rename(edit self, slot: Slot, name: Str) {
   proved require @is_valid() and @processes.is_running(slot)
 
-  claim @is_valid() and identical(@processes, old @processes)
+  claim @is_valid() and identical(@processes, old @processes) and @has_same_holds(old self)
   claim every id: NamespaceId { @path_of(id) == (old self).path_of(id) }
   claim every id: NamespaceId {
     id == @processes.home_of(slot) or @keeps_namespace(old self, id)
@@ -346,7 +387,7 @@ fn Tree.add_namespace(
     and settings.host_name == (host_name else around.host_name)
     and settings.offset == offset
     and settings.max_pid == max_pid
-  claim identical(@processes, old @processes)
+  claim identical(@processes, old @processes) and @has_same_holds(old self)
   claim every id: NamespaceId { id == result or @keeps_namespace(old self, id) }
   claim every id: NamespaceId {
     every pid: Pid { @holder(id, pid) == (old self).holder(id, pid) }
@@ -434,7 +475,7 @@ fn Tree.namespaces_led_by(self, slots: [Slot]) -> List<NamespaceId> {
 fn Tree.drop_namespaces(edit self, ids: [NamespaceId]) {
   proved require @has_right_spares() and ids.all_distinct(id => id) and every id in ids { @has(id) }
 
-  claim @has_right_spares() and identical(@processes, old @processes)
+  claim @has_right_spares() and identical(@processes, old @processes) and @keeps_holds(old self)
   claim every id: NamespaceId {
     if ids.has(id) { not @has(id) } else { @keeps_namespace(old self, id) }
   }
@@ -489,6 +530,17 @@ fn Tree.release_number(edit self, level: NamespaceId, pid: Pid) {
   }
 
   @namespace(level).numbers.release(pid)
+}
+
+fn Tree.set_held(edit self, number: Number, is_held: Bool) {
+  claim @changed_only_holds(old self)
+  claim if is_held { not (old self).is_held(number) }
+  claim every other: Number {
+    @is_held(other) == if other == number { is_held } else { (old self).is_held(other) }
+  }
+
+  edit table = @namespace(number.level).numbers
+  if is_held { table.hold(number.pid) } else { table.release_held(number.pid) }
 }
 
 // The claims above are written in terms of these definitions, which are never compiled.
@@ -574,6 +626,7 @@ internal spec fn Tree.keeps(self, before: Tree, slot: Slot) -> Bool {
 
 internal spec fn Tree.keeps_others(self, before: Tree, slot: Slot) -> Bool {
   @processes.follows(before.processes)
+    and @has_same_holds(before)
     and every other: Slot { other == slot or @keeps(before, other) }
 }
 
@@ -596,6 +649,13 @@ internal spec fn Tree.lists_members(self, viewer: Slot, pids: [Pid]) -> Bool {
     }
 }
 
+// Whether these are a process's numbers in each namespace that the viewer is in.
+internal spec fn Tree.lists_numbers(self, viewer: Slot, slot: Slot, listed: [Number]) -> Bool {
+  listed.size == @levels(viewer).size and every depth, number in listed {
+    number.level == @levels(viewer)[depth] and number.pid == @processes.number_at(slot, depth)
+  }
+}
+
 // Whether a process is running, and has to end if this one does.
 internal spec fn Tree.ends_with(self, slot: Slot, other: Slot) -> Bool {
   @processes.is_running(other) and (other == slot or @is_first_process(slot) and @sees(slot, other))
@@ -605,6 +665,7 @@ internal spec fn Tree.ends_with(self, slot: Slot, other: Slot) -> Bool {
 internal spec fn Tree.ended(self, before: Tree, slot: Slot) -> Bool {
   @processes.follows(before.processes)
     and @processes.size() == before.processes.size()
+    and @keeps_holds(before)
     and every other: Slot {
       if before.ends_with(slot, other) {
         not @processes.is_running(other)
@@ -675,10 +736,44 @@ internal spec fn Tree.holder(self, id: NamespaceId, pid: Int) -> Slot? {
   namespace.numbers.holder(pid)
 }
 
-// Whether each number up to a namespace's limit has a holder. In a valid tree, that's a process
-// which is running inside it.
+// Whether a number is kept back for a report. Such a number has no holder.
+internal spec fn Tree.is_held(self, number: Number) -> Bool {
+  opaque
+
+  claim if result {
+    @has(number.level) and @holder(number.level, number.pid) is none
+  }
+
+  namespace = @entry(number.level) else return false
+  namespace.numbers.is_held(number.pid)
+}
+
+internal spec fn Tree.has_same_holds(self, before: Tree) -> Bool {
+  every number: Number { @is_held(number) == before.is_held(number) }
+}
+
+// Whether the same numbers are held, apart from those of namespaces that have ended.
+spec fn Tree.keeps_holds(self, before: Tree) -> Bool {
+  every number: Number {
+    @is_held(number) == (before.is_held(number) and @has(number.level))
+  }
+}
+
+internal spec fn Tree.changed_only_holds(self, before: Tree) -> Bool {
+  identical(@processes, before.processes)
+    and @namespaces.size == before.namespaces.size
+    and @spare_namespaces == before.spare_namespaces
+    and (every id: NamespaceId { @keeps_namespace(before, id) })
+    and every id: NamespaceId {
+      every pid: Pid { @holder(id, pid) == before.holder(id, pid) }
+    }
+}
+
+// Whether each number up to a namespace's limit is held, or has a holder. In a valid tree, that's a
+// process which is running inside it.
 internal spec fn Tree.is_full(self, id: NamespaceId) -> Bool {
   opaque
-  @settings_of(id) is some(settings)
-    and every pid in 1..=settings.max_pid { @holder(id, pid) is not none }
+  @settings_of(id) is some(settings) and every pid in 1..=settings.max_pid {
+    @holder(id, pid) is not none or @is_held(Number { level: id, pid })
+  }
 }

@@ -6,6 +6,7 @@ part of tree
 spec fn Tree.has_same_namespaces(self, before: Tree) -> Bool {
   @namespaces.size == before.namespaces.size
     and @spare_namespaces == before.spare_namespaces
+    and @has_same_holds(before)
     and every id: NamespaceId { @keeps_namespace(before, id) }
 }
 
@@ -156,6 +157,15 @@ proof fn Tree.ignores_processes(self, before: Tree) {
   claim every id: NamespaceId {
     every pid: Pid { @holder(id, pid) == before.holder(id, pid) }
   }
+}
+
+proof fn Tree.ignores_holds(self, before: Tree) {
+  require before.is_valid(), @changed_only_holds(before)
+
+  claim @is_valid()
+
+  prove @is_nested()
+  prove @has_no_stray_numbers()
 }
 
 proof fn Tree.gave_one_more(
@@ -349,6 +359,7 @@ proof fn Tree.is_valid_after_end(self, before: Tree, slot: Slot) {
   spec home = before.processes.home_of(slot)
 
   require before.is_valid(), before.processes.is_running(slot), @has_right_spares()
+  require @keeps_holds(before)
   require @processes.follows(before.processes), @processes.size() == before.processes.size()
   require every other: Slot {
     if before.ends_with(slot, other) {

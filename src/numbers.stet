@@ -60,23 +60,25 @@ pub type NumberTable {
   claim are_linked(@directory, @pages)
   // No page is kept for numbers that were once in use.
   claim every page in @pages { page.used != 0 }
-  claim every entry: Size { @full_pages.has(entry) == (@bits_in(entry) == all_bits) }
-  // The size counts the numbers in use, and none of them is over the limit.
-  claim @size == range_list(0, @limit).count(position => @is_used(position))
+  claim every entry: Size { @full_pages.has(entry) == (@taken_bits(entry) == all_bits) }
+  // A number that's held has no owner.
+  claim every entry: Size { (@bits_in(entry) & @held.bits(entry)) == 0 }
+  // The size counts the numbers that are taken, and none of them is over the limit.
+  claim @size == range_list(0, @limit).count(position => @is_taken(position))
   claim every position: Size {
-    if @is_used(position) { position < @limit }
+    if @is_taken(position) { position < @limit }
   }
   claim @cursor <= @limit
 
 pub fn NumberTable.new(limit: Pid) -> NumberTable {
   claim result.limit == limit and result.is_new()
-  claim every number: Pid { result.holder(number) is none }
+  claim every number: Pid { result.holder(number) is none and not result.is_held(number) }
 
   NumberTable { limit }
 }
 
 pub fn NumberTable.is_full(self) -> Bool {
-  claim result == every number in 1..=@limit { @holder(number) is not none }
+  claim result == every number in 1..=@limit { @holder(number) is not none or @is_held(number) }
 
   proof @counts_every_number()
   @size >= @limit
@@ -98,6 +100,7 @@ pub fn NumberTable.reserve(edit self, owner: Owner) -> Pid {
   claim result <= @limit and @limit == old @limit
   claim if (old self).is_new() { result == 1 }
   claim (old self).holder(result) is none and @holder(result) == owner
+  claim every other: Pid { @is_held(other) == (old self).is_held(other) }
   claim every other: Pid {
     other == result or @holder(other) == (old self).holder(other)
   }
@@ -112,7 +115,7 @@ pub fn NumberTable.reserve(edit self, owner: Owner) -> Pid {
 fn NumberTable.next_position(self) -> Size {
   proved require @size < @limit
 
-  claim result < @limit and not @is_used(result)
+  claim result < @limit and not @is_taken(result)
   claim if @is_new() { result == 0 }
 
   proof @counts_every_number()
@@ -121,15 +124,17 @@ fn NumberTable.next_position(self) -> Size {
 }
 
 fn NumberTable.occupy(edit self, position: Size, owner: Owner) {
-  proved require position < @limit and not @is_used(position)
+  proved require position < @limit and not @is_taken(position)
 
   claim @limit == old @limit
   claim (old self).holder(position + 1) is none and @holder(position + 1) == owner
+  claim every other: Pid { @is_held(other) == (old self).is_held(other) }
   claim every other: Pid {
     other == position + 1 or @holder(other) == (old self).holder(other)
   }
 
   spec before = self
+  prove not @is_used(position) and @holder(position + 1) is none
   entry = position / page_size
   if entry == @directory.size { @directory.push(vacant) }
   if @directory[entry] == vacant { add_page(edit @directory, edit @pages, entry) }
@@ -139,16 +144,32 @@ fn NumberTable.occupy(edit self, position: Size, owner: Owner) {
   if (page.used | @held.word(entry)) == all_bits { @full_pages.add(entry) }
 
   @size += 1
+  prove @bits_in(entry) == before.bits_in(entry) | bit(position)
+  prove every other: Size { other == entry or @bits_in(other) == before.bits_in(other) }
+  prove (before.bits_in(entry) & @held.bits(entry)) == 0
+  prove (bit(position) & @held.bits(entry)) == 0
+  prove (@bits_in(entry) & @held.bits(entry)) == 0
+  prove before.taken_bits(entry) != all_bits
+  prove @taken_bits(entry) == @bits_in(entry) | @held.bits(entry)
+  prove every other: Size {
+    other == entry or @taken_bits(other) == before.taken_bits(other)
+  }
+
+  prove @full_pages.has(entry) == (@taken_bits(entry) == all_bits)
   prove every other: Size {
     @is_used(other) == (other == position or before.is_used(other))
   }
 
-  spec (directory, pages) = (@directory, @pages)
+  prove every other: Size {
+    @is_taken(other) == (other == position or before.is_taken(other))
+  }
+
+  spec (directory, pages, held) = (@directory, @pages, @held)
   proof count_differs_at(
     range_list(0, @limit),
     position,
-    at => is_used_in(directory, pages, at),
-    at => before.is_used(at),
+    at => is_taken_in(directory, pages, held, at),
+    at => before.is_taken(at),
   )
 }
 
@@ -157,6 +178,7 @@ pub fn NumberTable.release(edit self, number: Pid) {
   require @owner(number) is not none
 
   claim @limit == old @limit and @holder(number) is none
+  claim every other: Pid { @is_held(other) == (old self).is_held(other) }
   claim every other: Pid {
     other == number or @holder(other) == (old self).holder(other)
   }
@@ -183,12 +205,16 @@ pub fn NumberTable.release(edit self, number: Pid) {
     @is_used(other) == (other != position and before.is_used(other))
   }
 
-  spec (directory, pages) = (@directory, @pages)
+  prove every other: Size {
+    @is_taken(other) == (other != position and before.is_taken(other))
+  }
+
+  spec (directory, pages, held) = (@directory, @pages, @held)
   proof count_differs_at(
     range_list(0, @limit),
     position,
-    at => is_used_in(directory, pages, at),
-    at => before.is_used(at),
+    at => is_taken_in(directory, pages, held, at),
+    at => before.is_taken(at),
   )
 }
 
@@ -196,22 +222,67 @@ pub fn NumberTable.release(edit self, number: Pid) {
 pub fn NumberTable.hold(edit self, number: Pid) {
   require number <= @limit and (@taken_in((number - 1) / page_size) & bit(number - 1)) == 0
 
+  claim @limit == old @limit and not (old self).is_held(number)
+  claim every other: Pid { @holder(other) == (old self).holder(other) }
+  claim every other: Pid {
+    @is_held(other) == (other == number or (old self).is_held(other))
+  }
+
+  spec before = self
   position = number - 1
   entry = position / page_size
   if (@taken_in(entry) | bit(position)) == all_bits { @full_pages.add(entry) }
   @held.add(position)
   @size += 1
+  prove @held.bits(entry) == before.held.bits(entry) | bit(position)
+  prove before.taken_bits(entry) == @bits_in(entry) | before.held.bits(entry)
+  prove @taken_bits(entry) == @bits_in(entry) | @held.bits(entry)
+  proof or_regroups(@bits_in(entry), before.held.bits(entry), bit(position))
+  prove @taken_bits(entry) == before.taken_bits(entry) | bit(position)
+  prove every other: Size {
+    other == entry or @taken_bits(other) == before.taken_bits(other)
+  }
+
+  prove every other: Size {
+    @is_taken(other) == (other == position or before.is_taken(other))
+  }
+
+  spec (directory, pages, held) = (@directory, @pages, @held)
+  proof count_differs_at(
+    range_list(0, @limit),
+    position,
+    at => is_taken_in(directory, pages, held, at),
+    at => before.is_taken(at),
+  )
 }
 
 // Frees a number that's held.
 pub fn NumberTable.release_held(edit self, number: Pid) {
   require (@held.word((number - 1) / page_size) & bit(number - 1)) != 0
 
+  claim @limit == old @limit
+  claim every other: Pid { @holder(other) == (old self).holder(other) }
+  claim every other: Pid {
+    @is_held(other) == (other != number and (old self).is_held(other))
+  }
+
+  spec before = self
   position = number - 1
   entry = position / page_size
   if @taken_in(entry) == all_bits { @full_pages.remove(entry) }
   @held.remove(position)
   @size -= 1
+  prove every other: Size {
+    @is_taken(other) == (other != position and before.is_taken(other))
+  }
+
+  spec (directory, pages, held) = (@directory, @pages, @held)
+  proof count_differs_at(
+    range_list(0, @limit),
+    position,
+    at => is_taken_in(directory, pages, held, at),
+    at => before.is_taken(at),
+  )
 }
 
 // Returns the numbers that are in use, lowest first.
@@ -263,8 +334,8 @@ fn NumberTable.entries_in_use(self) -> List<Size> {
 
 // Returns the first free position at or after start. It may be past the limit.
 fn NumberTable.first_free_from(self, start: Size) -> Size {
-  claim start <= result and not @is_used(result)
-  claim every position in start..result { @is_used(position) }
+  claim start <= result and not @is_taken(result)
+  claim every position in start..result { @is_taken(position) }
 
   entry = start / page_size
   if first_clear_in_word(@taken_in(entry), start) is some(position) { return position }
@@ -279,7 +350,11 @@ fn NumberTable.used_in(self, entry: Size) -> u64 {
   @pages.get(index)?.used else 0
 }
 
-fn NumberTable.taken_in(self, entry: Size) -> u64 { @used_in(entry) | @held.word(entry) }
+fn NumberTable.taken_in(self, entry: Size) -> u64 {
+  claim result == @taken_bits(entry)
+
+  @used_in(entry) | @held.word(entry)
+}
 
 fn add_page(edit directory: List<u32>, edit pages: List<Page>, entry: Size) {
   proved require are_linked(directory, pages) and page_at(directory, pages, entry) is none
@@ -323,17 +398,29 @@ fn remove_page(edit directory: List<u32>, edit pages: List<Page>, entry: Size) {
 }
 
 fn HeldPositions.word(self, entry: Size) -> u64 {
+  claim result == @bits(entry)
+
   // This saves each spawn and exit from hashing, where no report is waiting.
   if @words.is_empty() { return 0 }
   @words.get(entry) else 0
 }
 
 fn HeldPositions.add(edit self, position: Size) {
+  claim every entry: Int {
+    was = (old self).bits(entry)
+    @bits(entry) == if entry == position / page_size { was | bit(position) } else { was }
+  }
+
   @words.get_or_insert(position / page_size, 0) |= bit(position)
 }
 
 // The position has to be held.
 fn HeldPositions.remove(edit self, position: Size) {
+  claim every other: Int {
+    was = (old self).bits(other)
+    @bits(other) == if other == position / page_size { was & ~bit(position) } else { was }
+  }
+
   entry = position / page_size
   edit word = @words[entry]
   word &= ~bit(position)
@@ -418,6 +505,14 @@ pub spec fn NumberTable.holder(self, number: Int) -> Owner? {
   Owner.of(page.owners[(number - 1) % page_size])
 }
 
+pub spec fn NumberTable.is_held(self, number: Pid) -> Bool {
+  opaque
+
+  claim if result { number <= @limit and @holder(number) is none }
+
+  has_bit(@held.bits((number - 1) / page_size), (number - 1) % page_size)
+}
+
 // Whether it has never handed out a number.
 pub spec fn NumberTable.is_new(self) -> Bool { @cursor == 0 and @size == 0 }
 
@@ -425,6 +520,20 @@ spec fn NumberTable.bits_in(self, entry: Int) -> u64 { page_bits(@directory, @pa
 
 spec fn NumberTable.is_used(self, position: Int) -> Bool {
   is_used_in(@directory, @pages, position)
+}
+
+spec fn NumberTable.taken_bits(self, entry: Int) -> u64 {
+  taken_word(@directory, @pages, @held, entry)
+}
+
+spec fn NumberTable.is_taken(self, position: Int) -> Bool {
+  is_taken_in(@directory, @pages, @held, position)
+}
+
+spec fn HeldPositions.bits(self, entry: Int) -> u64 {
+  opaque
+  key = Size.of(entry) else return 0
+  @words.get(key) else 0
 }
 
 // These take just the fields, so that a step can use them while the table's claims don't hold.
@@ -454,6 +563,15 @@ spec fn is_used_in(directory: [u32], pages: [Page], position: Int) -> Bool {
   has_bit(page_bits(directory, pages, position / page_size), position % page_size)
 }
 
+spec fn taken_word(directory: [u32], pages: [Page], held: HeldPositions, entry: Int) -> u64 {
+  opaque
+  page_bits(directory, pages, entry) | held.bits(entry)
+}
+
+spec fn is_taken_in(directory: [u32], pages: [Page], held: HeldPositions, position: Int) -> Bool {
+  has_bit(taken_word(directory, pages, held, position / page_size), position % page_size)
+}
+
 // Whether these are the numbers in use up to the last one, in order.
 spec fn NumberTable.lists_up_to(self, numbers: [Pid], last: Int) -> Bool {
   (every number in numbers { number <= last and @is_used(number - 1) })
@@ -478,15 +596,25 @@ proof fn NumberTable.bits_show_holders(self) {
   claim every number: Pid { @is_used(number - 1) == (@holder(number) is not none) }
 }
 
-// The size reaches the limit just when every number has a holder.
+// The size reaches the limit just when every number has a holder or is held.
 proof fn NumberTable.counts_every_number(self) {
-  claim (@size >= @limit) == every position in 0..@limit { @is_used(position) }
-  claim (@size >= @limit) == every number in 1..=@limit { @holder(number) is not none }
-  claim if @size == 0 { not @is_used(0) }
+  claim (@size >= @limit) == every position in 0..@limit { @is_taken(position) }
+  claim (@size >= @limit)
+    == every number in 1..=@limit { @holder(number) is not none or @is_held(number) }
+  claim if @size == 0 { not @is_taken(0) }
 
   @bits_show_holders()
+  prove every number: Pid {
+    @is_taken(number - 1) == (@holder(number) is not none or @is_held(number))
+  }
+
+  prove every position in 0..@limit {
+    @is_taken(position) == (@holder(position + 1) is not none or @is_held(position + 1))
+  }
 
   // These steps keep the search short.
-  count_range(range_list(0, @limit), position => @is_used(position))
+  count_range(range_list(0, @limit), position => @is_taken(position))
   prove range_list(0, @limit)[0] == 0
 }
+
+proof fn or_regroups(a: u64, b: u64, c: u64) { claim (a | (b | c)) == ((a | b) | c) }
