@@ -77,6 +77,15 @@ internal fn Families.detach(edit self, child: Slot) {
   }
 }
 
+internal fn Families.detach_all(edit self, children: [Slot]) {
+  claim @size() == (old self).size()
+  claim every slot: Slot {
+    @parent_of(slot) == if children.has(slot) { none } else { (old self).parent_of(slot) }
+  }
+
+  for child in children { @detach(child) }
+}
+
 // Gives all of one process's children to another.
 internal fn Families.hand_over(edit self, from: Slot, to: Slot) {
   require from != to

@@ -7,14 +7,14 @@
 
 pub module
 
-part messages, supervisors, proofs/messages
+part messages, supervisors, proofs/messages, proofs/supervisors
 
 import ./allowances { Allowances, Postmark, Terms }
 import ./families { Families }
 import ./src/clocks { MachineTime }
 import ./src/numbers
 import ./src/peaks { Peak }
-import ./src/processes { NamespaceId, Slot }
+import ./src/processes { NamespaceId, Number, Slot }
 import ./src/reports { Notice, ReportQueues }
 import ./tree { Tree }
 
@@ -112,6 +112,25 @@ pub type Machine<Body: Owned> {
   claim every task: Task {
     every depth, level in @levels(task) { (@allowances.terms(level) is none) == (depth == 0) }
   }
+  claim are_related(@tree, @families)
+  claim are_addressed(@tree, @queues)
+  claim are_held(@tree, @queues)
+  // No other call makes a supervisor, and none stops being one while it runs.
+  claim every pub method except [supervise] {
+    every task: Task {
+      if @is_running(task) { @supervises(task) == (old self).supervises(task) }
+    }
+  }
+  // No other call adds, moves or drops a report.
+  claim every pub method except [enter, exit, kill, wait] { @queues.has_same_notices(old @queues) }
+  // No other call changes a running task's parent.
+  claim every pub method except [enter, exit, kill] {
+    every slot: Slot {
+      if (old @tree).processes.is_running(slot) {
+        @families.parent_of(slot) == (old @families).parent_of(slot)
+      }
+    }
+  }
   // No other call changes a limit on mail, or which namespaces a message counts against.
   claim every pub method except [spawn_namespace] { @allowances.has_same_terms(old @allowances) }
   // No other call starts or ends a task.
@@ -170,13 +189,16 @@ pub fn Machine.spawn(edit self, parent: Task) -> Task fails Problem {
   claim succeeds == (old self).can_spawn(parent)
   claim if succeeds { @added(old self, result) }
   claim if succeeds { @levels(result) == @levels(parent) and not @is_first(result) }
-  claim if succeeds { @settings(result) == @settings(parent) }
+  claim if succeeds {
+    @settings(result) == @settings(parent) and @parent(result) == parent
+  }
 
   slot = @running(parent)
   @check_room(slot, 0)
   child = @tree.spawn(slot)
   add_inbox(edit @inboxes, child)
   @families.attach(child, slot)
+  proof know_birth(@tree, @families, @queues, old @tree, old @families, child, slot)
   @tree.processes.task_in(child)
 }
 
@@ -188,7 +210,10 @@ pub fn Machine.spawn_namespace(edit self, parent: Task, options: Options = Optio
     == ((old self).can_spawn(parent)
       and ((old self).offset_of(parent) + options.clock_offset.micros()).abs() <= 1 << 58
       and (old self).levels(parent).size <= @max_depth)
-  claim if succeeds { @added(old self, result) and @is_first(result) }
+  claim if succeeds {
+    @added(old self, result) and @is_first(result) and @parent(result) == parent
+  }
+
   claim if succeeds {
     @levels(result).size == @levels(parent).size + 1
       and @levels(parent).is_prefix_of(@levels(result))
@@ -227,6 +252,7 @@ pub fn Machine.spawn_namespace(edit self, parent: Task, options: Options = Optio
   first = @tree.spawn_namespace(slot, options.max_pid, options.host_name, offset)
   add_inbox(edit @inboxes, first)
   @families.attach(first, slot)
+  proof know_birth(@tree, @families, @queues, old @tree, old @families, first, slot)
   home = @tree.processes.namespace(first)
   @allowances.grant(home, options.max_mail)
   proof is_counted_after_grant(@inboxes, @allowances, old @allowances, home)
@@ -252,6 +278,11 @@ pub fn Machine.enter(edit self, task: Task, pid: Int) fails Problem {
   }
 
   claim every other: Task { other == task or @keeps(old self, other) }
+  claim if @levels(task).size == (old self).levels(task).size {
+    identical(self, old self)
+  } else {
+    @handed_over(old self, processes.last_slot(task))
+  }
 
   slot = @running(task)
   guide = @named_by(slot, pid)
@@ -263,7 +294,9 @@ pub fn Machine.enter(edit self, task: Task, pid: Int) fails Problem {
 
   @check_room(guide, @tree.depth(slot) + 1)
   @hand_over(slot)
+  spec handed = self
   @tree.enter(slot, guide)
+  proof know_move(@tree, handed.tree, @families, @queues, slot, guide)
   prove (old self).named(task, pid) is some(leader) and @levels(task) == (old self).levels(leader)
   prove every other: Task { other == task or @levels(other) == (old self).levels(other) }
 }
@@ -275,6 +308,9 @@ pub fn Machine.exit(edit self, task: Task, code: ExitCode = 0) -> ignorable List
   claim if fails { identical(self, old self) }
   claim succeeds == (old self).is_running(task)
   claim if succeeds { @ended(old self, task, result) }
+  claim if succeeds {
+    @told_parents(old self, processes.last_slot(task), :exited(code))
+  }
 
   @end(@running(task), :exited(code))
 }
@@ -287,6 +323,11 @@ pub fn Machine.kill(edit self, task: Task, pid: Int) -> ignorable List<Task> fai
   claim succeeds == ((old self).named(task, pid) is not none and pid != first_pid)
   claim if succeeds {
     (old self).named(task, pid) is some(victim) and @ended(old self, victim, result)
+  }
+
+  claim if succeeds {
+    (old self).named(task, pid) is some(victim)
+      and @told_parents(old self, processes.last_slot(victim), :killed)
   }
 
   // Whatever ends was within the killer's sight.
@@ -401,6 +442,8 @@ pub fn Machine.set_host_name(edit self, task: Task, name: Str) fails Problem {
   slot = @running(task)
   proof @tree.only_neighbors_see_each_other(slot)
   @tree.rename(slot, name)
+  proof stay_related(@tree, old @tree, @families)
+  proof stay_addressed(@tree, old @tree, @queues)
 }
 
 // Sets the root namespace's clock. All the others move with it.
@@ -463,32 +506,50 @@ fn Machine.check_room(self, slot: Slot, from_depth: Size) fails Problem {
 fn Machine.end(edit self, slot: Slot, outcome: Outcome) -> List<Task> {
   proved require @tree.processes.is_running(slot)
 
-  claim (old @tree).processes.occupant(slot) is some(task) and @ended(old self, task, result)
-  claim @tree.processes.follows((old @tree).processes)
-  claim @allowances.has_same_terms(old @allowances)
-  claim every task: Task {
-    if @is_running(task) { identical(@mail(task), (old self).mail(task)) }
-  }
+  claim @removed(old self, slot, result) and @told_parents(old self, slot, outcome)
 
   if @tree.is_first(slot) { return @end_all(slot, @tree.slots_inside(slot), outcome) }
-
-  @hand_over(slot)
   @end_all(slot, [slot], outcome)
 }
 
-// The slots are those of the victim and all that end with it. They have no other children.
+// The slots are those of the victim and all that end with it.
 fn Machine.end_all(edit self, victim: Slot, slots: [Slot], outcome: Outcome) -> List<Task> {
+  proved require @tree.processes.is_running(victim) and @tree.lists_ending(victim, slots)
+
+  claim @removed(old self, victim, result) and @told_parents(old self, victim, outcome)
+
   // The reports are written first, while the children still have their numbers.
   due = @reports_due(victim, slots, outcome)
-  for slot in slots {
-    @families.detach(slot)
-    drop_reports(edit @tree, edit @queues, slot)
-    @queues.close(slot)
-  }
+  if not @tree.is_first(victim) { @hand_over(victim) }
+  spec handed = self
+  proof handed.know_handover(old self, victim)
+  ended = @remove(victim, slots)
+  spec emptied = self
+  proof emptied.can_take_reports(handed, old self, victim, outcome, due)
+  spec posted = due
+  @post_reports(due)
+  proof @know_removal(emptied, handed, old self, victim, ended)
+  proof @know_parents_told(emptied, handed, old self, victim, outcome, posted)
+  ended
+}
 
+// No child of these processes may outlive them.
+fn Machine.remove(edit self, victim: Slot, slots: [Slot]) -> List<Task> {
+  proved require @tree.processes.is_running(victim) and @tree.lists_ending(victim, slots)
+  proved require leaves_no_orphans(@tree, @families, victim)
+
+  claim @took_out(old self, victim) and (old @tree).lists_ended(victim, result)
+
+  @families.detach_all(slots)
+  close_queues(edit @tree, edit @queues, slots)
+  spec closed = @tree
+  proof closed.ends_as_it_would_have(old @tree, victim)
   ended = @tree.end(victim, slots)
+  prove @tree.ended(old @tree, victim)
+  proof stay_related_after_end(@tree, @families, old @tree, old @families, victim)
+  proof stay_addressed(@tree, closed, @queues)
+  proof stay_held_after_end(@tree, closed, @queues)
   empty_inboxes(edit @inboxes, edit @allowances, ended)
-  post_reports(edit @tree, edit @queues, due)
   ended
 }
 
@@ -511,7 +572,8 @@ spec fn Machine.named(self, viewer: Task, pid: Int) -> Task? {
   @tree.processes.occupant(slot)
 }
 
-// Whether the task is running, and every namespace that it's in has a number that names no process.
+// Whether the task is running, and every namespace that it's in has a number that names no process
+// and isn't held.
 spec fn Machine.can_spawn(self, task: Task) -> Bool {
   @is_running(task) and every level in @levels(task) { not @tree.is_full(level) }
 }

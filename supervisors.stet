@@ -14,31 +14,81 @@ pub type Outcome = reports.Outcome
 pub type Report = reports.Report
 
 // A report that has yet to join its parent's queue.
-type DueReport { parent: Slot, notice: Notice }
+type DueReport { parent: Slot, notice: Notice, child: ProofOnly<Slot> }
 
 // Returns the viewer's number for the parent of the process that it knows by this number, in
 // constant time. It's none unless the viewer can see both.
 pub fn Machine.parent_of(self, viewer: Task, pid: Int) -> Pid? {
+  claim result
+    == if @find(viewer, pid) is some(child) and @parent(child) is some(parent) {
+      @pid_of(parent, viewer)
+    } else {
+      none
+    }
+
+  claim never panics
+  claim terminates
+  claim never allocates
+
   slot = try @slot_of(viewer)
   @tree.number_in(slot, try @families.parent(try @tree.owner(slot, pid)))
 }
 
 // Makes a task a supervisor for good. From then on it gets a report on each child that ends, and
 // that child's numbers are held until it takes the report.
-pub fn Machine.supervise(edit self, task: Task) fails Problem { @queues.open(@running(task)) }
+pub fn Machine.supervise(edit self, task: Task) fails Problem {
+  claim if fails { identical(self, old self) }
+  claim succeeds == @is_running(task)
+  claim if succeeds {
+    every other: Task {
+      @supervises(other) == (other == task or (old self).supervises(other))
+    }
+  }
+
+  @queues.open(@running(task))
+}
 
 // Takes a supervisor's oldest report, and frees the numbers that were held for it. It never blocks,
 // and returns none if there's no report yet but a child is still running.
 pub fn Machine.wait(edit self, task: Task) -> Report? fails Problem {
+  spec waiting = (old self).notices(task)
+
+  claim if fails { identical(self, old self) }
+  claim succeeds == (@supervises(task) and (waiting.size > 0 or @has_running_child(task)))
+  claim every other: Task {
+    other == task or @notices(other) == (old self).notices(other)
+  }
+
+  claim if succeeds {
+    if result is some(report) {
+      waiting.size > 0 and report == waiting[0].report and @notices(task) == waiting[1..]
+    } else {
+      waiting.is_empty() and identical(self, old self)
+    }
+  }
+
+  // A supervisor is never told that a number has ended when it's another process's by now.
+  claim if succeeds and result is some(report) { @named(task, report.pid) is none }
+
   slot = @running(task)
   if not @queues.is_open(slot) { fail Problem.not_a_supervisor }
-  if take_report(edit @tree, edit @queues, slot) is some(report) { return report }
-  if not @families.has_children(slot) { fail Problem.no_children }
-  none
+  proof @know_waiting(task, slot)
+  report = take_report(edit @tree, edit @queues, slot)
+  proof stay_related(@tree, old @tree, @families)
+  if report is none and not @families.has_children(slot) { fail Problem.no_children }
+  report
 }
 
 // Gives the children and reports of a process that's leaving its namespace to the first process.
 fn Machine.hand_over(edit self, slot: Slot) {
+  proved require @tree.processes.is_running(slot) and not @tree.is_first_process(slot)
+
+  claim @changed_only_reports(old self) and @handed_over(old self, slot)
+  claim @queues.notices(slot).is_empty()
+    and every child: Slot { @families.parent_of(child) != slot }
+
+  proof @tree.know_first(slot)
+
   // Most processes have nothing to give, and finding the first process would slow their exits.
   if not @families.has_children(slot) and not @queues.is_open(slot) { return }
 
@@ -49,13 +99,30 @@ fn Machine.hand_over(edit self, slot: Slot) {
   } else {
     drop_reports(edit @tree, edit @queues, slot)
   }
+
+  proof stay_related_after_adoption(old @tree, @families, old @families, slot, first)
+  proof stay_related(@tree, old @tree, @families)
 }
 
 // Returns the reports on the processes that are about to end with a victim, lowest pid first. Those
 // that entered its namespace may be in another order there than they are to their parents.
 fn Machine.reports_due(self, victim: Slot, slots: [Slot], outcome: Outcome) -> List<DueReport> {
+  proved require @tree.processes.is_running(victim) and @tree.lists_ending(victim, slots)
+
+  claim @lists_due(victim, outcome, result)
+
   var due = List<DueReport>()
-  for child in slots {
+  for at, child in slots {
+    invariant every item in due {
+      slots[..at].has(item.child)
+        and @is_report_on(item.notice, item.child, item.parent, victim, outcome)
+    }
+
+    invariant due.all_distinct(item => item.child)
+    invariant every passed in slots[..at] {
+      @recipient(victim, passed) is none or any item in due { item.child == passed }
+    }
+
     if @report_due(victim, child, outcome) is some(item) { due.push(item) }
   }
 
@@ -65,6 +132,14 @@ fn Machine.reports_due(self, victim: Slot, slots: [Slot], outcome: Outcome) -> L
 }
 
 fn Machine.report_due(self, victim: Slot, child: Slot, outcome: Outcome) -> DueReport? {
+  proved require @tree.processes.is_running(victim) and @tree.ends_with(victim, child)
+
+  claim if result is some(item) {
+    item.child == child and @is_report_on(item.notice, child, item.parent, victim, outcome)
+  } else {
+    @recipient(victim, child) is none
+  }
+
   parent = try @families.parent(child)
   if not @queues.is_open(parent) { return none }
 
@@ -77,23 +152,226 @@ fn Machine.report_due(self, victim: Slot, child: Slot, outcome: Outcome) -> DueR
     ended_at: clocks.reading(@time, @tree.offset(parent)),
   }
 
-  DueReport { parent, notice: Notice { report, held: @tree.numbers_down_to(parent, child) } }
+  DueReport {
+    parent,
+    notice: Notice { report, held: @tree.numbers_down_to(parent, child) },
+    child: proof_only(child),
+  }
 }
 
-fn post_reports(edit tree: Tree, edit queues: ReportQueues, take due: List<DueReport>) {
-  for item in take due {
-    tree.hold(item.notice.held)
-    queues.push(item.parent, take item.notice)
+fn Machine.post_reports(edit self, take due: List<DueReport>) {
+  proved require @can_post(due)
+
+  claim @posted(old self, old due)
+
+  for at, item in take due {
+    invariant @posted(old self, (old due)[..at])
+
+    @post_report(item.parent, take item.notice)
   }
+}
+
+fn Machine.post_report(edit self, parent: Slot, take notice: Notice) {
+  proved require is_addressed(notice, @tree.levels(parent))
+
+  claim @changed_only_reports(old self) and identical(@families, old @families)
+  claim @queues.changed_only(old @queues, parent)
+  claim @queues.notices(parent) == (old @queues).notices(parent) + [notice]
+
+  @tree.hold(notice.held)
+  @queues.push(parent, notice)
+  proof stay_related(@tree, old @tree, @families)
 }
 
 // Every report that's taken or dropped leaves here, and so stops holding its numbers.
 fn take_report(edit tree: Tree, edit queues: ReportQueues, slot: Slot) -> Report? {
+  proved require are_in_step(tree, queues)
+
+  spec waiting = (old queues).notices(slot)
+
+  claim are_in_step(tree, queues)
+  claim tree.changed_only_holds(old tree) and queues.changed_only(old queues, slot)
+  claim if result is some(report) {
+    waiting.size > 0 and report == waiting[0].report and queues.notices(slot) == waiting[1..]
+  } else {
+    waiting.is_empty() and identical(tree, old tree) and identical(queues, old queues)
+  }
+
   notice = try queues.take_oldest(slot)
   tree.release_held(notice.held)
   notice.report
 }
 
 fn drop_reports(edit tree: Tree, edit queues: ReportQueues, slot: Slot) {
-  while take_report(edit tree, edit queues, slot) is not none {}
+  proved require are_in_step(tree, queues)
+
+  claim are_in_step(tree, queues) and queues.notices(slot).is_empty()
+  claim tree.changed_only_holds(old tree) and queues.changed_only(old queues, slot)
+
+  while take_report(edit tree, edit queues, slot) is not none {
+    invariant are_in_step(tree, queues)
+    invariant tree.changed_only_holds(old tree) and queues.changed_only(old queues, slot)
+  }
+}
+
+fn close_queues(edit tree: Tree, edit queues: ReportQueues, slots: [Slot]) {
+  proved require are_in_step(tree, queues)
+
+  claim are_in_step(tree, queues) and tree.changed_only_holds(old tree)
+  claim are_closed(queues, old queues, slots)
+
+  for at, slot in slots {
+    invariant are_in_step(tree, queues) and tree.changed_only_holds(old tree)
+    invariant are_closed(queues, old queues, slots[..at])
+
+    drop_reports(edit tree, edit queues, slot)
+    queues.close(slot)
+  }
+}
+
+// The claims are written in terms of these definitions, which are never compiled.
+
+// Whether each child and its parent are running, and the parent can see the child and outlive it.
+spec fn are_related(tree: Tree, families: Families) -> Bool {
+  opaque
+
+  claim if result { families.size() == tree.processes.size() }
+
+  families.size() == tree.processes.size() and every child: Slot {
+    if families.parent_of(child) is some(parent) { may_be_parent(tree, parent, child) }
+  }
+}
+
+spec fn may_be_parent(tree: Tree, parent: Slot, child: Slot) -> Bool {
+  tree.processes.is_running(parent)
+    and tree.processes.is_running(child)
+    and tree.sees(parent, child)
+    and not tree.ends_with(child, parent)
+}
+
+// Whether only running processes have queues, and each report is for the namespace where it waits.
+spec fn are_addressed(tree: Tree, queues: ReportQueues) -> Bool {
+  opaque
+  every slot: Slot {
+    (tree.processes.is_running(slot) or not queues.has_queue(slot))
+      and every notice in queues.notices(slot) { is_addressed(notice, tree.levels(slot)) }
+  }
+}
+
+// Whether a notice holds one number at each of these levels, and the last is its report's.
+spec fn is_addressed(notice: Notice, levels: [NamespaceId]) -> Bool {
+  opaque
+  notice.held.size == levels.size
+    and notice.held.last()?.pid == notice.report.pid
+    and every depth, number in notice.held { number.level == levels[depth] }
+}
+
+// Whether each held number belongs to exactly one waiting report, and no other belongs to any.
+spec fn are_held(tree: Tree, queues: ReportQueues) -> Bool {
+  opaque
+  every number: Number { queues.holding(number) == Int(tree.is_held(number)) }
+}
+
+spec fn Machine.parent(self, task: Task) -> Task? {
+  slot = @slot_of(task) else return none
+  parent = @families.parent_of(slot) else return none
+  @tree.processes.occupant(parent)
+}
+
+spec fn Machine.has_running_child(self, task: Task) -> Bool {
+  any child: Task { @parent(child) == task }
+}
+
+spec fn Machine.supervises(self, task: Task) -> Bool {
+  @slot_of(task) is some(slot) and @queues.has_queue(slot)
+}
+
+// A task's waiting reports, oldest first.
+spec fn Machine.notices(self, task: Task) -> [Notice] {
+  if @slot_of(task) is some(slot) { @queues.notices(slot) } else { [] }
+}
+
+// Who takes over from a process that leaves its namespace.
+spec fn Machine.heir(self, leaver: Slot) -> Slot? {
+  @tree.holder(@tree.processes.home_of(leaver), first_pid)
+}
+
+// The parent that a child should have once a process has left its namespace.
+spec fn Machine.parent_after(self, leaver: Slot, child: Slot) -> Slot? {
+  if @families.parent_of(child) == leaver { @heir(leaver) } else { @families.parent_of(child) }
+}
+
+// The reports that a slot should have once a process has left its namespace.
+spec fn Machine.notices_after(self, leaver: Slot, slot: Slot) -> [Notice] {
+  if slot == leaver { return [] }
+  if @heir(leaver) != slot or not @queues.has_queue(slot) { return @queues.notices(slot) }
+  @queues.notices(slot) + @queues.notices(leaver)
+}
+
+spec fn Machine.handed_over(self, before: Machine<Body>, leaver: Slot) -> Bool {
+  every slot: Slot {
+    @families.parent_of(slot) == before.parent_after(leaver, slot)
+      and @queues.notices(slot) == before.notices_after(leaver, slot)
+  }
+}
+
+// The supervisor that should get a report on a child if a victim ends now.
+spec fn Machine.recipient(self, victim: Slot, child: Slot) -> Slot? {
+  opaque
+  parent = @families.parent_of(child) else return none
+  outlives_it = @tree.ends_with(victim, child) and not @tree.ends_with(victim, parent)
+  if outlives_it and @queues.has_queue(parent) { parent } else { none }
+}
+
+// Whether a parent should get this notice about a child, if a victim ends now with this outcome.
+spec fn Machine.is_report_on(
+  self,
+  notice: Notice,
+  child: Slot,
+  parent: Slot,
+  victim: Slot,
+  outcome: Outcome,
+) -> Bool {
+  opaque
+  @recipient(victim, child) == parent
+    and notice.report.pid == @tree.processes.number_at(child, @tree.levels(parent).size - 1)
+    and notice.report.outcome == (if child == victim { outcome } else { Outcome.torn_down })
+    and (@tree.settings(parent) is some(settings)
+      and notice.report.ended_at.micros() == @time.micros() + settings.offset.micros())
+    and @tree.lists_numbers(parent, child, notice.held)
+}
+
+// Whether these are all the notices that a parent should get, each once, and lowest pid first.
+spec fn Machine.are_due(
+  self,
+  notices: [Notice],
+  parent: Slot,
+  victim: Slot,
+  outcome: Outcome,
+) -> Bool {
+  opaque
+  (every notice in notices {
+    any child: Slot { @is_report_on(notice, child, parent, victim, outcome) }
+  })
+    and (every child: Slot {
+      @recipient(victim, child) != parent
+        or any notice in notices { @is_report_on(notice, child, parent, victim, outcome) }
+    })
+    and every i in 0..notices.size {
+      every j in 0..i { notices[j].report.pid < notices[i].report.pid }
+    }
+}
+
+// Whether each process that outlived a victim has the right parent, and has its earlier reports,
+// then any that it took over, and then those that it was due.
+spec fn Machine.told_parents(self, before: Machine<Body>, victim: Slot, outcome: Outcome) -> Bool {
+  opaque
+  every slot: Slot {
+    (earlier, all) = (before.notices_after(victim, slot), @queues.notices(slot))
+    if @tree.processes.is_running(slot) {
+      @families.parent_of(slot) == before.parent_after(victim, slot)
+        and earlier.is_prefix_of(all)
+        and before.are_due(all[earlier.size..], slot, victim, outcome)
+    }
+  }
 }

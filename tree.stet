@@ -157,7 +157,10 @@ internal fn Tree.host_name(self, slot: Slot) -> Str {
 }
 
 internal fn Tree.offset(self, slot: Slot) -> Offset {
+  proved require @is_valid() and @processes.is_running(slot)
+
   claim @settings(slot) is some(settings) and result == settings.offset
+  claim never panics
 
   @home(slot).offset
 }
@@ -227,7 +230,7 @@ internal fn Tree.enter(edit self, slot: Slot, guide: Slot) {
   claim @is_valid()
     and @keeps_others(old self, slot)
     and @processes.size() == (old @processes).size()
-  claim @processes.occupant(slot) == (old @processes).occupant(slot)
+  claim @processes.occupant(slot) == (old @processes).occupant(slot) and not @is_first_process(slot)
   claim @levels(slot) == (old self).levels(guide) and @settings(slot) == (old self).settings(guide)
   claim every depth in 0..(old self).levels(slot).size {
     @processes.number_at(slot, depth) == (old @processes).number_at(slot, depth)
@@ -245,6 +248,7 @@ internal fn Tree.end(edit self, slot: Slot, slots: [Slot]) -> List<Task> {
   proved require @is_valid() and @processes.is_running(slot) and @lists_ending(slot, slots)
 
   claim @is_valid() and @ended(old self, slot) and (old self).lists_ended(slot, result)
+  claim @keeps_holds(old self)
 
   home = @processes.namespace(slot)
   if @is_first(slot) { return @tear_down(slot, slots) }
@@ -426,6 +430,7 @@ fn Tree.tear_down(edit self, first: Slot, slots: [Slot]) -> List<Task> {
   proved require @lists_ending(first, slots)
 
   claim @is_valid() and @ended(old self, first) and (old self).lists_ended(first, result)
+  claim @keeps_holds(old self)
 
   id = @processes.namespace(first)
   inner_levels = @namespaces_led_by(slots)
@@ -665,7 +670,6 @@ internal spec fn Tree.ends_with(self, slot: Slot, other: Slot) -> Bool {
 internal spec fn Tree.ended(self, before: Tree, slot: Slot) -> Bool {
   @processes.follows(before.processes)
     and @processes.size() == before.processes.size()
-    and @keeps_holds(before)
     and every other: Slot {
       if before.ends_with(slot, other) {
         not @processes.is_running(other)
@@ -753,7 +757,7 @@ internal spec fn Tree.has_same_holds(self, before: Tree) -> Bool {
 }
 
 // Whether the same numbers are held, apart from those of namespaces that have ended.
-spec fn Tree.keeps_holds(self, before: Tree) -> Bool {
+internal spec fn Tree.keeps_holds(self, before: Tree) -> Bool {
   every number: Number {
     @is_held(number) == (before.is_held(number) and @has(number.level))
   }

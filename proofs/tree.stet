@@ -275,7 +275,7 @@ proof fn Tree.know_number(self, slot: Slot, inner: NamespaceId, depth: Size) {
 }
 
 // A viewer's numbers are held by exactly the processes that it sees, and each holds one.
-proof fn Tree.know_view(self, viewer: Slot) {
+internal proof fn Tree.know_view(self, viewer: Slot) {
   require @is_valid(), @processes.is_running(viewer)
 
   spec view = @processes.home_of(viewer)
@@ -359,7 +359,6 @@ proof fn Tree.is_valid_after_end(self, before: Tree, slot: Slot) {
   spec home = before.processes.home_of(slot)
 
   require before.is_valid(), before.processes.is_running(slot), @has_right_spares()
-  require @keeps_holds(before)
   require @processes.follows(before.processes), @processes.size() == before.processes.size()
   require every other: Slot {
     if before.ends_with(slot, other) {
@@ -431,4 +430,38 @@ internal proof fn Tree.teams_share_only_the_root(self) {
       }
     }
   }
+}
+
+internal proof fn Tree.know_sight(self) {
+  require @is_valid()
+
+  claim every slot: Slot {
+    if @processes.is_running(slot) { @sees(slot, slot) }
+  }
+
+  claim every slot: Slot {
+    every level in @levels(slot) { @has(level) }
+  }
+}
+
+internal proof fn Tree.sight_is_transitive(self, outer: Slot, middle: Slot, inner: Slot) {
+  require @is_valid()
+
+  claim if @sees(outer, middle) and @sees(middle, inner) { @sees(outer, inner) }
+
+  @know_path(@processes.home_of(middle))
+  @know_path(@processes.home_of(inner))
+}
+
+internal proof fn Tree.ends_as_it_would_have(self, before: Tree, slot: Slot) {
+  require @changed_only_holds(before)
+
+  claim every other: Slot { @ends_with(slot, other) == before.ends_with(slot, other) }
+}
+
+internal proof fn Tree.know_first(self, slot: Slot) {
+  require @is_valid(), @processes.is_running(slot)
+
+  claim @holder(@processes.home_of(slot), first_pid) is some(first) and @is_first_process(first)
+  claim @levels(slot).last() == @processes.home_of(slot)
 }
