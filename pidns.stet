@@ -169,6 +169,7 @@ pub fn Machine.new(
   claim result.levels(result.root).size == 1 and result.max_depth == max_depth
   claim result.name_of(result.root) == host_name.bytes and result.limit_of(result.root) == max_pid
   claim result.offset_of(result.root) == 0 and result.time == Moment.epoch()
+  claim result.parent(result.root) is none and not result.supervises(result.root)
 
   new_tree = Tree.new(host_name, max_pid)
   Machine {
@@ -312,7 +313,12 @@ pub fn Machine.exit(edit self, task: Task, code: ExitCode = 0) -> ignorable List
     @told_parents(old self, processes.last_slot(task), :exited(code))
   }
 
-  @end(@running(task), :exited(code))
+  // A supervisor is never left without its child's code, under the number that it knew it by.
+  claim if succeeds { @informed_parent(old self, task, :exited(code)) }
+
+  ended = @end(@running(task), :exited(code))
+  proof @know_parent_informed(old self, task, :exited(code))
+  ended
 }
 
 // The signal that can't be handled. It ends the process that the task knows by this number, as exit

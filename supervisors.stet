@@ -375,3 +375,17 @@ spec fn Machine.told_parents(self, before: Machine<Body>, victim: Slot, outcome:
     }
   }
 }
+
+// Whether a child's parent has a report on it with this outcome, if that parent was a supervisor.
+spec fn Machine.informed_parent(
+  self,
+  before: Machine<Body>,
+  child: Task,
+  outcome: Outcome,
+) -> Bool {
+  opaque
+  parent = before.parent(child) else return true
+  not before.supervises(parent) or any notice in @notices(parent) {
+    before.named(parent, notice.report.pid) == child and notice.report.outcome == outcome
+  }
+}

@@ -386,3 +386,26 @@ proof fn Machine.know_parents_told(
     }
   }
 }
+
+proof fn Machine.know_parent_informed(self, before: Machine<Body>, child: Task, outcome: Outcome) {
+  require before.is_running(child), @told_parents(before, processes.last_slot(child), outcome)
+  require every task: Task {
+    task == child or before.is_first(child) and before.can_see(child, task) or @keeps(before, task)
+  }
+
+  claim @informed_parent(before, child, outcome)
+
+  victim = processes.last_slot(child)
+  if before.parent(child) is some(parent) and before.supervises(parent) {
+    slot = processes.last_slot(parent)
+    prove may_be_parent(before.tree, slot, victim)
+    prove before.recipient(victim, victim) == slot
+    before.tree.know_first(victim)
+    before.tree.know_first(slot)
+    before.tree.know_view(slot)
+    prove @is_running(parent)
+    (earlier, all) = (before.notices_after(victim, slot), @queues.notices(slot))
+    prove earlier.is_prefix_of(all) and before.are_due(all[earlier.size..], slot, victim, outcome)
+    prove any notice in all { before.is_report_on(notice, victim, slot, victim, outcome) }
+  }
+}
