@@ -97,7 +97,6 @@ internal fn Families.hand_over(edit self, from: Slot, to: Slot) {
   }
 
   while @links[from].newest_child is some(child) {
-    invariant @size() == (old self).size()
     invariant every other: Slot {
       was = (old self).parent_of(other)
       @parent_of(other) == was or was == from and @parent_of(other) == to

@@ -300,6 +300,9 @@ pub fn Machine.enter(edit self, task: Task, pid: Int) fails Problem {
   proof know_move(@tree, handed.tree, @families, @queues, slot, guide)
   prove (old self).named(task, pid) is some(leader) and @levels(task) == (old self).levels(leader)
   prove every other: Task { other == task or @levels(other) == (old self).levels(other) }
+
+  // This step keeps the search short.
+  prove @levels(task).size - 1 <= @max_depth
 }
 
 // Ends a task. If it's the first process of its namespace, then everything in that namespace and

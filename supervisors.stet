@@ -208,10 +208,7 @@ fn drop_reports(edit tree: Tree, edit queues: ReportQueues, slot: Slot) {
   claim are_in_step(tree, queues) and queues.notices(slot).is_empty()
   claim tree.changed_only_holds(old tree) and queues.changed_only(old queues, slot)
 
-  while take_report(edit tree, edit queues, slot) is not none {
-    invariant are_in_step(tree, queues)
-    invariant tree.changed_only_holds(old tree) and queues.changed_only(old queues, slot)
-  }
+  while take_report(edit tree, edit queues, slot) is not none {}
 }
 
 fn close_queues(edit tree: Tree, edit queues: ReportQueues, slots: [Slot]) {
@@ -220,10 +217,7 @@ fn close_queues(edit tree: Tree, edit queues: ReportQueues, slots: [Slot]) {
   claim are_in_step(tree, queues) and tree.changed_only_holds(old tree)
   claim are_closed(queues, old queues, slots)
 
-  for at, slot in slots {
-    invariant are_in_step(tree, queues) and tree.changed_only_holds(old tree)
-    invariant are_closed(queues, old queues, slots[..at])
-
+  for slot in slots {
     drop_reports(edit tree, edit queues, slot)
     queues.close(slot)
   }

@@ -129,7 +129,6 @@ internal fn Tree.path(self, slot: Slot) -> read Frozen<List<NamespaceId>> {
 
   claim result.value == @levels(slot) and result.value.all_distinct(id => id)
 
-  proof @know_path(@processes.home_of(slot))
   @home(slot).shared_path
 }
 
@@ -280,8 +279,6 @@ internal fn Tree.hold(edit self, held: [Number]) {
 
     @set_held(number, true)
   }
-
-  proof @ignores_holds(old self)
 }
 
 internal fn Tree.release_held(edit self, held: [Number]) {
@@ -300,8 +297,6 @@ internal fn Tree.release_held(edit self, held: [Number]) {
 
     @set_held(number, false)
   }
-
-  proof @ignores_holds(old self)
 }
 
 internal fn Tree.rename(edit self, slot: Slot, name: Str) {

@@ -157,11 +157,6 @@ proof fn know_move(
 
   claim are_related(tree, families) and are_addressed(tree, queues) and are_held(tree, queues)
 
-  if families.parent_of(slot) is some(parent) {
-    before.sight_is_transitive(parent, slot, guide)
-    prove may_be_parent(tree, parent, slot)
-  }
-
   stay_addressed(tree, before, queues)
 }
 
@@ -181,8 +176,6 @@ proof fn stay_related_after_adoption(
   }
 
   claim are_related(tree, families)
-
-  tree.know_sight()
 }
 
 proof fn stay_related_after_end(
@@ -225,10 +218,7 @@ proof fn Machine.know_waiting(self, task: Task, slot: Slot) {
 
   prove every notice in @queues.notices(slot) { @named(task, notice.report.pid) is none } by {
     prove is_addressed(notice, @tree.levels(slot))
-    if notice.held.last() is some(number) {
-      @queues.know_holders(number)
-      prove @tree.is_held(number)
-    }
+    if notice.held.last() is some(number) { @queues.know_holders(number) }
   }
 
   prove every child: Slot {
@@ -286,10 +276,6 @@ proof fn Machine.can_take_reports(
   handed.tree.ends_as_it_would_have(before.tree, victim)
   prove every item in due { is_addressed(item.notice, @tree.levels(item.parent)) } by {
     prove before.is_report_on(item.notice, item.child, item.parent, victim, outcome)
-    prove before.tree.processes.is_running(item.parent)
-      and not before.tree.ends_with(victim, item.parent)
-    before.tree.know_first(item.parent)
-    prove @tree.levels(item.parent) == before.tree.levels(item.parent)
   }
 }
 
@@ -326,7 +312,6 @@ proof fn Machine.know_what_is_due(
   claim @are_due(notices_for(due, parent), parent, victim, outcome)
 
   own = due.filter(item => item.parent == parent)
-  notices = notices_for(due, parent)
   @tree.know_view(parent)
   prove every item in own {
     @is_report_on(item.notice, item.child, parent, victim, outcome)
@@ -345,8 +330,6 @@ proof fn Machine.know_what_is_due(
   prove every child: Slot {
     @recipient(victim, child) != parent or any item in own { item.child == child }
   }
-
-  prove notices.size == own.size and every at, item in own { notices[at] == item.notice }
 }
 
 proof fn Machine.know_parents_told(
@@ -363,7 +346,6 @@ proof fn Machine.know_parents_told(
 
   claim @told_parents(before, victim, outcome)
 
-  handed.know_handover(before, victim)
   prove if before.tree.is_first_process(victim) { before.heir(victim) == victim } by {
     before.tree.know_view(victim)
   }
@@ -376,14 +358,7 @@ proof fn Machine.know_parents_told(
         and before.are_due(all[earlier.size..], slot, victim, outcome)
     }
   } by {
-    if @tree.processes.is_running(slot) {
-      kept = before.notices_after(victim, slot)
-      prove before.tree.processes.is_running(slot) and not before.tree.ends_with(victim, slot)
-      prove handed.queues.notices(slot) == kept
-      prove @queues.notices(slot) == kept + notices_for(due, slot)
-      prove @queues.notices(slot)[kept.size..] == notices_for(due, slot)
-      before.know_what_is_due(due, slot, victim, outcome)
-    }
+    if @tree.processes.is_running(slot) { before.know_what_is_due(due, slot, victim, outcome) }
   }
 }
 
@@ -401,7 +376,6 @@ proof fn Machine.know_parent_informed(self, before: Machine<Body>, child: Task, 
     prove may_be_parent(before.tree, slot, victim)
     prove before.recipient(victim, victim) == slot
     before.tree.know_first(victim)
-    before.tree.know_first(slot)
     before.tree.know_view(slot)
     prove @is_running(parent)
     (earlier, all) = (before.notices_after(victim, slot), @queues.notices(slot))

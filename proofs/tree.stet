@@ -159,15 +159,6 @@ proof fn Tree.ignores_processes(self, before: Tree) {
   }
 }
 
-proof fn Tree.ignores_holds(self, before: Tree) {
-  require before.is_valid(), @changed_only_holds(before)
-
-  claim @is_valid()
-
-  prove @is_nested()
-  prove @has_no_stray_numbers()
-}
-
 proof fn Tree.gave_one_more(
   self,
   earlier: Tree,
@@ -448,9 +439,6 @@ internal proof fn Tree.sight_is_transitive(self, outer: Slot, middle: Slot, inne
   require @is_valid()
 
   claim if @sees(outer, middle) and @sees(middle, inner) { @sees(outer, inner) }
-
-  @know_path(@processes.home_of(middle))
-  @know_path(@processes.home_of(inner))
 }
 
 internal proof fn Tree.ends_as_it_would_have(self, before: Tree, slot: Slot) {

@@ -146,16 +146,13 @@ fn NumberTable.occupy(edit self, position: Size, owner: Owner) {
   @size += 1
   prove @bits_in(entry) == before.bits_in(entry) | bit(position)
   prove every other: Size { other == entry or @bits_in(other) == before.bits_in(other) }
-  prove (before.bits_in(entry) & @held.bits(entry)) == 0
   prove (bit(position) & @held.bits(entry)) == 0
   prove (@bits_in(entry) & @held.bits(entry)) == 0
-  prove before.taken_bits(entry) != all_bits
   prove @taken_bits(entry) == @bits_in(entry) | @held.bits(entry)
   prove every other: Size {
     other == entry or @taken_bits(other) == before.taken_bits(other)
   }
 
-  prove @full_pages.has(entry) == (@taken_bits(entry) == all_bits)
   prove every other: Size {
     @is_used(other) == (other == position or before.is_used(other))
   }
@@ -237,7 +234,6 @@ pub fn NumberTable.hold(edit self, number: Pid) {
   prove @held.bits(entry) == before.held.bits(entry) | bit(position)
   prove before.taken_bits(entry) == @bits_in(entry) | before.held.bits(entry)
   prove @taken_bits(entry) == @bits_in(entry) | @held.bits(entry)
-  proof or_regroups(@bits_in(entry), before.held.bits(entry), bit(position))
   prove @taken_bits(entry) == before.taken_bits(entry) | bit(position)
   prove every other: Size {
     other == entry or @taken_bits(other) == before.taken_bits(other)
@@ -603,18 +599,11 @@ proof fn NumberTable.counts_every_number(self) {
     == every number in 1..=@limit { @holder(number) is not none or @is_held(number) }
   claim if @size == 0 { not @is_taken(0) }
 
-  @bits_show_holders()
   prove every number: Pid {
     @is_taken(number - 1) == (@holder(number) is not none or @is_held(number))
-  }
-
-  prove every position in 0..@limit {
-    @is_taken(position) == (@holder(position + 1) is not none or @is_held(position + 1))
   }
 
   // These steps keep the search short.
   count_range(range_list(0, @limit), position => @is_taken(position))
   prove range_list(0, @limit)[0] == 0
 }
-
-proof fn or_regroups(a: u64, b: u64, c: u64) { claim (a | (b | c)) == ((a | b) | c) }

@@ -173,11 +173,4 @@ pub proof fn ReportQueues.know_holders(self, number: Number) {
   claim (@holding(number) > 0) == any slot: Slot {
     any notice in @notices(slot) { notice.held.has(number) }
   }
-
-  prove every at, queue in @queues { notices_in(queue) == @notices(u32(at)) }
-  prove every queue in @queues {
-    (holding_in(queue, number) > 0) == any notice in notices_in(queue) { notice.held.has(number) }
-  }
-
-  prove (@holding(number) > 0) == any queue in @queues { holding_in(queue, number) > 0 }
 }
