@@ -29,6 +29,7 @@ None.
 - When the root's first process exits, every task ends, and no more can be started.
 - A process's parent is the task that started it, even if the process enters another namespace. When a task ends or enters another namespace, its running children go to the first process of the one that it leaves. So do its reports, in their order and ahead of any on the task itself.
 - Entering one's own namespace hands nothing over. A supervisor that enters another is still a supervisor there.
+- An exit code outside 0 to 255 is the caller's mistake, as a `max_pid` out of range is. Its type rules it out, so it's never a `Problem`.
 - What counts is whether the parent is a supervisor when the child ends, and not when it started.
 - The process that `exit` or `kill` names is `:exited` or `:killed`. All that end with it are `:torn_down`, even the first processes of namespaces inside. One parent's reports from one call join lowest `pid` first.
 - A report holds the child's numbers in its parent's namespace and the enclosing ones. They count toward `max_pid` for `enter` as they do for a spawn.

@@ -74,37 +74,42 @@ When a task ends or enters another namespace, the first process of the one that 
 The size of a host name or of a message's body has no limit.
 
 ## Speed
-A spawn or an exit does a little work for each enclosing namespace, and a teardown does that for each process that it ends. So does sending, receiving or dropping a message. These times are from bench/main.stet, on one core of a shared machine. The full machine takes about 600 MB, counting the benchmark's own lists.
+A spawn or an exit does a little work for each enclosing namespace, and a teardown does that for each process that it ends. So does sending, receiving or dropping a message, and taking or dropping a report. Ending or entering also does a little for each child or report that's handed over, and a teardown sorts the reports that it makes. These times are from bench/main.stet, on one core of a shared machine. The full machine takes about 700 MB, counting the benchmark's own lists.
 
 | Call | Time |
 |-|-|
 | `pid_of`, among 1,000 processes at depth 1 or depth 1,000 | 4 to 7 ns |
 | `pid_of`, at random among 4 million | 35 ns |
+| `parent_of`, at random among 4 million | 50 ns |
 | `send` and `receive`, at random among 4 million | 200 ns |
-| `spawn` and `exit`, on an empty machine | 30 ns |
-| `exit` and `spawn`, at random with every number in use | 850 ns |
-| A teardown, for each of 4 million processes | 150 ns |
+| `spawn` and `exit`, on an empty machine | 55 ns |
+| `spawn`, `exit` and `wait`, on an empty machine | 110 ns |
+| `exit` and `spawn`, at random with every number in use | 950 ns |
+| A teardown, for each of 4 million processes | 250 ns |
 
-The machine keeps room for the most processes and namespaces that it has had at once. A namespace's numbers and a process's inbox give their room back as they empty, except that a namespace keeps an index of about 4 bytes for every 64 numbers that it has ever reached. That's 2 KB at a team's default `max_pid`, 256 KB at the root's, and 128 MB at the largest.
+The machine keeps room for the most processes and namespaces that it has had at once. A namespace's numbers, a process's inbox and a supervisor's queue give their room back as they empty, except that a namespace keeps an index of about 4 bytes for every 64 numbers that it has ever reached. That's 2 KB at a team's default `max_pid`, 256 KB at the root's, and 128 MB at the largest.
 
 ## What's proved, and what's tested
 These are proved for every machine that the calls can make, at any size and depth. The proofs are about calls that return, and use Int as the message type. The claims are on the calls themselves, and proved.stet has those that take several calls.
 - **Who can name whom.** A task has a number for exactly the running processes in its own namespace and those below it. `find`, `members`, `send`, `kill` and `enter` reach no others by number. A new namespace's first process sees only itself.
 - **The round trip.** A number means one process. If a task can see another, it can translate every number that the other uses, and translating it back gives the same number. A running task's numbers never change, though it gains more by `enter`.
-- **Refusals.** A refused call changes nothing, so a spawn that fails at any level leaves no number reserved at any other. `spawn` is refused exactly when the parent has ended, or every number of some namespace that it's in belongs to a running process. `spawn_namespace` is the same, but also refuses a clock that's out of range, or a depth over `max_depth`. Every other call that edits has a claim on exactly when it succeeds too.
+- **Refusals.** A refused call changes nothing, so a spawn that fails at any level leaves no number reserved at any other. `spawn` is refused exactly when the parent has ended, or every number of some namespace that it's in belongs to a running process or is held for a waiting report. So no number is lost. `spawn_namespace` is the same, but also refuses a clock that's out of range, or a depth over `max_depth`. Every other call that edits has a claim on exactly when it succeeds too.
 - **What ends.** `exit` and `kill` end one process, with everything that it could see if it's a first process, and return just those. Every other task keeps its numbers, host name, clock and mail. No other call ends a task, and only a spawn starts one. An ended task never runs again, and `machine.root` is always the same task.
 - **Messages.** `send` and `reply` add one message to the end of one inbox, and `receive` takes the oldest. Only an address's receiver can reply to it, and the reply goes to the task that wrote. A message from `:process(pid)` was sent by the task that the receiver now knows by that number. A new process has no mail.
+- **Parents.** A process's parent is the task that started it, until that one ends or enters another namespace. Then it's the first process of the namespace that was left. A parent is always running and can see its child, and `parent_of` gives the viewer's number for it.
+- **Reports.** Each child that ends gets exactly one report if its parent is a supervisor that outlives it, and otherwise none. The report has the right number, outcome and time. It joins that parent's queue after any that are handed over, and one call's join lowest `pid` first. `wait` takes only the caller's oldest. Otherwise a report leaves a queue only when its task ends or enters another namespace, and then it goes to the first process if that's a supervisor and still running. Only `supervise` makes a supervisor, and it stays one.
+- **Held numbers.** A number is held exactly when a waiting report has it, and a report has just its child's numbers from the root down to its parent's namespace. A held number is never handed out. That no process or other report has it when it's first held is checked on every call.
 - **Limits.** No task is ever deeper than `max_depth`. A message that could otherwise be sent is refused exactly when a namespace around its sender already has `max_mail` unread messages that were sent from inside it, counting those in every inbox. A message counts against just the namespaces that its sender was in, apart from the root, and never against one that's made later. So what's sent from a namespace just below the root, or from any inside it, never stops a task outside it from sending.
 - **Host names and clocks.** A rename reaches only the task's own namespace. A new namespace's clock is ahead of the enclosing one's by exactly its offset, and stays so. `now`, `translate_time` and a message's `sent_at` use the right clock, and are exact or refused.
-- **No panics.** `pid_of`, `find` and `translate` always return, and never panic or allocate. `members`, `pids` and the calls for messages, host names and clocks never panic either.
+- **No panics.** `pid_of`, `find`, `translate` and `parent_of` always return, and never panic or allocate. `members`, `pids` and the calls for messages, host names and clocks never panic either.
 - **What's kept.** A namespace's tables last only as long as its first process, a page of 64 numbers lasts only while one is in use, and an inbox is emptied when its process ends. The table of processes only grows when every slot in it is taken.
 
 These are only tested:
-- **Constant time.** test/constant_time.stet fails if a lookup is four times slower at depth 3,000, or among a million processes, than on a small machine. test/aging.stet does the same for each kind of call, after 4 million processes have come and gone.
-- **Memory in bytes,** and the reuse of namespace ids. test/turnover.stet runs a million teams within 1 MB, and test/bursts.stet has 200 teams take turns at being busy within twice what one needs.
-- **The default limits.** tests/limits.tests checks each one. test/runaway.stet has a team spawn, nest and send without end, and checks that it's stopped within 32 MB and that another team can still work.
+- **Constant time.** test/constant_time.stet fails if a lookup is four times slower at depth 3,000, or among a million processes, than on a small machine. test/aging.stet does the same for each kind of call, after 4 million processes have come and gone, and test/many_children.stet does it for a supervisor with half a million children or reports.
+- **Memory in bytes,** and the reuse of namespace ids. test/turnover.stet runs two million teams within 1 MB, and test/bursts.stet has 200 teams take turns at being busy within twice what one needs.
+- **The default limits.** tests/limits.tests checks each one. test/runaway.stet has a team spawn, nest, send and leave reports without end, and checks that it's stopped within 32 MB and that another team can still work.
 - **Which `Problem` a refusal gives, with the depth that it names, and the order in which numbers are handed out.** The tests compare the whole package with a slow, plain model, over generated and long random runs.
-- **That `new`, `spawn`, `spawn_namespace`, `enter`, `exit` and `kill` never panic.** Their indexes into the package's own tables are checked at run time, and a bad one would panic. test/large.stet tries a full machine, namespaces 3,000 deep, and dropping 2 million messages.
+- **That `new`, `spawn`, `spawn_namespace`, `enter`, `exit`, `kill`, `supervise` and `wait` never panic.** Their indexes into the package's own tables are checked at run time, and a bad one would panic. test/large.stet tries a full machine, namespaces 3,000 deep, dropping 2 million messages, and a teardown that makes 4 million reports.
 - **Use from another project.** test/importer.sh adds the package to one, runs the example above, proves a claim that rests on the package's, and checks that a task or a return address can't be forged there.
 
 Nothing checks that a Task or a return address is used with the machine that made it. On another, it may mean some process there. That includes a copy of the machine from before the task started.

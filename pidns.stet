@@ -294,15 +294,18 @@ pub fn Machine.enter(edit self, task: Task, pid: Int) fails Problem {
   if @tree.is_first(slot) { fail Problem.first_process_cannot_move }
 
   @check_room(guide, @tree.depth(slot) + 1)
+
+  // This step keeps the search short.
+  prove @tree.processes.occupant(guide) is some(inside)
+    and @levels(inside) == @tree.levels(guide)
+    and @levels(inside).size - 1 <= @max_depth
+
   @hand_over(slot)
   spec handed = self
   @tree.enter(slot, guide)
   proof know_move(@tree, handed.tree, @families, @queues, slot, guide)
   prove (old self).named(task, pid) is some(leader) and @levels(task) == (old self).levels(leader)
   prove every other: Task { other == task or @levels(other) == (old self).levels(other) }
-
-  // This step keeps the search short.
-  prove @levels(task).size - 1 <= @max_depth
 }
 
 // Ends a task. If it's the first process of its namespace, then everything in that namespace and

@@ -7,7 +7,15 @@ import extra/timing
 // This leaves room for a busy computer. Walking every number ever used is over 100 times slower.
 const max_slowdown = 4.0
 
-type Call = members | lookups | spawn_and_exit | teardown | enter_and_kill | mail | settings
+type Call =
+  | members
+  | lookups
+  | spawn_and_exit
+  | teardown
+  | enter_and_kill
+  | mail
+  | settings
+  | report
 
 type Scene { name: Text, machine: Machine<Int>, team: Task, worker: Task }
 
@@ -41,6 +49,11 @@ fn Scene.make(edit self, call: Call) -> Int {
     :mail => {
       @machine.send(@worker, 1, 0)
       @machine.receive(@team)?.body else panic("a message was just sent")
+    }
+    :report => {
+      @machine.supervise(@worker)
+      @machine.exit(@machine.spawn(@worker))
+      @machine.wait(@worker)?.pid else panic("its child has just ended")
     }
     :settings => @machine.host_name(@worker).size + @machine.now(@worker).micros()
   }
