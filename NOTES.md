@@ -1,7 +1,7 @@
 # Notes
 
 ## Open questions
-None.
+- What should `killed_by` be when the supervisor has no number for the killer? The ticket only gives `:process(pid)`. But a killer outside the supervisor's namespace can't be named (rule 1), and the number of one that has ended may be another process's by then (rule 2), and can't be held back (rule 12). So those are `:outside` and `:ended(pid)`, as a message's sender would be.
 
 ## Rules that must always hold
 1. A task can name only processes in its own namespace, or in those nested below it.
@@ -17,6 +17,8 @@ None.
 11. Each child that ends while its parent is a supervisor gets exactly one report. Only its parent, or the first process that takes over, can take it. It's dropped only if that first process isn't a supervisor, or the namespace where it waits ends. While it waits, its `pid` goes to no other process in that namespace.
 12. No number is lost. A spawn is refused for want of numbers exactly when, at some level, every number belongs to a running process or is held for a waiting report.
 13. Ending or entering may do a little work for each child or report that's handed over or dropped. Otherwise no call gets slower with the number of children or reports that a task has, and `parent_of` takes constant time.
+14. A report's `killed_by` is none exactly when the call that ended the child wasn't a `kill`. If it's `:process(pid)`, then that's the supervisor's number for the task that called `kill`, even after a handover.
+15. Naming a killer sends no mail and holds no number. It adds only a fixed amount of time and memory to each report.
 
 ## Other rules
 - A namespace hands out numbers in rising order, skips those in use or held, and starts over after `max_pid`. Its first process is always 1.
@@ -32,6 +34,7 @@ None.
 - An exit code outside 0 to 255 is the caller's mistake, as a `max_pid` out of range is. Its type rules it out, so it's never a `Problem`.
 - What counts is whether the parent is a supervisor when the child ends, and not when it started.
 - The process that `exit` or `kill` names is `:exited` or `:killed`. All that end with it are `:torn_down`, even the first processes of namespaces inside. One parent's reports from one call join lowest `pid` first.
+- A killer is translated when the report is taken. If it has ended, even by killing itself, it's `:ended` with the number that it had in the supervisor's namespace at the kill, or `:outside` if it had none. One that has since entered that namespace, and is still running, is `:process`.
 - A report holds the child's numbers in its parent's namespace and the enclosing ones. They count toward `max_pid` for `enter` as they do for a spawn.
 - A new namespace starts with a copy of the enclosing one's host name, unless it's given one. Any task may rename its own namespace, to any text.
 - A clock offset is measured from the enclosing namespace's clock, and is fixed when the namespace is made.
