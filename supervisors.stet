@@ -9,9 +9,13 @@ pub type ExitCode = reports.ExitCode
 // did.
 pub type Outcome = reports.Outcome
 
-// It has the parent's number for the child (pid), its outcome, and when it ended on the parent's
-// clock (ended_at).
-pub type Report = reports.Report
+pub data Report {
+  // The supervisor's number for the child.
+  pid: Pid,
+  outcome: Outcome,
+  // When the child ended, on the supervisor's clock.
+  ended_at: Moment,
+}
 
 // A report that has yet to join its parent's queue.
 type DueReport { parent: Slot, notice: Notice, child: ProofOnly<Slot> }
@@ -61,7 +65,7 @@ pub fn Machine.wait(edit self, task: Task) -> Report? fails Problem {
 
   claim if succeeds {
     if result is some(report) {
-      waiting.size > 0 and report == waiting[0].report and @notices(task) == waiting[1..]
+      waiting.size > 0 and shows_notice(report, waiting[0]) and @notices(task) == waiting[1..]
     } else {
       waiting.is_empty() and identical(self, old self)
     }
@@ -73,10 +77,12 @@ pub fn Machine.wait(edit self, task: Task) -> Report? fails Problem {
   slot = @running(task)
   if not @queues.is_open(slot) { fail Problem.not_a_supervisor }
   proof @know_waiting(task, slot)
-  report = take_report(edit @tree, edit @queues, slot)
+  oldest = take_report(edit @tree, edit @queues, slot)
   proof stay_related(@tree, old @tree, @families)
-  if report is none and not @families.has_children(slot) { fail Problem.no_children }
-  report
+  if oldest is none and not @families.has_children(slot) { fail Problem.no_children }
+
+  notice = try oldest
+  Report { pid: notice.pid, outcome: notice.outcome, ended_at: notice.ended_at }
 }
 
 // Gives the children and reports of a process that's leaving its namespace to the first process.
@@ -127,7 +133,7 @@ fn Machine.reports_due(self, victim: Slot, slots: [Slot], outcome: Outcome) -> L
   }
 
   // Most exits have nothing to sort, and would still pay for the call.
-  if due.size > 1 { due.sort_by(item => item.notice.report.pid) }
+  if due.size > 1 { due.sort_by(item => item.notice.pid) }
   due
 }
 
@@ -146,17 +152,14 @@ fn Machine.report_due(self, victim: Slot, child: Slot, outcome: Outcome) -> DueR
   // In a teardown, a parent that's inside the namespace ends too.
   if child != victim and @tree.number_in(victim, parent) is not none { return none }
 
-  report = Report {
+  notice = Notice {
     pid: @tree.processes.number(child, @tree.depth(parent)),
     outcome: if child == victim { outcome } else { :torn_down },
     ended_at: clocks.reading(@time, @tree.offset(parent)),
+    held: @tree.numbers_down_to(parent, child),
   }
 
-  DueReport {
-    parent,
-    notice: Notice { report, held: @tree.numbers_down_to(parent, child) },
-    child: proof_only(child),
-  }
+  DueReport { parent, notice, child: proof_only(child) }
 }
 
 fn Machine.post_reports(edit self, take due: List<DueReport>) {
@@ -184,22 +187,22 @@ fn Machine.post_report(edit self, parent: Slot, take notice: Notice) {
 }
 
 // Every report that's taken or dropped leaves here, and so stops holding its numbers.
-fn take_report(edit tree: Tree, edit queues: ReportQueues, slot: Slot) -> Report? {
+fn take_report(edit tree: Tree, edit queues: ReportQueues, slot: Slot) -> Notice? {
   proved require are_in_step(tree, queues)
 
   spec waiting = (old queues).notices(slot)
 
   claim are_in_step(tree, queues)
   claim tree.changed_only_holds(old tree) and queues.changed_only(old queues, slot)
-  claim if result is some(report) {
-    waiting.size > 0 and report == waiting[0].report and queues.notices(slot) == waiting[1..]
+  claim if result is some(notice) {
+    waiting.size > 0 and notice == waiting[0] and queues.notices(slot) == waiting[1..]
   } else {
     waiting.is_empty() and identical(tree, old tree) and identical(queues, old queues)
   }
 
   notice = try queues.take_oldest(slot)
   tree.release_held(notice.held)
-  notice.report
+  notice
 }
 
 fn drop_reports(edit tree: Tree, edit queues: ReportQueues, slot: Slot) {
@@ -256,7 +259,7 @@ spec fn are_addressed(tree: Tree, queues: ReportQueues) -> Bool {
 spec fn is_addressed(notice: Notice, levels: [NamespaceId]) -> Bool {
   opaque
   notice.held.size == levels.size
-    and notice.held.last()?.pid == notice.report.pid
+    and notice.held.last()?.pid == notice.pid
     and every depth, number in notice.held { number.level == levels[depth] }
 }
 
@@ -283,6 +286,13 @@ spec fn Machine.supervises(self, task: Task) -> Bool {
 // A task's waiting reports, oldest first.
 spec fn Machine.notices(self, task: Task) -> [Notice] {
   if @slot_of(task) is some(slot) { @queues.notices(slot) } else { [] }
+}
+
+// Whether a report says what this notice does.
+spec fn shows_notice(report: Report, notice: Notice) -> Bool {
+  report.pid == notice.pid
+    and report.outcome == notice.outcome
+    and report.ended_at == notice.ended_at
 }
 
 // Who takes over from a process that leaves its namespace.
@@ -328,10 +338,10 @@ spec fn Machine.is_report_on(
 ) -> Bool {
   opaque
   @recipient(victim, child) == parent
-    and notice.report.pid == @tree.processes.number_at(child, @tree.levels(parent).size - 1)
-    and notice.report.outcome == (if child == victim { outcome } else { Outcome.torn_down })
+    and notice.pid == @tree.processes.number_at(child, @tree.levels(parent).size - 1)
+    and notice.outcome == (if child == victim { outcome } else { Outcome.torn_down })
     and (@tree.settings(parent) is some(settings)
-      and notice.report.ended_at.micros() == @time.micros() + settings.offset.micros())
+      and notice.ended_at.micros() == @time.micros() + settings.offset.micros())
     and @tree.lists_numbers(parent, child, notice.held)
 }
 
@@ -352,7 +362,7 @@ spec fn Machine.are_due(
         or any notice in notices { @is_report_on(notice, child, parent, victim, outcome) }
     })
     and every i in 0..notices.size {
-      every j in 0..i { notices[j].report.pid < notices[i].report.pid }
+      every j in 0..i { notices[j].pid < notices[i].pid }
     }
 }
 
@@ -380,6 +390,6 @@ spec fn Machine.informed_parent(
   opaque
   parent = before.parent(child) else return true
   not before.supervises(parent) or any notice in @notices(parent) {
-    before.named(parent, notice.report.pid) == child and notice.report.outcome == outcome
+    before.named(parent, notice.pid) == child and notice.outcome == outcome
   }
 }

@@ -76,7 +76,7 @@ spec fn Machine.lists_due(self, victim: Slot, outcome: Outcome, due: [DueReport]
     })
     and every i in 0..due.size {
       every j in 0..i {
-        due[j].child != due[i].child and due[j].notice.report.pid <= due[i].notice.report.pid
+        due[j].child != due[i].child and due[j].notice.pid <= due[i].notice.pid
       }
     }
 }
@@ -213,10 +213,10 @@ proof fn stay_held_after_end(tree: Tree, before: Tree, queues: ReportQueues) {
 proof fn Machine.know_waiting(self, task: Task, slot: Slot) {
   require @tree.processes.occupant(slot) == task
 
-  claim every notice in @queues.notices(slot) { @named(task, notice.report.pid) is none }
+  claim every notice in @queues.notices(slot) { @named(task, notice.pid) is none }
   claim @has_running_child(task) == any child: Slot { @families.parent_of(child) == slot }
 
-  prove every notice in @queues.notices(slot) { @named(task, notice.report.pid) is none } by {
+  prove every notice in @queues.notices(slot) { @named(task, notice.pid) is none } by {
     prove is_addressed(notice, @tree.levels(slot))
     if notice.held.last() is some(number) { @queues.know_holders(number) }
   }
@@ -318,12 +318,12 @@ proof fn Machine.know_what_is_due(
   }
 
   prove every item in own {
-    @tree.holder(@tree.processes.home_of(parent), item.notice.report.pid) == item.child
+    @tree.holder(@tree.processes.home_of(parent), item.notice.pid) == item.child
   }
 
   prove every i in 0..own.size {
     every j in 0..i {
-      own[j].child != own[i].child and own[j].notice.report.pid <= own[i].notice.report.pid
+      own[j].child != own[i].child and own[j].notice.pid <= own[i].notice.pid
     }
   }
 

@@ -12,11 +12,15 @@ pub type Outcome =
   // It ended only because the first process of a namespace around it did.
   | torn_down
 
-// The number and the time are those of the parent's namespace, which a report never leaves.
-pub data Report { pid: Pid, outcome: Outcome, ended_at: Moment }
-
-// A report that's waiting, with the numbers that are held for it, from the root down.
-pub data Notice { report: Report, held: List<Number> }
+// A report that's waiting. Its number and time are those of the parent's namespace, which it never
+// leaves.
+pub data Notice {
+  pid: Pid,
+  outcome: Outcome,
+  ended_at: Moment,
+  // The numbers that are held for it, from the root down.
+  held: List<Number>,
+}
 
 // A supervisor's notices, oldest first.
 type Queue { notices: Deque<Notice> = Deque(), peak: Peak = Peak.new() }

@@ -1,5 +1,5 @@
 fn killed(pid: Pid) -> Notice {
-  Notice { report: Report { pid, outcome: :killed, ended_at: Moment.epoch() }, held: [] }
+  Notice { pid, outcome: :killed, ended_at: Moment.epoch(), held: [] }
 }
 
 test "a queue gives its oldest notice first, and opening it again loses none" {
