@@ -3,7 +3,7 @@
 
 part of pidns
 
-// Who sent a message, in the receiver's numbers.
+// Who sent a message, in the receiver's numbers. A report names a killer in the same way.
 pub type Sender =
   | process(Pid)
   // The sender had this number, and has since ended. It may now be another process's.
@@ -232,14 +232,21 @@ fn Machine.deliver(edit self, from: Slot, to: Slot, take body: Body) fails Probl
 fn Machine.identify_sender(self, envelope: Envelope<Body>, receiver: Slot) -> Sender {
   proved require @tree.processes.is_running(receiver)
 
-  if @slot_of(envelope.sender) is some(sender) {
-    pid = @tree.number_in(receiver, sender) else return :outside
+  // A task only moves inward, so a change of depth shows that the number is from another view.
+  has_moved = @tree.depth(receiver) != envelope.receiver_depth
+  @identify(envelope.sender, if has_moved { none } else { envelope.sender_pid }, receiver)
+}
+
+// Names a task that acted a while ago, given the number that it had then in the viewer's namespace.
+fn Machine.identify(self, task: Task, earlier_pid: Pid?, viewer: Slot) -> Sender {
+  proved require @tree.processes.is_running(viewer)
+
+  if @slot_of(task) is some(slot) {
+    pid = @tree.number_in(viewer, slot) else return :outside
     return :process(pid)
   }
 
-  // A task only moves inward, so a change of depth shows that the number is from another view.
-  if @tree.depth(receiver) != envelope.receiver_depth { return :outside }
-  if envelope.sender_pid is some(pid) { :ended(pid) } else { :outside }
+  if earlier_pid is some(pid) { :ended(pid) } else { :outside }
 }
 
 // The claims are written in terms of these definitions, which are never compiled.

@@ -15,7 +15,7 @@ import ./src/clocks { MachineTime }
 import ./src/numbers
 import ./src/peaks { Peak }
 import ./src/processes { NamespaceId, Number, Slot }
-import ./src/reports { Notice, ReportQueues }
+import ./src/reports { Killer, Notice, ReportQueues }
 import ./tree { Tree }
 
 // A process's number in one namespace, from 1 to 2^31 - 1.
@@ -316,14 +316,14 @@ pub fn Machine.exit(edit self, task: Task, code: ExitCode = 0) -> ignorable List
   claim succeeds == (old self).is_running(task)
   claim if succeeds { @ended(old self, task, result) }
   claim if succeeds {
-    @told_parents(old self, processes.last_slot(task), :exited(code))
+    @told_parents(old self, processes.last_slot(task), :exit(code))
   }
 
   // A supervisor is never left without its child's code, under the number that it knew it by.
-  claim if succeeds { @informed_parent(old self, task, :exited(code)) }
+  claim if succeeds { @informed_parent(old self, task, :exit(code)) }
 
-  ended = @end(@running(task), :exited(code))
-  proof @know_parent_informed(old self, task, :exited(code))
+  ended = @end(@running(task), :exit(code))
+  proof @know_parent_informed(old self, task, :exit(code))
   ended
 }
 
@@ -339,7 +339,7 @@ pub fn Machine.kill(edit self, task: Task, pid: Int) -> ignorable List<Task> fai
 
   claim if succeeds {
     (old self).named(task, pid) is some(victim)
-      and @told_parents(old self, processes.last_slot(victim), :killed)
+      and @told_parents(old self, processes.last_slot(victim), :kill(task))
   }
 
   // Whatever ends was within the killer's sight.
@@ -349,7 +349,7 @@ pub fn Machine.kill(edit self, task: Task, pid: Int) -> ignorable List<Task> fai
 
   victim = @named_by(@running(task), pid)
   if pid == first_pid { fail Problem.first_process_is_protected }
-  @end(victim, :killed)
+  @end(victim, :kill(task))
 }
 
 pub fn Machine.is_running(self, task: Task) -> Bool { @slot_of(task) is not none }
@@ -515,33 +515,33 @@ fn Machine.check_room(self, slot: Slot, from_depth: Size) fails Problem {
   if @tree.full_level(slot, from_depth) is some(depth) { fail Problem.out_of_numbers(depth) }
 }
 
-fn Machine.end(edit self, slot: Slot, outcome: Outcome) -> List<Task> {
+fn Machine.end(edit self, slot: Slot, cause: Cause) -> List<Task> {
   proved require @tree.processes.is_running(slot)
 
-  claim @removed(old self, slot, result) and @told_parents(old self, slot, outcome)
+  claim @removed(old self, slot, result) and @told_parents(old self, slot, cause)
 
-  if @tree.is_first(slot) { return @end_all(slot, @tree.slots_inside(slot), outcome) }
-  @end_all(slot, [slot], outcome)
+  if @tree.is_first(slot) { return @end_all(slot, @tree.slots_inside(slot), cause) }
+  @end_all(slot, [slot], cause)
 }
 
 // The slots are those of the victim and all that end with it.
-fn Machine.end_all(edit self, victim: Slot, slots: [Slot], outcome: Outcome) -> List<Task> {
+fn Machine.end_all(edit self, victim: Slot, slots: [Slot], cause: Cause) -> List<Task> {
   proved require @tree.processes.is_running(victim) and @tree.lists_ending(victim, slots)
 
-  claim @removed(old self, victim, result) and @told_parents(old self, victim, outcome)
+  claim @removed(old self, victim, result) and @told_parents(old self, victim, cause)
 
   // The reports are written first, while the children still have their numbers.
-  due = @reports_due(victim, slots, outcome)
+  due = @reports_due(victim, slots, cause)
   if not @tree.is_first(victim) { @hand_over(victim) }
   spec handed = self
   proof handed.know_handover(old self, victim)
   ended = @remove(victim, slots)
   spec emptied = self
-  proof emptied.can_take_reports(handed, old self, victim, outcome, due)
+  proof emptied.can_take_reports(handed, old self, victim, cause, due)
   spec posted = due
   @post_reports(due)
   proof @know_removal(emptied, handed, old self, victim, ended)
-  proof @know_parents_told(emptied, handed, old self, victim, outcome, posted)
+  proof @know_parents_told(emptied, handed, old self, victim, cause, posted)
   ended
 }
 

@@ -15,6 +15,18 @@ pub data Report {
   outcome: Outcome,
   // When the child ended, on the supervisor's clock.
   ended_at: Moment,
+  // Who killed the child, or the first process that it was torn down with. It's none after an exit.
+  killed_by: Sender?,
+}
+
+// The call that ends a process. A kill has the task that called it.
+type Cause = exit(ExitCode) | kill(Task)
+
+fn Cause.outcome(self) -> Outcome {
+  match self {
+    :exit(code) => :exited(code)
+    :kill(_) => :killed
+  }
 }
 
 // A report that has yet to join its parent's queue.
@@ -65,7 +77,9 @@ pub fn Machine.wait(edit self, task: Task) -> Report? fails Problem {
 
   claim if succeeds {
     if result is some(report) {
-      waiting.size > 0 and shows_notice(report, waiting[0]) and @notices(task) == waiting[1..]
+      waiting.size > 0
+        and @shows_notice(report, waiting[0], task)
+        and @notices(task) == waiting[1..]
     } else {
       waiting.is_empty() and identical(self, old self)
     }
@@ -82,7 +96,10 @@ pub fn Machine.wait(edit self, task: Task) -> Report? fails Problem {
   if oldest is none and not @families.has_children(slot) { fail Problem.no_children }
 
   notice = try oldest
-  Report { pid: notice.pid, outcome: notice.outcome, ended_at: notice.ended_at }
+
+  // The killer is only translated now, since it may have ended or entered this namespace meanwhile.
+  killed_by = notice.killer.map(killer => @identify(killer.task, killer.pid, slot))
+  Report { pid: notice.pid, outcome: notice.outcome, ended_at: notice.ended_at, killed_by }
 }
 
 // Gives the children and reports of a process that's leaving its namespace to the first process.
@@ -112,16 +129,16 @@ fn Machine.hand_over(edit self, slot: Slot) {
 
 // Returns the reports on the processes that are about to end with a victim, lowest pid first. Those
 // that entered its namespace may be in another order there than they are to their parents.
-fn Machine.reports_due(self, victim: Slot, slots: [Slot], outcome: Outcome) -> List<DueReport> {
+fn Machine.reports_due(self, victim: Slot, slots: [Slot], cause: Cause) -> List<DueReport> {
   proved require @tree.processes.is_running(victim) and @tree.lists_ending(victim, slots)
 
-  claim @lists_due(victim, outcome, result)
+  claim @lists_due(victim, cause, result)
 
   var due = List<DueReport>()
   for at, child in slots {
     invariant every item in due {
       slots[..at].has(item.child)
-        and @is_report_on(item.notice, item.child, item.parent, victim, outcome)
+        and @is_report_on(item.notice, item.child, item.parent, victim, cause)
     }
 
     invariant due.all_distinct(item => item.child)
@@ -129,7 +146,7 @@ fn Machine.reports_due(self, victim: Slot, slots: [Slot], outcome: Outcome) -> L
       @recipient(victim, passed) is none or any item in due { item.child == passed }
     }
 
-    if @report_due(victim, child, outcome) is some(item) { due.push(item) }
+    if @report_due(victim, child, cause) is some(item) { due.push(item) }
   }
 
   // Most exits have nothing to sort, and would still pay for the call.
@@ -137,11 +154,11 @@ fn Machine.reports_due(self, victim: Slot, slots: [Slot], outcome: Outcome) -> L
   due
 }
 
-fn Machine.report_due(self, victim: Slot, child: Slot, outcome: Outcome) -> DueReport? {
+fn Machine.report_due(self, victim: Slot, child: Slot, cause: Cause) -> DueReport? {
   proved require @tree.processes.is_running(victim) and @tree.ends_with(victim, child)
 
   claim if result is some(item) {
-    item.child == child and @is_report_on(item.notice, child, item.parent, victim, outcome)
+    item.child == child and @is_report_on(item.notice, child, item.parent, victim, cause)
   } else {
     @recipient(victim, child) is none
   }
@@ -154,12 +171,18 @@ fn Machine.report_due(self, victim: Slot, child: Slot, outcome: Outcome) -> DueR
 
   notice = Notice {
     pid: @tree.processes.number(child, @tree.depth(parent)),
-    outcome: if child == victim { outcome } else { :torn_down },
+    outcome: if child == victim { cause.outcome() } else { :torn_down },
     ended_at: clocks.reading(@time, @tree.offset(parent)),
+    killer: @killer_seen_by(parent, cause),
     held: @tree.numbers_down_to(parent, child),
   }
 
   DueReport { parent, notice, child: proof_only(child) }
+}
+
+fn Machine.killer_seen_by(self, parent: Slot, cause: Cause) -> Killer? {
+  :kill(task) = cause else return none
+  Killer { task, pid: @pid_of(task, viewer: @tree.processes.task_in(parent)) }
 }
 
 fn Machine.post_reports(edit self, take due: List<DueReport>) {
@@ -288,11 +311,19 @@ spec fn Machine.notices(self, task: Task) -> [Notice] {
   if @slot_of(task) is some(slot) { @queues.notices(slot) } else { [] }
 }
 
-// Whether a report says what this notice does.
-spec fn shows_notice(report: Report, notice: Notice) -> Bool {
+// Whether a report is this notice, with its killer in the supervisor's numbers.
+spec fn Machine.shows_notice(self, report: Report, notice: Notice, supervisor: Task) -> Bool {
   report.pid == notice.pid
     and report.outcome == notice.outcome
     and report.ended_at == notice.ended_at
+    and match (report.killed_by, notice.killer) {
+      (none, none) => true
+      (some(:process(pid)), some(killer)) => @named(supervisor, pid) == killer.task
+      (some(:ended(pid)), some(killer)) => not @is_running(killer.task) and killer.pid == pid
+      (some(:outside), some(killer)) =>
+        not @can_see(supervisor, killer.task) and (@is_running(killer.task) or killer.pid is none)
+      else => false
+    }
 }
 
 // Who takes over from a process that leaves its namespace.
@@ -327,39 +358,58 @@ spec fn Machine.recipient(self, victim: Slot, child: Slot) -> Slot? {
   if outlives_it and @queues.has_queue(parent) { parent } else { none }
 }
 
-// Whether a parent should get this notice about a child, if a victim ends now with this outcome.
+// Whether a parent should get this notice about a child, if this call ends a victim now.
 spec fn Machine.is_report_on(
   self,
   notice: Notice,
   child: Slot,
   parent: Slot,
   victim: Slot,
-  outcome: Outcome,
+  cause: Cause,
 ) -> Bool {
   opaque
   @recipient(victim, child) == parent
     and notice.pid == @tree.processes.number_at(child, @tree.levels(parent).size - 1)
-    and notice.outcome == (if child == victim { outcome } else { Outcome.torn_down })
+    and (@tree.processes.occupant(parent) is some(viewer)
+      and @gives_cause(notice, viewer, cause, child == victim))
     and (@tree.settings(parent) is some(settings)
       and notice.ended_at.micros() == @time.micros() + settings.offset.micros())
     and @tree.lists_numbers(parent, child, notice.held)
 }
 
-// Whether these are all the notices that a parent should get, each once, and lowest pid first.
-spec fn Machine.are_due(
+// Whether a notice says how its child ended, and who killed it, in the parent's present numbers.
+spec fn Machine.gives_cause(
   self,
-  notices: [Notice],
-  parent: Slot,
-  victim: Slot,
-  outcome: Outcome,
+  notice: Notice,
+  parent: Task,
+  cause: Cause,
+  is_victim: Bool,
 ) -> Bool {
   opaque
+  match cause {
+    :exit(code) => notice.outcome
+        == (if is_victim { Outcome.exited(code) } else { Outcome.torn_down })
+      and notice.killer is none
+    :kill(task) => notice.outcome == (if is_victim { Outcome.killed } else { Outcome.torn_down })
+      and notice.killer is some(killer)
+      and killer.task == task
+      and if killer.pid is some(pid) {
+        @named(parent, pid) == task
+      } else {
+        not @can_see(parent, task)
+      }
+  }
+}
+
+// Whether these are all the notices that a parent should get, each once, and lowest pid first.
+spec fn Machine.are_due(self, notices: [Notice], parent: Slot, victim: Slot, cause: Cause) -> Bool {
+  opaque
   (every notice in notices {
-    any child: Slot { @is_report_on(notice, child, parent, victim, outcome) }
+    any child: Slot { @is_report_on(notice, child, parent, victim, cause) }
   })
     and (every child: Slot {
       @recipient(victim, child) != parent
-        or any notice in notices { @is_report_on(notice, child, parent, victim, outcome) }
+        or any notice in notices { @is_report_on(notice, child, parent, victim, cause) }
     })
     and every i in 0..notices.size {
       every j in 0..i { notices[j].pid < notices[i].pid }
@@ -368,28 +418,23 @@ spec fn Machine.are_due(
 
 // Whether each process that outlived a victim has the right parent, and has its earlier reports,
 // then any that it took over, and then those that it was due.
-spec fn Machine.told_parents(self, before: Machine<Body>, victim: Slot, outcome: Outcome) -> Bool {
+spec fn Machine.told_parents(self, before: Machine<Body>, victim: Slot, cause: Cause) -> Bool {
   opaque
   every slot: Slot {
     (earlier, all) = (before.notices_after(victim, slot), @queues.notices(slot))
     if @tree.processes.is_running(slot) {
       @families.parent_of(slot) == before.parent_after(victim, slot)
         and earlier.is_prefix_of(all)
-        and before.are_due(all[earlier.size..], slot, victim, outcome)
+        and before.are_due(all[earlier.size..], slot, victim, cause)
     }
   }
 }
 
-// Whether a child's parent has a report on it with this outcome, if that parent was a supervisor.
-spec fn Machine.informed_parent(
-  self,
-  before: Machine<Body>,
-  child: Task,
-  outcome: Outcome,
-) -> Bool {
+// Whether a child's parent has a report on it with this cause, if that parent was a supervisor.
+spec fn Machine.informed_parent(self, before: Machine<Body>, child: Task, cause: Cause) -> Bool {
   opaque
   parent = before.parent(child) else return true
   not before.supervises(parent) or any notice in @notices(parent) {
-    before.named(parent, notice.pid) == child and notice.outcome == outcome
+    before.named(parent, notice.pid) == child and before.gives_cause(notice, parent, cause, true)
   }
 }

@@ -66,10 +66,10 @@ spec fn Machine.spared_the_rest(self, before: Machine<Body>) -> Bool {
 }
 
 // Whether this has one report on each child that should have one, lowest pid first.
-spec fn Machine.lists_due(self, victim: Slot, outcome: Outcome, due: [DueReport]) -> Bool {
+spec fn Machine.lists_due(self, victim: Slot, cause: Cause, due: [DueReport]) -> Bool {
   opaque
   (every item in due {
-    @is_report_on(item.notice, item.child, item.parent, victim, outcome)
+    @is_report_on(item.notice, item.child, item.parent, victim, cause)
   })
     and (every child: Slot {
       @recipient(victim, child) is none or any item in due { item.child == child }
@@ -265,17 +265,17 @@ proof fn Machine.can_take_reports(
   handed: Machine<Body>,
   before: Machine<Body>,
   victim: Slot,
-  outcome: Outcome,
+  cause: Cause,
   due: [DueReport],
 ) {
   require handed.tree.changed_only_holds(before.tree), @tree.ended(handed.tree, victim)
-  require before.lists_due(victim, outcome, due)
+  require before.lists_due(victim, cause, due)
 
   claim @can_post(due)
 
   handed.tree.ends_as_it_would_have(before.tree, victim)
   prove every item in due { is_addressed(item.notice, @tree.levels(item.parent)) } by {
-    prove before.is_report_on(item.notice, item.child, item.parent, victim, outcome)
+    prove before.is_report_on(item.notice, item.child, item.parent, victim, cause)
   }
 }
 
@@ -305,16 +305,16 @@ proof fn Machine.know_what_is_due(
   due: [DueReport],
   parent: Slot,
   victim: Slot,
-  outcome: Outcome,
+  cause: Cause,
 ) {
-  require @lists_due(victim, outcome, due), @tree.processes.is_running(parent)
+  require @lists_due(victim, cause, due), @tree.processes.is_running(parent)
 
-  claim @are_due(notices_for(due, parent), parent, victim, outcome)
+  claim @are_due(notices_for(due, parent), parent, victim, cause)
 
   own = due.filter(item => item.parent == parent)
   @tree.know_view(parent)
   prove every item in own {
-    @is_report_on(item.notice, item.child, parent, victim, outcome)
+    @is_report_on(item.notice, item.child, parent, victim, cause)
   }
 
   prove every item in own {
@@ -338,13 +338,13 @@ proof fn Machine.know_parents_told(
   handed: Machine<Body>,
   before: Machine<Body>,
   victim: Slot,
-  outcome: Outcome,
+  cause: Cause,
   due: [DueReport],
 ) {
-  require before.lists_due(victim, outcome, due), handed.prepared(before, victim)
+  require before.lists_due(victim, cause, due), handed.prepared(before, victim)
   require emptied.took_out(handed, victim), @posted(emptied, due)
 
-  claim @told_parents(before, victim, outcome)
+  claim @told_parents(before, victim, cause)
 
   prove if before.tree.is_first_process(victim) { before.heir(victim) == victim } by {
     before.tree.know_view(victim)
@@ -355,20 +355,20 @@ proof fn Machine.know_parents_told(
     if @tree.processes.is_running(slot) {
       @families.parent_of(slot) == before.parent_after(victim, slot)
         and earlier.is_prefix_of(all)
-        and before.are_due(all[earlier.size..], slot, victim, outcome)
+        and before.are_due(all[earlier.size..], slot, victim, cause)
     }
   } by {
-    if @tree.processes.is_running(slot) { before.know_what_is_due(due, slot, victim, outcome) }
+    if @tree.processes.is_running(slot) { before.know_what_is_due(due, slot, victim, cause) }
   }
 }
 
-proof fn Machine.know_parent_informed(self, before: Machine<Body>, child: Task, outcome: Outcome) {
-  require before.is_running(child), @told_parents(before, processes.last_slot(child), outcome)
+proof fn Machine.know_parent_informed(self, before: Machine<Body>, child: Task, cause: Cause) {
+  require before.is_running(child), @told_parents(before, processes.last_slot(child), cause)
   require every task: Task {
     task == child or before.is_first(child) and before.can_see(child, task) or @keeps(before, task)
   }
 
-  claim @informed_parent(before, child, outcome)
+  claim @informed_parent(before, child, cause)
 
   victim = processes.last_slot(child)
   if before.parent(child) is some(parent) and before.supervises(parent) {
@@ -379,7 +379,7 @@ proof fn Machine.know_parent_informed(self, before: Machine<Body>, child: Task, 
     before.tree.know_view(slot)
     prove @is_running(parent)
     (earlier, all) = (before.notices_after(victim, slot), @queues.notices(slot))
-    prove earlier.is_prefix_of(all) and before.are_due(all[earlier.size..], slot, victim, outcome)
-    prove any notice in all { before.is_report_on(notice, victim, slot, victim, outcome) }
+    prove earlier.is_prefix_of(all) and before.are_due(all[earlier.size..], slot, victim, cause)
+    prove any notice in all { before.is_report_on(notice, victim, slot, victim, cause) }
   }
 }

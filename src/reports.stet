@@ -2,7 +2,7 @@
 
 import ./numbers { Pid }
 import ./peaks { Peak }
-import ./processes { Number, Slot }
+import ./processes { Number, Slot, Task }
 
 pub type ExitCode = Int where 0 <= it <= 255
 
@@ -12,12 +12,17 @@ pub type Outcome =
   // It ended only because the first process of a namespace around it did.
   | torn_down
 
+// The task that called kill. Its pid is the parent's number for it at that time, which is all
+// that's left of its identity if it ends.
+pub data Killer { task: Task, pid: Pid? }
+
 // A report that's waiting. Its number and time are those of the parent's namespace, which it never
 // leaves.
 pub data Notice {
   pid: Pid,
   outcome: Outcome,
   ended_at: Moment,
+  killer: Killer?,
   // The numbers that are held for it, from the root down.
   held: List<Number>,
 }

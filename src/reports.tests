@@ -1,13 +1,13 @@
-fn killed(pid: Pid) -> Notice {
-  Notice { pid, outcome: :killed, ended_at: Moment.epoch(), held: [] }
+fn exited(pid: Pid) -> Notice {
+  Notice { pid, outcome: :exited(0), ended_at: Moment.epoch(), killer: none, held: [] }
 }
 
 test "a queue gives its oldest notice first, and opening it again loses none" {
   var queues = ReportQueues.new()
   queues.open(3)
-  for pid in 1..=20 { queues.push(3, killed(pid)) }
+  for pid in 1..=20 { queues.push(3, exited(pid)) }
   queues.open(3)
-  for pid in 1..=20 { expect queues.take_oldest(3) == killed(pid) }
+  for pid in 1..=20 { expect queues.take_oldest(3) == exited(pid) }
   expect queues.take_oldest(3) is none and queues.is_open(3)
 }
 

@@ -55,9 +55,13 @@ test "a report can be taken apart and compared" {
   machine.supervise(root)
   machine.exit(machine.spawn(root), code)
 
-  Report { pid, outcome, ended_at } = machine.wait(root) else panic("its child has ended")
-  expect pid == 2 and ended_at == Moment.epoch()
+  Report { pid, outcome, ended_at, killed_by } = machine.wait(root) else panic("its child has ended")
+  expect pid == 2 and ended_at == Moment.epoch() and killed_by is none
   expect outcome == :exited(255) and outcome != Outcome.killed
+
+  _ = machine.spawn(root)
+  machine.kill(root, 3)
+  expect machine.wait(root) is some(report) and report.killed_by == Sender.process(1)
 }
 
 test "a problem can be matched, compared and shown" {

@@ -25,8 +25,11 @@ pub data PlainLetter {
   body: Int,
 }
 
+// pids is a copy of all the numbers that it had when it called kill.
+pub data PlainKiller { process: Int, pids: Map<Int, Int> }
+
 // The time is on the root's clock.
-pub data PlainReport { child: Int, outcome: Outcome, time: Moment }
+pub data PlainReport { child: Int, outcome: Outcome, time: Moment, killer: PlainKiller? }
 
 // The keys of pids are namespaces.
 pub data PlainProcess {
@@ -95,7 +98,12 @@ pub fn PlainMachine.enter(edit self, task: Int, pid: Int) fails Problem {
   if to != from { @leave(task, from) }
 }
 
-pub fn PlainMachine.end(edit self, task: Int, outcome: Outcome) -> List<Int> fails Problem {
+pub fn PlainMachine.end(
+  edit self,
+  task: Int,
+  outcome: Outcome,
+  killer: PlainKiller? = none,
+) -> List<Int> fails Problem {
   space = @space_of(task)
   ended: List<Int> = if @spaces[space].first == task { @inside(space) } else { [task] }
   for process in ended { @processes[process].is_running = false }
@@ -108,6 +116,7 @@ pub fn PlainMachine.end(edit self, task: Int, outcome: Outcome) -> List<Int> fai
         child,
         outcome: if child == task { outcome } else { :torn_down },
         time: @time,
+        killer,
       })
     }
   }
@@ -118,7 +127,7 @@ pub fn PlainMachine.end(edit self, task: Int, outcome: Outcome) -> List<Int> fai
 pub fn PlainMachine.kill(edit self, task: Int, pid: Int) -> List<Int> fails Problem {
   victim = @named_by(task, pid)
   if victim == @spaces[@space_of(task)].first { fail Problem.first_process_is_protected }
-  @end(victim, :killed)
+  @end(victim, :killed, PlainKiller { process: task, pids: @processes[task].pids })
 }
 
 pub fn PlainMachine.pid_of(self, task: Int, viewer: Int) -> Int? {
@@ -203,8 +212,15 @@ pub fn PlainMachine.wait(edit self, task: Int) -> Report? fails Problem {
     fail Problem.no_children
   }
 
-  PlainReport { child, outcome, time } = @processes[task].reports.remove(0)
-  Report { pid: @processes[child].pids[space], outcome, ended_at: @clock_at(task, time) }
+  PlainReport { child, outcome, time, killer } = @processes[task].reports.remove(0)
+  var killed_by: Sender? = none
+  if killer is some(PlainKiller { process, pids }) {
+    killed_by = :outside
+    if pids.get(space) is some(pid) { killed_by = :ended(pid) }
+    if @pid_of(process, task) is some(pid) { killed_by = :process(pid) }
+  }
+
+  Report { pid: @processes[child].pids[space], outcome, ended_at: @clock_at(task, time), killed_by }
 }
 
 pub fn PlainMachine.running(self) -> List<Int> { @inside(0) }

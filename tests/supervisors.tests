@@ -49,9 +49,11 @@ test "a supervisor learns how and when each child ended, oldest first" {
   machine.set_time(Moment.from_seconds(9))
 
   one = Moment.epoch() + 1h
-  expect machine.wait(red) == Report { pid: 4, outcome: :exited(2), ended_at: one }
-  expect machine.wait(red) == Report { pid: 2, outcome: :killed, ended_at: one + 5s }
-  expect machine.wait(red) == Report { pid: 3, outcome: :exited(0), ended_at: one + 5s }
+  expect machine.wait(red) == Report { pid: 4, outcome: :exited(2), ended_at: one, killed_by: none }
+  expect machine.wait(red)
+    == Report { pid: 2, outcome: :killed, ended_at: one + 5s, killed_by: :outside }
+  expect machine.wait(red)
+    == Report { pid: 3, outcome: :exited(0), ended_at: one + 5s, killed_by: none }
   expect machine.wait(red) fails :no_children
   expect machine.wait(admin) fails :not_a_supervisor
 }
