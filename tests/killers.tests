@@ -1,6 +1,6 @@
 // Who a report says killed a child.
 
-import pidns { Machine, Options, Outcome, Sender, Task }
+import pidns { Machine, Options, Outcome, Report, Sender, Task }
 
 type Summary = (Int, Outcome, Sender?)
 
@@ -95,4 +95,56 @@ test "a report that's handed over still names the killer, and takes no mail" {
   machine.kill(red, 2)
   expect machine.receive(red) is none
   expect take_reports(edit machine, red) == [(4, :killed, :process(3)), (2, :killed, :process(1))]
+}
+
+test "a killer that has ended isn't mistaken for the process that has its number now" {
+  var machine = Machine<Text>.new()
+  red = machine.spawn_namespace(machine.root, Options { max_pid: 3 })
+  machine.supervise(red)
+  watchdog = machine.spawn(machine.root)
+  machine.enter(watchdog, 2)
+  _ = machine.spawn(red)
+
+  machine.kill(watchdog, 3)
+  machine.exit(watchdog)
+  expect machine.pid_of(machine.spawn(red), red) == 2
+  expect take_reports(edit machine, red) == [(3, :killed, :ended(2))]
+}
+
+test "a child that kills itself has a killer that has ended" {
+  var machine = Machine<Text>.new()
+  admin = machine.root
+  machine.supervise(admin)
+  machine.kill(machine.spawn(admin), 2)
+  expect take_reports(edit machine, admin) == [(2, :killed, :ended(2))]
+}
+
+test "a killer from outside only has a number while it's running inside" {
+  var machine = Machine<Text>.new()
+  red = machine.spawn_namespace(machine.root)
+  janitor = machine.spawn(machine.root)
+  machine.supervise(red)
+  for _ in 0..3 { machine.kill(janitor, machine.pids(machine.spawn(red))[0]) }
+  expect machine.wait(red) is some(Report { killed_by: some(:outside), .. })
+
+  machine.enter(janitor, 2)
+  expect machine.wait(red) is some(Report { killed_by: some(:process(5)), .. })
+  expect machine.find(red, 5) == janitor
+
+  machine.exit(janitor)
+  expect machine.wait(red) is some(Report { killed_by: some(:outside), .. })
+}
+
+test "one teardown names its killer in each supervisor's own numbers" {
+  var machine = Machine<Text>.new()
+  admin = machine.root
+  red = machine.spawn_namespace(admin)
+  for task in [admin, red] { machine.supervise(task) }
+  _ = machine.spawn_namespace(red)
+  watchdog = machine.spawn(red)
+  machine.enter(machine.spawn(admin), 3)
+
+  machine.kill(watchdog, 2)
+  expect take_reports(edit machine, red) == [(2, :killed, :process(3))]
+  expect take_reports(edit machine, admin) == [(5, :torn_down, :process(4))]
 }

@@ -376,3 +376,24 @@ test "it still agrees when many tasks are supervisors" {
 
   expect Set.of(reports.map(report => report.outcome)) == Set.of([:exited(0), :killed, :torn_down])
 }
+
+test "it still agrees when most children are killed" {
+  var reports = List<Report>()
+  for seed in 0..8 {
+    var rng = random.new(seed), pair = Pair.new(24, max_depth: 3)
+    for count in 1..=400 {
+      var step = pair.random_supervised_step(edit rng)
+      if step.action is :exit(_) | :rename(_) | :set_time(_) {
+        step.action = :kill(2 + rng.below(6))
+      }
+
+      pair.take_step(step)
+      if count % 10 == 0 { reports.append(pair.compare_reports()) }
+    }
+  }
+
+  expect reports.any(report => report.killed_by is some(:process(_)))
+  expect reports.any(report => report.killed_by is some(:ended(_)))
+  expect reports.any(report => report.killed_by is some(:outside))
+  expect reports.any(report => report.outcome == :torn_down and report.killed_by is not none)
+}
