@@ -124,7 +124,27 @@ fn tear_down_visitors(count: Size) {
 
   machine.kill(root, 2)
   for pid in 2..=count + 2 {
-    check(machine.wait(root)?.pid == pid, "the lowest pid is first")
+    report = machine.wait(root) else panic("broken: each visitor is reported")
+    check(report.pid == pid, "the lowest pid is first")
+    check(report.killed_by == :process(1), "each report names the killer")
+  }
+}
+
+// A watchdog at a depth kills one visitor from each level around it.
+fn kill_visitors(depth: Size) {
+  var machine = Machine<Int>.new(max_depth: depth)
+  var firsts: List<Task> = [machine.root]
+  for level in 0..depth { firsts.push(machine.spawn_namespace(firsts[level])) }
+
+  watchdog = firsts[depth]
+  for level, supervisor in firsts[..depth] {
+    watchdog_pid = depth - level + 1
+    machine.supervise(supervisor)
+    visitor = machine.spawn(supervisor)
+    machine.enter(visitor, watchdog_pid)
+    machine.kill(watchdog, level + 2)
+    report = machine.wait(supervisor) else panic("broken: each visitor is reported")
+    check(report.killed_by == :process(watchdog_pid), "each level has its own number for a killer")
   }
 }
 
@@ -136,4 +156,5 @@ fn main() {
   inherit(depth: 2, count: default_max_pid / 2 - 2)
   inherit(depth: 3000, count: 500)
   tear_down_visitors(default_max_pid - 2)
+  kill_visitors(depth: 3000)
 }

@@ -10,7 +10,14 @@ const max_slowdown = 4.0
 const few = 64
 const many = 500_000
 
-type Call = members | parent_of | replace_child | teardown | exit_with_family | enter_with_family
+type Call =
+  | members
+  | parent_of
+  | replace_child
+  | kill
+  | teardown
+  | exit_with_family
+  | enter_with_family
 
 // The children are the team's, oldest first.
 type Scene { name: Text, machine: Machine<Int>, team: Task, children: Deque<Task> }
@@ -51,6 +58,11 @@ fn Scene.make(edit self, call: Call) -> Int {
     :replace_child => {
       @children.push_back(@machine.spawn(@team))
       @machine.exit(@children.pop_front() else panic("a child was just added"))
+      @take_reports(1)
+    }
+    :kill => {
+      child = @machine.spawn(@team)
+      @machine.kill(@team, @machine.pid_of(child, @team) else panic("a parent sees its child"))
       @take_reports(1)
     }
     :teardown => {
