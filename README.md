@@ -58,6 +58,14 @@ Your program holds a `Task` for each process, and passes it to say who is acting
 ## Supervisors
 A process's parent is the task that started it. When a child ends and its parent is then a supervisor, a `Report` joins the parent's queue. It has the parent's `pid` for the child, `ended_at` on the parent's clock, and an `outcome`: `:exited(code)`, `:killed`, or `:torn_down` if it ended only because a first process did. Reports aren't mail, and `max_mail` doesn't limit them.
 
+A report's `killed_by` says who called `kill`, on the child or on the first process that it was torn down with. It's none if that call was an `exit`. It survives a handover, and like a message's `sender`, it's translated when the report is taken:
+
+| `killed_by` | The killer |
+|-|-|
+| `:process(pid)` | It's running, and the supervisor can pass `pid` to `find`, or to `send` to ask why. |
+| `:ended(pid)` | It had that number at the kill, and has since ended, as a child that kills itself has. The number may now be another process's. |
+| `:outside` | The supervisor has no number for it, as when the admin kills a team's worker. |
+
 `wait` never blocks. With no report, it returns none while a child is running, and otherwise fails with `no_children`. A task that isn't a supervisor gets `not_a_supervisor`.
 
 Until its report is taken or dropped, a child's numbers in its parent's namespace and the enclosing ones are held. They name no process, but they aren't handed out, so a supervisor that never waits runs out of numbers.

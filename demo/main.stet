@@ -1,6 +1,6 @@
 // Two teams share a build machine, and each sees a machine of its own.
 
-import pidns { Machine, Message, Options, Task }
+import pidns { Machine, Message, Options, Sender, Task }
 
 type Note = hang_up | status(Text)
 
@@ -10,13 +10,16 @@ fn print_view(machine: Machine<Note>, viewer: Task) {
   )
 }
 
-fn print_message(name: Str, message: Message<Note>) {
-  sender = match message.sender {
+fn describe(sender: Sender) -> Text {
+  match sender {
     :process(pid) => "process {pid}"
     :ended(pid) => "process {pid}, which has ended"
     :outside => "outside"
   }
+}
 
+fn print_message(name: Str, message: Message<Note>) {
+  sender = describe(message.sender)
   text = match message.body {
     :hang_up => "a hang-up"
     :status(status) => "'{status}'"
@@ -25,13 +28,14 @@ fn print_message(name: Str, message: Message<Note>) {
   Console.print("{name} gets {text} from {sender}, sent at {message.sent_at}")
 }
 
-// The team's first process supervises two steps. One fails, and the other has to be killed.
+// The team's first process supervises two steps. One fails, and a watchdog kills the other.
 fn run_a_build(edit machine: Machine<Note>, team: Task) {
   machine.supervise(team)
   linker = machine.spawn(team)
   stuck_test = machine.spawn(team)
+  watchdog = machine.spawn(team)
   machine.exit(linker, code: 1)
-  machine.kill(team, machine.pid_of(stuck_test, team) else panic("a parent sees its child"))
+  machine.kill(watchdog, machine.pid_of(stuck_test, watchdog) else panic("they share a namespace"))
 }
 
 fn print_reports(edit machine: Machine<Note>, name: Str, supervisor: Task) {
@@ -43,6 +47,7 @@ fn print_reports(edit machine: Machine<Note>, name: Str, supervisor: Task) {
     }
 
     Console.print("{name} learns that process {report.pid} {outcome} at {report.ended_at}")
+    if report.killed_by is some(killer) { Console.print("  the kill came from {describe(killer)}") }
   }
 }
 

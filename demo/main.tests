@@ -14,10 +14,11 @@ test "the demo tells its story" {
     the admin gets 'reloaded' from process 4, sent at 1970-01-01T00:00:00.000Z
     red learns that process 3 exited with code 1 at 1970-01-01T01:00:00.000Z
     red learns that process 4 was killed at 1970-01-01T01:00:00.000Z
-    a debugger enters red, and has the numbers [8, 5]
-    red's first process exits, which ends 3 processes
+      the kill came from process 5
+    a debugger enters red, and has the numbers [9, 6]
+    red's first process exits, which ends 4 processes
     the admin learns that process 2 exited with code 0 at 1970-01-01T00:00:00.000Z
-    the admin learns that process 8 was torn down at 1970-01-01T00:00:00.000Z
+    the admin learns that process 9 was torn down at 1970-01-01T00:00:00.000Z
     builder at 1970-01-01T00:00:00.000Z has [1, 3, 5]
 
     """
