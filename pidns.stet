@@ -342,6 +342,16 @@ pub fn Machine.kill(edit self, task: Task, pid: Int) -> ignorable List<Task> fai
       and @told_parents(old self, processes.last_slot(victim), :kill(task))
   }
 
+  // A supervisor is never left without a report that says who killed its child.
+  claim if succeeds {
+    (old self).named(task, pid) is some(victim) and @informed_parent(old self, victim, :kill(task))
+  }
+
+  // No other task is blamed for this kill.
+  claim if succeeds {
+    (old self).named(task, pid) is some(victim) and @blamed_only(old self, victim, task)
+  }
+
   // Whatever ends was within the killer's sight.
   claim if succeeds {
     every other in result { (old self).can_see(task, other) }
@@ -349,7 +359,11 @@ pub fn Machine.kill(edit self, task: Task, pid: Int) -> ignorable List<Task> fai
 
   victim = @named_by(@running(task), pid)
   if pid == first_pid { fail Problem.first_process_is_protected }
-  @end(victim, :kill(task))
+  spec child = @tree.processes.task_in(victim)
+  ended = @end(victim, :kill(task))
+  proof @know_parent_informed(old self, child, :kill(task))
+  proof @know_who_is_blamed(old self, child, task)
+  ended
 }
 
 pub fn Machine.is_running(self, task: Task) -> Bool { @slot_of(task) is not none }

@@ -1,9 +1,9 @@
-// The rules that take several calls to state. They use only what an importer can, so that they
-// don't lean on the package's own idea of what a namespace is.
+// The rules that take several calls to state. Their claims use only what an importer can, so that
+// they don't lean on the package's own idea of what a namespace is.
 //
 // This file is only here for its proofs. It has no "pub module" line, so nobody can import it.
 
-import ./pidns { Machine, Task }
+import ./pidns { Machine, Report, Task }
 
 // A number that's translated to another task, and then back, is the same number.
 pub proof fn a_round_trip_keeps_the_number(machine: Machine<Int>, pid: Int, from: Task, to: Task) {
@@ -88,4 +88,25 @@ pub fn rename_a_team(edit machine: Machine<Int>, member: Task, name: Str, other:
   }
 
   machine.set_host_name(member, name)
+}
+
+// A supervisor whose new child is killed is never led to blame the wrong process.
+pub fn lose_a_child(edit machine: Machine<Int>, supervisor: Task, killer: Task) -> Report? {
+  claim if succeeds and result is some(report) {
+    match report.killed_by {
+      some(:process(pid)) => machine.find(supervisor, pid) == killer
+      some(:ended(_)) => not machine.is_running(killer)
+      some(:outside) => machine.pid_of(killer, viewer: supervisor) is none
+      none => false
+    }
+  }
+
+  // An earlier report would be about another child.
+  if machine.wait(supervisor) is not none { return none }
+
+  child = machine.spawn(supervisor)
+  prove machine.notices(supervisor).is_empty() and machine.notices(child).is_empty()
+  machine.kill(killer, try machine.pid_of(child, viewer: killer))
+  prove every notice in machine.notices(supervisor) { notice.killer?.task == killer }
+  machine.wait(supervisor)
 }

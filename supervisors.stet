@@ -307,7 +307,7 @@ spec fn Machine.supervises(self, task: Task) -> Bool {
 }
 
 // A task's waiting reports, oldest first.
-spec fn Machine.notices(self, task: Task) -> [Notice] {
+internal spec fn Machine.notices(self, task: Task) -> [Notice] {
   if @slot_of(task) is some(slot) { @queues.notices(slot) } else { [] }
 }
 
@@ -436,5 +436,17 @@ spec fn Machine.informed_parent(self, before: Machine<Body>, child: Task, cause:
   parent = before.parent(child) else return true
   not before.supervises(parent) or any notice in @notices(parent) {
     before.named(parent, notice.pid) == child and before.gives_cause(notice, parent, cause, true)
+  }
+}
+
+// Whether each report names this killer, unless it was already waiting there or for the victim.
+spec fn Machine.blamed_only(self, before: Machine<Body>, victim: Task, killer: Task) -> Bool {
+  opaque
+  every task: Task {
+    every notice in @notices(task) {
+      notice.killer?.task == killer
+        or before.notices(task).has(notice)
+        or before.notices(victim).has(notice)
+    }
   }
 }

@@ -383,3 +383,25 @@ proof fn Machine.know_parent_informed(self, before: Machine<Body>, child: Task, 
     prove any notice in all { before.is_report_on(notice, victim, slot, victim, cause) }
   }
 }
+
+proof fn Machine.know_who_is_blamed(self, before: Machine<Body>, child: Task, killer: Task) {
+  require before.is_running(child), @told_parents(before, processes.last_slot(child), :kill(killer))
+  require every task: Task { before.is_running(task) or not @is_running(task) }
+
+  claim @blamed_only(before, child, killer)
+
+  victim = processes.last_slot(child)
+  prove every task: Task {
+    every notice in @notices(task) {
+      notice.killer?.task == killer
+        or before.notices_after(victim, processes.last_slot(task)).has(notice)
+    }
+  } by {
+    if @slot_of(task) is some(slot) {
+      (earlier, all) = (before.notices_after(victim, slot), @queues.notices(slot))
+      prove earlier.is_prefix_of(all)
+        and before.are_due(all[earlier.size..], slot, victim, :kill(killer))
+      prove every added in all[earlier.size..] { added.killer?.task == killer }
+    }
+  }
+}
