@@ -272,7 +272,6 @@ internal fn Tree.hold(edit self, held: [Number]) {
 
   for at, number in held {
     invariant @changed_only_holds(old self)
-    invariant every other in held[..at] { not (old self).is_held(other) }
     invariant every other: Number {
       @is_held(other) == ((old self).is_held(other) or held[..at].has(other))
     }
@@ -289,11 +288,8 @@ internal fn Tree.release_held(edit self, held: [Number]) {
     @is_held(number) == ((old self).is_held(number) and not held.has(number))
   }
 
-  for at, number in held {
+  for number in held {
     invariant @changed_only_holds(old self)
-    invariant every other: Number {
-      @is_held(other) == ((old self).is_held(other) and not held[..at].has(other))
-    }
 
     @set_held(number, false)
   }
