@@ -82,7 +82,7 @@ When a task ends or enters another namespace, the first process of the one that 
 The size of a host name or of a message's body has no limit.
 
 ## Speed
-A spawn or an exit does a little work for each enclosing namespace, and a teardown does that for each process that it ends. So does sending, receiving or dropping a message, and taking or dropping a report. Ending or entering also does a little for each child or report that's handed over, and a teardown sorts the reports that it makes. These times are from bench/main.stet, on one core of a shared machine. The full machine takes about 700 MB, counting the benchmark's own lists.
+A spawn or an exit does a little work for each enclosing namespace, and a teardown does that for each process that it ends. So does sending, receiving or dropping a message, and taking or dropping a report. Ending or entering also does a little for each child or report that's handed over, and a teardown sorts the reports that it makes. `killed_by` adds about 10 ns and a few dozen bytes to a report, at any depth. These times are from bench/main.stet, on one core of a shared machine. The full machine takes about 700 MB, counting the benchmark's own lists.
 
 | Call | Time |
 |-|-|
@@ -106,6 +106,7 @@ These are proved for every machine that the calls can make, at any size and dept
 - **Messages.** `send` and `reply` add one message to the end of one inbox, and `receive` takes the oldest. Only an address's receiver can reply to it, and the reply goes to the task that wrote. A message from `:process(pid)` was sent by the task that the receiver now knows by that number. A new process has no mail.
 - **Parents.** A process's parent is the task that started it, until that one ends or enters another namespace. Then it's the first process of the namespace that was left. A parent is always running and can see its child, and `parent_of` gives the viewer's number for it.
 - **Reports.** Each child that ends gets exactly one report if its parent is a supervisor that outlives it, and otherwise none. The report has the right number, outcome and time. It joins that parent's queue after any that are handed over, and one call's join lowest `pid` first. `wait` takes only the caller's oldest. Otherwise a report leaves a queue only when its task ends or enters another namespace, and then it goes to the first process if that's a supervisor and still running. Only `supervise` makes a supervisor, and it stays one.
+- **Killers.** A report's `killed_by` is none exactly when the call that ended the child wasn't a `kill`, even after a handover. It's `:process(pid)` exactly when the supervisor can see the killer as it takes the report, and `find` then gives the killer for that number. It's `:ended(pid)` exactly when the killer has ended, and had that number in the parent's namespace at the kill.
 - **Held numbers.** A number is held exactly when a waiting report has it, and a report has just its child's numbers from the root down to its parent's namespace. A held number is never handed out. That no process or other report has it when it's first held is checked on every call.
 - **Limits.** No task is ever deeper than `max_depth`. A message that could otherwise be sent is refused exactly when a namespace around its sender already has `max_mail` unread messages that were sent from inside it, counting those in every inbox. A message counts against just the namespaces that its sender was in, apart from the root, and never against one that's made later. So what's sent from a namespace just below the root, or from any inside it, never stops a task outside it from sending.
 - **Host names and clocks.** A rename reaches only the task's own namespace. A new namespace's clock is ahead of the enclosing one's by exactly its offset, and stays so. `now`, `translate_time` and a message's `sent_at` use the right clock, and are exact or refused.
@@ -115,6 +116,7 @@ These are proved for every machine that the calls can make, at any size and dept
 These are only tested:
 - **Constant time.** test/constant_time.stet fails if a lookup is four times slower at depth 3,000, or among a million processes, than on a small machine. test/aging.stet does the same for each kind of call, after 4 million processes have come and gone, and test/many_children.stet does it for a supervisor with half a million children or reports.
 - **Memory in bytes,** and the reuse of namespace ids. test/turnover.stet runs two million teams within 1 MB, and test/bursts.stet has 200 teams take turns at being busy within twice what one needs.
+- **That naming a killer changes no other answer, and takes a fixed time.** The slow model checks the answers, and test/many_children.stet times a kill and its `wait`.
 - **The default limits.** tests/limits.tests checks each one. test/runaway.stet has a team spawn, nest, send and leave reports without end, and checks that it's stopped within 32 MB and that another team can still work.
 - **Which `Problem` a refusal gives, with the depth that it names, and the order in which numbers are handed out.** The tests compare the whole package with a slow, plain model, over generated and long random runs.
 - **That `new`, `spawn`, `spawn_namespace`, `enter`, `exit`, `kill`, `supervise` and `wait` never panic.** Their indexes into the package's own tables are checked at run time, and a bad one would panic. test/large.stet tries a full machine, namespaces 3,000 deep, dropping 2 million messages, and a teardown that makes 4 million reports.
