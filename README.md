@@ -98,17 +98,18 @@ A spawn or an exit does a little work for each enclosing namespace, and a teardo
 The machine keeps room for the most processes and namespaces that it has had at once. A namespace's numbers, a process's inbox and a supervisor's queue give their room back as they empty, except that a namespace keeps an index of about 4 bytes for every 64 numbers that it has ever reached. That's 2 KB at a team's default `max_pid`, 256 KB at the root's, and 128 MB at the largest.
 
 ## What's proved, and what's tested
-These are proved for every machine that the calls can make, at any size and depth. The proofs are about calls that return, and use Int as the message type. The claims are on the calls themselves, and proved.stet has those that take several calls.
-- **Who can name whom.** A task has a number for exactly the running processes in its own namespace and those below it. `find`, `members`, `send`, `kill` and `enter` reach no others by number. A new namespace's first process sees only itself.
+These are proved for every machine that the calls can make, at any size and depth. The proofs use Int as the message type. They're about calls that return, so they rule out a panic only where "No panics" says so. The claims are on the calls themselves, and proved.stet has those that take several calls.
+- **Who can name whom.** A task has a number for exactly the running processes in its own namespace and those below it. `find`, `members`, `send`, `kill` and `enter` reach no others by number, though a `reply` needs no number and may go outside. A new namespace's first process sees only itself.
 - **The round trip.** A number means one process. If a task can see another, it can translate every number that the other uses, and translating it back gives the same number. A running task's numbers never change, though it gains more by `enter`.
-- **Refusals.** A refused call changes nothing, so a spawn that fails at any level leaves no number reserved at any other. `spawn` is refused exactly when the parent has ended, or every number of some namespace that it's in belongs to a running process or is held for a waiting report. So no number is lost. `spawn_namespace` is the same, but also refuses a clock that's out of range, or a depth over `max_depth`. Every other call that edits has a claim on exactly when it succeeds too.
+- **Refusals.** A refused call changes nothing, so a spawn that fails at any level leaves no number reserved at any other. `spawn` is refused exactly when the parent has ended, or every number of some namespace that it's in belongs to a running process or is held for a waiting report. So no number is lost. `spawn_namespace` is the same, but also refuses a clock that's out of range, or a depth over `max_depth`. Exactly when a call is refused is proved for all the others that change the machine too.
 - **What ends.** `exit` and `kill` end one process, with everything that it could see if it's a first process, and return just those. Every other task keeps its numbers, host name, clock and mail. No other call ends a task, and only a spawn starts one. An ended task never runs again, and `machine.root` is always the same task.
-- **Messages.** `send` and `reply` add one message to the end of one inbox, and `receive` takes the oldest. Only an address's receiver can reply to it, and the reply goes to the task that wrote. A message from `:process(pid)` was sent by the task that the receiver now knows by that number. A new process has no mail.
+- **Messages.** `send` and `reply` add one message to the end of one inbox, and `receive` takes the oldest. Only the task that received a message can reply to it, and the reply goes to the task that sent it. A message from `:process(pid)` was sent by the task that the receiver now knows by that number. A new process has no mail.
 - **Parents.** A process's parent is the task that started it, until that one ends or enters another namespace. Then it's the first process of the namespace that was left. A parent is always running and can see its child, and `parent_of` gives the viewer's number for it.
-- **Reports.** Each child that ends gets exactly one report if its parent is a supervisor that outlives it, and otherwise none. The report has the right number, outcome and time. It joins that parent's queue after any that are handed over, and one call's join lowest `pid` first. `wait` takes only the caller's oldest. Otherwise a report leaves a queue only when its task ends or enters another namespace, and then it goes to the first process if that's a supervisor and still running. Only `supervise` makes a supervisor, and it stays one.
+- **Reports.** Each child that ends gets exactly one report if its parent is a supervisor that outlives it, and otherwise none. The report has the right number, outcome and time. It joins the end of the parent's queue, behind any that the child hands over. If one call ends several children, their reports join lowest `pid` first.
+- **Who gets a report.** `wait` takes only the caller's oldest report. Otherwise a report stays until its supervisor ends or enters another namespace. Then it goes to the first process of the namespace that was left, or is dropped if that isn't a running supervisor. Only `supervise` makes a supervisor, and it stays one.
 - **Killers.** A report's `killed_by` is none exactly when the call that ended the child wasn't a `kill`, even after a handover. It's `:process(pid)` exactly when the supervisor can see the killer as it takes the report, and `find` then gives the killer for that number. It's `:ended(pid)` exactly when the killer has ended, and had that number in the parent's namespace at the kill.
-- **Held numbers.** A number is held exactly when a waiting report has it, and a report has just its child's numbers from the root down to its parent's namespace. A held number is never handed out. That no process or other report has it when it's first held is checked on every call.
-- **Limits.** No task is ever deeper than `max_depth`. A message that could otherwise be sent is refused exactly when a namespace around its sender already has `max_mail` unread messages that were sent from inside it, counting those in every inbox. A message counts against just the namespaces that its sender was in, apart from the root, and never against one that's made later. So what's sent from a namespace just below the root, or from any inside it, never stops a task outside it from sending.
+- **Held numbers.** A waiting report holds its child's numbers from the root down to the parent's namespace, and no other number is held. A held number is never handed out. One part is checked on every call instead, and would panic if it failed: that no process or other report has a number when it's first held.
+- **Limits.** No task is ever deeper than `max_depth`. A message that could otherwise be sent is refused exactly when a namespace around its sender already has `max_mail` unread messages that were sent from inside it, counting those in every inbox. A message counts against just the namespaces that its sender was in, apart from the root, and never against one that's made later. So if a team's namespace is just below the root, its mail never stops a task outside it from sending. Namespaces inside one team share its allowance, and can stop each other.
 - **Host names and clocks.** A rename reaches only the task's own namespace. A new namespace's clock is ahead of the enclosing one's by exactly its offset, and stays so. `now`, `translate_time` and a message's `sent_at` use the right clock, and are exact or refused.
 - **No panics.** `pid_of`, `find`, `translate` and `parent_of` always return, and never panic or allocate. `members`, `pids` and the calls for messages, host names and clocks never panic either.
 - **What's kept.** A namespace's tables last only as long as its first process, a page of 64 numbers lasts only while one is in use, and an inbox is emptied when its process ends. The table of processes only grows when every slot in it is taken.
@@ -117,9 +118,9 @@ These are only tested:
 - **Constant time.** test/constant_time.stet fails if a lookup is four times slower at depth 3,000, or among a million processes, than on a small machine. test/aging.stet does the same for each kind of call, after 4 million processes have come and gone, and test/many_children.stet does it for a supervisor with half a million children or reports.
 - **Memory in bytes,** and the reuse of namespace ids. test/turnover.stet runs two million teams within 1 MB, and test/bursts.stet has 200 teams take turns at being busy within twice what one needs.
 - **That naming a killer changes no other answer, and takes a fixed time.** The slow model checks the answers, and test/many_children.stet times a kill and its `wait`.
-- **The default limits.** tests/limits.tests checks each one. test/runaway.stet has a team spawn, nest, send and leave reports without end, and checks that it's stopped within 32 MB and that another team can still work.
+- **The default limits.** tests/limits.tests checks each one. test/runaway.stet has a team spawn, nest, send and leave reports without end, and checks that it's stopped within 32 MB and that another team can still work. Those limits don't cap a team's bytes, though. One that gives itself a 64 KB host name, and then makes all the namespaces that it can, takes 2 GB.
 - **Which `Problem` a refusal gives, with the depth that it names, and the order in which numbers are handed out.** The tests compare the whole package with a slow, plain model, over generated and long random runs.
-- **That `new`, `spawn`, `spawn_namespace`, `enter`, `exit`, `kill`, `supervise` and `wait` never panic.** Their indexes into the package's own tables are checked at run time, and a bad one would panic. test/large.stet tries a full machine, namespaces 3,000 deep, dropping 2 million messages, and a teardown that makes 4 million reports.
+- **That `new`, `spawn`, `spawn_namespace`, `enter`, `exit`, `kill`, `supervise` and `wait` never panic.** Their indexes into the package's own tables are checked at run time, and a bad one would panic. test/large.stet tries a full machine, namespaces 3,000 deep, dropping 2 million messages, and a teardown that makes 4 million reports. An exit code or a limit that's out of range does panic, in your own code, so check any that comes from a simulated task.
 - **Use from another project.** test/importer.sh adds the package to one, runs the example above, proves a claim that rests on the package's, and checks that a task or a return address can't be forged there.
 
 Nothing checks that a Task or a return address is used with the machine that made it. On another, it may mean some process there. That includes a copy of the machine from before the task started.
