@@ -54,6 +54,10 @@ pub type Problem =
   | not_a_supervisor
   // The supervisor has no report to take, and no running child to wait for.
   | no_children
+  // The code is outside 0 to 255.
+  | bad_exit_code
+  // The new namespace's max_pid is outside 1 to 2^31 - 1, or a limit on mail is outside 0 to 2^56.
+  | bad_limit
 
 Problem is Shown {
   fn text(self) -> Text {
@@ -68,6 +72,8 @@ Problem is Shown {
       :too_much_mail(depth) => "the namespace at depth {depth} has sent max_mail unread messages"
       :not_a_supervisor => "the task isn't a supervisor"
       :no_children => "the task has no children to wait for"
+      :bad_exit_code => "an exit code has to be from 0 to 255"
+      :bad_limit => "max_pid has to be from 1 to 2^31 - 1, and a limit on mail from 0 to 2^56"
     }
   }
 }
