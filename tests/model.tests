@@ -26,6 +26,28 @@ fn Settings.options(self) -> Options {
   }
 }
 
+// Any number that simulated code could pass. Most of the ranges end at a power of two.
+type AnyNumber = exactly(Int) | near_power(Exponent, Nudge)
+type Exponent = Int where 0 <= it <= 62
+type Nudge = Int where -2 <= it <= 1
+
+fn AnyNumber.value(self) -> Int {
+  match self {
+    :exactly(number) => number
+    :near_power(exponent, nudge) => (1 << exponent) + nudge
+  }
+}
+
+// Settings that nobody has checked. One that's none is left as it is by default.
+type AnySettings { max_pid: AnyNumber? = none, max_mail: AnyNumber? = none }
+
+fn AnySettings.options(self) -> Options {
+  var options = Options {}
+  if @max_pid is some(limit) { options.max_pid = limit.value() }
+  if @max_mail is some(limit) { options.max_mail = limit.value() }
+  options
+}
+
 type Action =
   | spawn
   | spawn_namespace(Settings)
@@ -40,6 +62,8 @@ type Action =
   | receive
   | supervise
   | wait
+  | any_exit(AnyNumber)
+  | any_namespace(AnySettings)
 
 // Picks the task that acts, counting back from the newest so that namespaces nest deeply.
 type Actor = running(u8) | running_or_ended(u8)
@@ -115,6 +139,8 @@ fn Pair.act_on_real(edit self, task: Task, action: Action) -> Outcome fails Prob
     }
     :supervise => @real.supervise(task)
     :wait => return :reported(@real.wait(task))
+    :any_exit(code) => return @indexes(@real.exit(task, code.value()))
+    :any_namespace(settings) => return @record(@real.spawn_namespace(task, settings.options()))
   }
 
   :done
@@ -125,7 +151,7 @@ fn Pair.act_on_plain(edit self, task: Int, action: Action) -> Outcome fails Prob
     :spawn => return :listed([@plain.spawn(task)])
     :spawn_namespace(settings) => return :listed([@plain.spawn_namespace(task, settings.options())])
     :enter(pid) => @plain.enter(task, pid)
-    :exit(code) => return :listed(@plain.end(task, :exited(code)))
+    :exit(code) => return :listed(@plain.exit(task, code))
     :kill(pid) => return :listed(@plain.kill(task, pid))
     :rename(name) => @plain.set_host_name(task, "renamed {name}")
     :set_time(seconds) => @plain.time = Moment.from_seconds(seconds)
@@ -134,6 +160,8 @@ fn Pair.act_on_plain(edit self, task: Int, action: Action) -> Outcome fails Prob
     :receive => return :received(@plain.receive(task))
     :supervise => @plain.supervise(task)
     :wait => return :reported(@plain.wait(task))
+    :any_exit(code) => return :listed(@plain.exit(task, code.value()))
+    :any_namespace(settings) => return :listed([@plain.spawn_namespace(task, settings.options())])
   }
 
   :done
@@ -142,7 +170,9 @@ fn Pair.act_on_plain(edit self, task: Int, action: Action) -> Outcome fails Prob
 fn Pair.take_step(edit self, step: Step) -> ignorable Outcome {
   index = @index_of(step.actor)
   task = @tasks[index]
+  before = @real
   actual = outcome(() => @act_on_real(task, step.action))
+  if actual is :refused(_) { expect @real == before }
   expect actual == outcome(() => @act_on_plain(index, step.action))
   @compare_view(index)
   actual
@@ -214,6 +244,28 @@ test "a machine agrees with the plain one" (max_pid: Limit, max_depth: Depth, st
   var pair = Pair.new(max_pid, max_depth)
   for step in steps { pair.take_step(step) }
   pair.compare_all()
+}
+
+// Has a supervised worker take the action, and then uses whatever it left.
+fn try_on_a_worker(action: Action) {
+  var pair = Pair.new(24, max_depth: 24)
+  for next in [:supervise, :spawn, action, :spawn, :send(1, 0), :exit(0)] {
+    pair.take_step(Step { actor: :running(0), action: next })
+  }
+
+  _ = pair.compare_reports()
+}
+
+test "any code or limit is either used or refused" (code: AnyNumber, settings: AnySettings) {
+  try_on_a_worker(:any_exit(code))
+  try_on_a_worker(:any_namespace(settings))
+}
+
+test "so is each one that's near a power of two" {
+  number = AnyNumber.near_power(each(0..=62), each(-2..=1))
+  try_on_a_worker(:any_exit(number))
+  try_on_a_worker(:any_namespace(AnySettings { max_pid: number }))
+  try_on_a_worker(:any_namespace(AnySettings { max_mail: number }))
 }
 
 // Most steps name a process that the task can see, since a step that's refused tests little.

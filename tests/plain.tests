@@ -72,7 +72,8 @@ pub fn PlainMachine.spawn_namespace(edit self, parent: Int, options: Options) ->
   @spaces.push(PlainSpace {
     outer,
     first: @processes.size,
-    max_pid: options.max_pid,
+    // A bad limit is refused below, and mustn't be taken for a lack of numbers.
+    max_pid: max(options.max_pid, 1),
     max_mail: options.max_mail,
     host_name: options.host_name else @spaces[outer].host_name,
     clock_offset: options.clock_offset,
@@ -85,8 +86,15 @@ pub fn PlainMachine.spawn_namespace(edit self, parent: Int, options: Options) ->
     fail Problem.too_deep
   }
 
+  if options.max_pid is not 1..=2_147_483_647 or not is_mail_limit(options.max_mail) {
+    self = before
+    fail Problem.bad_limit
+  }
+
   first
 }
+
+fn is_mail_limit(limit: Int) -> Bool { 0 <= limit <= 72_057_594_037_927_936 }
 
 pub fn PlainMachine.enter(edit self, task: Int, pid: Int) fails Problem {
   from = @space_of(task)
@@ -98,7 +106,13 @@ pub fn PlainMachine.enter(edit self, task: Int, pid: Int) fails Problem {
   if to != from { @leave(task, from) }
 }
 
-pub fn PlainMachine.end(
+pub fn PlainMachine.exit(edit self, task: Int, code: Int) -> List<Int> fails Problem {
+  _ = @space_of(task)
+  if code < 0 or code > 255 { fail Problem.bad_exit_code }
+  @end(task, :exited(code))
+}
+
+fn PlainMachine.end(
   edit self,
   task: Int,
   outcome: Outcome,
