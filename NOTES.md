@@ -19,19 +19,19 @@
 13. Ending or entering may do a little work for each child or report that's handed over or dropped. Otherwise no call gets slower with the number of children or reports that a task has, and `parent_of` takes constant time.
 14. A report's `killed_by` is none exactly when the call that ended the child wasn't a `kill`. If it's `:process(pid)`, then that's the supervisor's number for the task that called `kill`, even after a handover.
 15. Naming a killer sends no mail and holds no number. It adds only a fixed amount of time and memory to each report.
+16. No code or limit that's given to `exit` or `spawn_namespace` stops the host.
 
 ## Other rules
 - A namespace hands out numbers in rising order, skips those in use or held, and starts over after `max_pid`. Its first process is always 1.
 - A new namespace's `max_pid` is 32,768 unless it's given, and the root's is 4,194,304. A limit reserves nothing.
 - A `spawn_namespace` that would go deeper than the machine's `max_depth` is refused with `too_deep`. That's 32 unless it's given, and may be 0, which is the root's depth.
 - If several levels are out of numbers, or have too much mail, the failure names the outermost.
-- `too_deep` and `too_much_mail` are only given when no other refusal applies.
+- Where several refusals apply, these come after all the others, in this order: `too_deep`, `too_much_mail`, `bad_exit_code` and `bad_limit`.
 - `enter` moves the task itself, for good, and it keeps its outer numbers.
 - A first process can't be killed from inside its namespace, even by itself, though it may exit. It can't enter another namespace.
 - When the root's first process exits, every task ends, and no more can be started.
 - A process's parent is the task that started it, even if the process enters another namespace. When a task ends or enters another namespace, its running children go to the first process of the one that it leaves. So do its reports, in their order and ahead of any on the task itself.
 - Entering one's own namespace hands nothing over. A supervisor that enters another is still a supervisor there.
-- An exit code outside 0 to 255 is the caller's mistake, as a `max_pid` out of range is. Its type rules it out, so it's never a `Problem`.
 - What counts is whether the parent is a supervisor when the child ends, and not when it started.
 - The process that `exit` or `kill` names is `:exited` or `:killed`. All that end with it are `:torn_down`, even the first processes of namespaces inside. One parent's reports from one call join lowest `pid` first.
 - A killer is translated when the report is taken. If it has ended, even by killing itself, it's `:ended` with the number that it had in the supervisor's namespace at the kill, or `:outside` if it had none. One that has since entered that namespace, and is still running, is `:process`.

@@ -40,7 +40,7 @@ Your program holds a `Task` for each process, and passes it to say who is acting
 | `spawn(parent)` | Starts a process in the parent's namespace. |
 | `spawn_namespace(parent, options)` | Makes a namespace inside the parent's, and returns its first process. The options are `host_name`, `clock_offset`, `max_pid` and `max_mail`. |
 | `enter(task, pid)` | Moves the task, for good, into the namespace of a process that it can see. |
-| `exit(task, code)`, `kill(task, pid)` | End a process, and everything in its namespace if it's the first. They return the tasks that ended. The code is from 0 to 255, and is 0 unless it's given. |
+| `exit(task, code)`, `kill(task, pid)` | End a process, and everything in its namespace if it's the first. They return the tasks that ended. The code is 0 unless it's given. |
 | `supervise(task)`, `wait(task)` | Make the task a supervisor for good, and take its oldest report. |
 | `parent_of(viewer, pid)` | Gives the viewer's number for a process's parent. |
 | `pid_of(task, viewer)`, `find(viewer, pid)` | Turn a task into the viewer's number for it, and back. |
@@ -79,6 +79,8 @@ When a task ends or enters another namespace, the first process of the one that 
 
 **Mail.** A namespace's `max_mail` is the most unread messages that were sent from it and those below it, wherever they wait. It's 65,536 unless you set it, and the root has no such limit. A `send` or `reply` that would put any level over is refused with `too_much_mail(depth)`, which names the outermost. A message counts against the namespaces that its sender was in when it was sent, until it's received or its receiver ends. So a full inbox never blocks another team, but a team's replies keep counting for as long as a task outside leaves them unread.
 
+**Values from simulated code** can be passed on unchecked. `exit` refuses a code outside 0 to 255 with `bad_exit_code`. `spawn_namespace` refuses a `max_pid` outside 1 to 2^31 - 1, or a limit on mail outside 0 to 2^56, with `bad_limit`. `Machine.new`'s arguments are your own, and one that's out of range panics.
+
 The size of a host name or of a message's body has no limit.
 
 ## Speed
@@ -101,7 +103,7 @@ The machine keeps room for the most processes and namespaces that it has had at 
 These are proved for every machine that the calls can make, at any size and depth. The proofs use Int as the message type. They're about calls that return, so they rule out a panic only where "No panics" says so. The claims are on the calls themselves, and proved.stet has those that take several calls.
 - **Who can name whom.** A task has a number for exactly the running processes in its own namespace and those below it. `find`, `members`, `send`, `kill` and `enter` reach no others by number, though a `reply` needs no number and may go outside. A new namespace's first process sees only itself.
 - **The round trip.** A number means one process. If a task can see another, it can translate every number that the other uses, and translating it back gives the same number. A running task's numbers never change, though it gains more by `enter`.
-- **Refusals.** A refused call changes nothing, so a spawn that fails at any level leaves no number reserved at any other. `spawn` is refused exactly when the parent has ended, or every number of some namespace that it's in belongs to a running process or is held for a waiting report. So no number is lost. `spawn_namespace` is the same, but also refuses a clock that's out of range, or a depth over `max_depth`. Exactly when a call is refused is proved for all the others that change the machine too.
+- **Refusals.** A refused call changes nothing, so a spawn that fails at any level leaves no number reserved at any other. `spawn` is refused exactly when the parent has ended, or every number of some namespace that it's in belongs to a running process or is held for a waiting report. So no number is lost. `spawn_namespace` is the same, but also refuses a clock or a limit that's out of range, or a depth over `max_depth`. Exactly when a call is refused is proved for all the others that change the machine too.
 - **What ends.** `exit` and `kill` end one process, with everything that it could see if it's a first process, and return just those. Every other task keeps its numbers, host name, clock and mail. No other call ends a task, and only a spawn starts one. An ended task never runs again, and `machine.root` is always the same task.
 - **Messages.** `send` and `reply` add one message to the end of one inbox, and `receive` takes the oldest. Only the task that received a message can reply to it, and the reply goes to the task that sent it. A message from `:process(pid)` was sent by the task that the receiver now knows by that number. A new process has no mail.
 - **Parents.** A process's parent is the task that started it, until that one ends or enters another namespace. Then it's the first process of the namespace that was left. A parent is always running and can see its child, and `parent_of` gives the viewer's number for it.
@@ -120,7 +122,7 @@ These are only tested:
 - **That naming a killer changes no other answer, and takes a fixed time.** The slow model checks the answers, and test/many_children.stet times a kill and its `wait`.
 - **The default limits.** tests/limits.tests checks each one. test/runaway.stet has a team spawn, nest, send and leave reports without end, and checks that it's stopped within 32 MB and that another team can still work. Those limits don't cap a team's bytes, though. One that gives itself a 64 KB host name, and then makes all the namespaces that it can, takes 2 GB.
 - **Which `Problem` a refusal gives, with the depth that it names, and the order in which numbers are handed out.** The tests compare the whole package with a slow, plain model, over generated and long random runs.
-- **That `new`, `spawn`, `spawn_namespace`, `enter`, `exit`, `kill`, `supervise` and `wait` never panic.** Their indexes into the package's own tables are checked at run time, and a bad one would panic. test/large.stet tries a full machine, namespaces 3,000 deep, dropping 2 million messages, and a teardown that makes 4 million reports. An exit code or a limit that's out of range does panic, in your own code, so check any that comes from a simulated task.
+- **That `new`, `spawn`, `spawn_namespace`, `enter`, `exit`, `kill`, `supervise` and `wait` never panic.** Their indexes into the package's own tables are checked at run time, and a bad one would panic. test/large.stet tries a full machine, namespaces 3,000 deep, dropping 2 million messages, and a teardown that makes 4 million reports. tests/model.tests gives `exit` and `spawn_namespace` codes and limits from the whole range of an Int.
 - **Use from another project.** test/importer.sh adds the package to one, runs the example above, proves a claim that rests on the package's, and checks that a task or a return address can't be forged there.
 
 Nothing checks that a Task or a return address is used with the machine that made it. On another, it may mean some process there. That includes a copy of the machine from before the task started.

@@ -78,7 +78,8 @@ Problem is Shown {
   }
 }
 
-// The settings of a new namespace.
+// The settings of a new namespace. They may come from simulated code, so their types allow any
+// value, and spawn_namespace refuses those that are out of range.
 pub data Options {
   // If it's none, the namespace starts with a copy of the enclosing one's.
   host_name: Text? = none,
@@ -86,9 +87,9 @@ pub data Options {
   clock_offset: Duration = 0s,
   // The highest number, and so the most processes, counting those in namespaces nested below it
   // and those whose numbers are held for a report.
-  max_pid: Pid = 32_768,
+  max_pid: Int = 32_768,
   // The most unread messages that were sent from it and those below it, wherever they wait.
-  max_mail: Size = 65_536,
+  max_mail: Int = 65_536,
 }
 
 // Body is the type of what its tasks send each other.
@@ -216,7 +217,9 @@ pub fn Machine.spawn_namespace(edit self, parent: Task, options: Options = Optio
   claim succeeds
     == ((old self).can_spawn(parent)
       and ((old self).offset_of(parent) + options.clock_offset.micros()).abs() <= 1 << 58
-      and (old self).levels(parent).size <= @max_depth)
+      and (old self).levels(parent).size <= @max_depth
+      and 1 <= options.max_pid < 1 << 31
+      and 0 <= options.max_mail <= 1 << 56)
   claim if succeeds {
     @added(old self, result) and @is_first(result) and @parent(result) == parent
   }
@@ -256,12 +259,15 @@ pub fn Machine.spawn_namespace(edit self, parent: Task, options: Options = Optio
   @check_room(slot, 0)
   if @tree.depth(slot) >= @max_depth { fail Problem.too_deep }
 
-  first = @tree.spawn_namespace(slot, options.max_pid, options.host_name, offset)
+  max_pid = Pid.of(options.max_pid) else fail Problem.bad_limit
+  max_mail = Size.of(options.max_mail) else fail Problem.bad_limit
+
+  first = @tree.spawn_namespace(slot, max_pid, options.host_name, offset)
   add_inbox(edit @inboxes, first)
   @families.attach(first, slot)
   proof know_birth(@tree, @families, @queues, old @tree, old @families, first, slot)
   home = @tree.processes.namespace(first)
-  @allowances.grant(home, options.max_mail)
+  @allowances.grant(home, max_mail)
   proof is_counted_after_grant(@inboxes, @allowances, old @allowances, home)
   @tree.processes.task_in(first)
 }
@@ -315,11 +321,11 @@ pub fn Machine.enter(edit self, task: Task, pid: Int) fails Problem {
 }
 
 // Ends a task. If it's the first process of its namespace, then everything in that namespace and
-// below it ends too. Returns all the tasks that ended, starting with this one.
-pub fn Machine.exit(edit self, task: Task, code: ExitCode = 0) -> ignorable List<Task>
-    fails Problem {
+// below it ends too. Returns all the tasks that ended, starting with this one. A code outside 0 to
+// 255 is refused.
+pub fn Machine.exit(edit self, task: Task, code: Int = 0) -> ignorable List<Task> fails Problem {
   claim if fails { identical(self, old self) }
-  claim succeeds == (old self).is_running(task)
+  claim succeeds == ((old self).is_running(task) and 0 <= code <= 255)
   claim if succeeds { @ended(old self, task, result) }
   claim if succeeds {
     @told_parents(old self, processes.last_slot(task), :exit(code))
@@ -328,8 +334,10 @@ pub fn Machine.exit(edit self, task: Task, code: ExitCode = 0) -> ignorable List
   // A supervisor is never left without its child's code, under the number that it knew it by.
   claim if succeeds { @informed_parent(old self, task, :exit(code)) }
 
-  ended = @end(@running(task), :exit(code))
-  proof @know_parent_informed(old self, task, :exit(code))
+  slot = @running(task)
+  cause = Cause.exit(ExitCode.of(code) else fail Problem.bad_exit_code)
+  ended = @end(slot, cause)
+  proof @know_parent_informed(old self, task, cause)
   ended
 }
 
