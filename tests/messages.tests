@@ -102,6 +102,51 @@ test "a return address still works, and more than once, after both tasks enter o
   }
 }
 
+test "a helper that enters one team can't exchange mail with another" {
+  var machine = Machine<Text>.new()
+  admin = machine.root
+  red = machine.spawn_namespace(admin)
+  _ = machine.spawn_namespace(admin)
+  helper = machine.spawn(admin)
+  machine.send(helper, 2, "hello")
+  to_helper = next_message(edit machine, red).return_address
+  machine.reply(red, to_helper, "a question")
+  machine.enter(helper, 3)
+
+  question = next_message(edit machine, helper)
+  expect question.sender == :outside and question.body == "a question"
+  expect machine.reply(helper, question.return_address, "an answer") fails :no_such_process
+  expect machine.reply(red, to_helper, "another question") fails :no_such_process
+}
+
+test "a helper that enters the team that it wrote to can still exchange mail with it" {
+  var machine = Machine<Text>.new()
+  admin = machine.root
+  red = machine.spawn_namespace(admin)
+  _ = machine.spawn_namespace(admin)
+  helper = machine.spawn(admin)
+  machine.send(helper, 2, "hello")
+  to_helper = next_message(edit machine, red).return_address
+  machine.reply(red, to_helper, "a question")
+  machine.enter(helper, 2)
+
+  question = next_message(edit machine, helper)
+  expect question.sender == :process(1)
+  expect machine.reply(helper, question.return_address, "an answer") succeeds
+  expect machine.reply(red, to_helper, "another question") succeeds
+}
+
+test "a reply to a team beside the task's is refused as that, even if it has too much mail" {
+  var machine = Machine<Text>.new()
+  red = machine.spawn_namespace(machine.root, Options { max_mail: 0 })
+  _ = machine.spawn_namespace(machine.root)
+  helper = machine.spawn(machine.root)
+  machine.send(helper, 2, "hello")
+  to_helper = next_message(edit machine, red).return_address
+  machine.enter(helper, 3)
+  expect machine.reply(red, to_helper, "a question") fails :no_such_process
+}
+
 test "the process that takes over a number gets neither its mail nor the credit for what it sent" {
   var machine = Machine<Text>.new(max_pid: 2)
   root = machine.root
