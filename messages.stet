@@ -196,8 +196,10 @@ fn drop_mail<Body: Owned>(
   proof totals_follow_one_inbox(inboxes, drained, slot)
 }
 
+// Every message joins its inbox here, so none can pass between namespaces that are side by side.
 fn Machine.deliver(edit self, from: Slot, to: Slot, take body: Body) fails Problem {
   proved require @tree.processes.is_running(from) and @tree.processes.is_running(to)
+  proved require @tree.sees(from, to) or @tree.sees(to, from)
 
   claim if fails { identical(self, old self) }
   claim identical(self, Machine { ..old self, inboxes: @inboxes, allowances: @allowances })
@@ -309,10 +311,14 @@ spec fn Machine.spared_other_teams(self, before: Machine<Body>, sender: Task) ->
   }
 }
 
-// Whether one task has one more message, which is stamped with its sender, and no other has any.
+spec fn Machine.are_in_touch(self, a: Task, b: Task) -> Bool { @can_see(a, b) or @can_see(b, a) }
+
+// Whether one task has one more message, which is stamped with a sender that it's in touch with,
+// and no other has any.
 spec fn Machine.delivered(self, before: Machine<Body>, from: Task, to: Task, body: Body) -> Bool {
   mail = @mail(to)
   (every other: Task { other == to or identical(@mail(other), before.mail(other)) })
+    and @are_in_touch(from, to)
     and mail.last() is some(envelope)
     and identical(mail[..mail.size - 1], before.mail(to))
     and identical(envelope.body, body)

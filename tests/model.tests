@@ -388,6 +388,45 @@ test "it still agrees when namespaces may send little mail" {
   expect refused_depths == Set.of([1, 2, 3, 4]) and had_orphans
 }
 
+// The admin and the teams take most of these steps, so that tasks often write to one namespace and
+// then enter another. A reply is to any address that the task has, however old.
+fn Pair.random_visiting_step(self, edit rng: random.Rng) -> Step {
+  running = @plain.running()
+  actor = Actor.running(u8(running.size - 1 - rng.below(1 + rng.below(running.size))))
+  index = @index_of(actor)
+  visible = @plain.members(index) catch _ { panic("it's running") }
+  pid = rng.choice(visible) else panic("it sees itself")
+  own = List.filled_by(min(@addresses.size, 256), back => back).filter(back => {
+    @plain.addresses[@addresses.size - 1 - back].receiver == index
+  })
+
+  action: Action = match rng.below(24) {
+    0..=1 => :spawn
+    2..=3 => :spawn_namespace(random_settings(edit rng))
+    4..=5 => :enter(pid)
+    6 => :kill(pid)
+    7..=12 => :send(pid, rng.below(1000))
+    13..=17 if rng.choice(own) is some(back) => :reply(u8(back), rng.below(1000))
+    else => :receive
+  }
+
+  Step { actor, action }
+}
+
+test "it still agrees when tasks enter namespaces after they've written" {
+  var replies_out_of_sight = 0
+  for seed in 0..8 {
+    var rng = random.new(seed), pair = Pair.new(24, max_depth: 3)
+    for _ in 0..600 {
+      step = pair.random_visiting_step(edit rng)
+      is_own = pair.reply_case(step) == :own
+      if pair.take_step(step) == :refused(:no_such_process) and is_own { replies_out_of_sight += 1 }
+    }
+  }
+
+  expect replies_out_of_sight > 10
+}
+
 // Waits are rare, so that reports pile up, fill namespaces and are handed over.
 fn Pair.random_supervised_step(self, edit rng: random.Rng) -> Step {
   var step = @random_step(edit rng)

@@ -194,6 +194,10 @@ pub fn PlainMachine.reply(edit self, task: Int, address: Int, body: Int) fails P
   _ = @space_of(task)
   PlainAddress { sender, receiver } = @addresses[address]
   if task != receiver or not @processes[sender].is_running { fail Problem.no_such_process }
+  if @pid_of(task, sender) is none and @pid_of(sender, task) is none {
+    fail Problem.no_such_process
+  }
+
   @post(task, sender, body)
 }
 
