@@ -20,6 +20,7 @@
 14. A report's `killed_by` is none exactly when the call that ended the child wasn't a `kill`. If it's `:process(pid)`, then that's the supervisor's number for the task that called `kill`, even after a handover.
 15. Naming a killer sends no mail and holds no number. It adds only a fixed amount of time and memory to each report.
 16. No code or limit that's given to `exit` or `spawn_namespace` stops the host.
+17. A message is only ever sent when one of its two tasks can see the other.
 
 ## Other rules
 - A namespace hands out numbers in rising order, skips those in use or held, and starts over after `max_pid`. Its first process is always 1.
@@ -41,7 +42,7 @@
 - The root's clock starts at 1970, moves only when it's set, and may be set back. A time over 2^58 microseconds (about 9,000 years) from 1970 is refused, and so is a clock that far from the root's.
 - A message is translated when it's received. If its sender has ended, it's from `:ended` with the number that the receiver had for the sender when it was sent. If there was none, or the receiver has since entered another namespace, it's from `:outside`.
 - A process's unread messages are dropped when it ends. Those that it sent are still delivered.
-- Only a message's receiver may use its return address, which may lead outside its namespace. It works any number of times until either task ends, even if they enter other namespaces.
+- Only a message's receiver may use its return address, which may lead outside its namespace. It works any number of times, even after an `enter`, until either task ends or neither can see the other. Then `reply` is refused with `no_such_process`, but mail that's already waiting is still delivered.
 - A new namespace's `max_mail` is 65,536 unless it's given, and may be 0. The root has no such limit.
 - A message, by `send` or `reply`, counts against each namespace that its sender was in when it was sent, wherever it waits. It stops counting when it's received or dropped. Its sender's end, or an `enter` by either task, changes nothing.
 - If a namespace ends while its messages wait outside it, they still count against the enclosing namespaces, and never against one that's made later.

@@ -48,7 +48,7 @@ Your program holds a `Task` for each process, and passes it to say who is acting
 | `members(viewer)` | Lists the numbers that the viewer can see, lowest first. |
 | `pids(task)`, `is_running(task)` | Give a task's number at each level from the root down, and whether it's still there. |
 | `send(task, pid, body)`, `receive(task)` | Queue a message, and take the oldest one. Its `sender` is `:process(pid)`, `:ended(pid)` or `:outside`, and its `sent_at` is on the receiver's clock. |
-| `reply(task, message.return_address, body)` | Answers a message, even one from outside. |
+| `reply(task, message.return_address, body)` | Answers a message, even one from outside, so long as one of the two tasks can see the other. |
 | `host_name(viewer)`, `set_host_name(task, name)` | Read and change the name of the task's own namespace. |
 | `set_time(time)`, `now(viewer)` | Set the root's clock, which the others follow, and read the viewer's. |
 | `translate_time(time, from, to)` | Gives the same instant on another task's clock. |
@@ -77,7 +77,7 @@ When a task ends or enters another namespace, the first process of the one that 
 
 **Depth.** The root's depth is 0, and a namespace deeper than the machine's `max_depth` is refused with `too_deep`. That's 32 unless you set it. Memory grows with the square of the depth, and a chain of 10,000 namespaces takes 1.2 GB.
 
-**Mail.** A namespace's `max_mail` is the most unread messages that were sent from it and those below it, wherever they wait. It's 65,536 unless you set it, and the root has no such limit. A `send` or `reply` that would put any level over is refused with `too_much_mail(depth)`, which names the outermost. A message counts against the namespaces that its sender was in when it was sent, until it's received or its receiver ends. So a full inbox never blocks another team, but a team's replies keep counting for as long as a task outside leaves them unread.
+**Mail.** A namespace's `max_mail` is the most unread messages that were sent from it and those below it, wherever they wait. It's 65,536 unless you set it, and the root has no such limit. A `send` or `reply` that would put any level over is refused with `too_much_mail(depth)`, which names the outermost. A message counts against the namespaces that its sender was in when it was sent, until it's received or its receiver ends. Teams side by side can't write to each other, even by `reply`. But a team's replies keep counting for as long as a task outside leaves them unread, even one that has since entered another team.
 
 **Values from simulated code** can be passed on unchecked. `exit` refuses a code outside 0 to 255 with `bad_exit_code`. `spawn_namespace` refuses a `max_pid` outside 1 to 2^31 - 1, or a limit on mail outside 0 to 2^56, with `bad_limit`. `Machine.new`'s arguments are your own, and one that's out of range panics.
 
@@ -105,7 +105,7 @@ These are proved for every machine that the calls can make, at any size and dept
 - **The round trip.** A number means one process. If a task can see another, it can translate every number that the other uses, and translating it back gives the same number. A running task's numbers never change, though it gains more by `enter`.
 - **Refusals.** A refused call changes nothing, so a spawn that fails at any level leaves no number reserved at any other. `spawn` is refused exactly when the parent has ended, or every number of some namespace that it's in belongs to a running process or is held for a waiting report. So no number is lost. `spawn_namespace` is the same, but also refuses a clock or a limit that's out of range, or a depth over `max_depth`. Exactly when a call is refused is proved for all the others that change the machine too.
 - **What ends.** `exit` and `kill` end one process, with everything that it could see if it's a first process, and return just those. Every other task keeps its numbers, host name, clock and mail. No other call ends a task, and only a spawn starts one. An ended task never runs again, and `machine.root` is always the same task.
-- **Messages.** `send` and `reply` add one message to the end of one inbox, and `receive` takes the oldest. Only the task that received a message can reply to it, and the reply goes to the task that sent it. A message from `:process(pid)` was sent by the task that the receiver now knows by that number. A new process has no mail.
+- **Messages.** `send` and `reply` add one message to the end of one inbox, and `receive` takes the oldest. A message is only sent when one of its two tasks can see the other. Only the task that received a message can reply to it, and the reply goes to the task that sent it. A message from `:process(pid)` was sent by the task that the receiver now knows by that number. A new process has no mail.
 - **Parents.** A process's parent is the task that started it, until that one ends or enters another namespace. Then it's the first process of the namespace that was left. A parent is always running and can see its child, and `parent_of` gives the viewer's number for it.
 - **Reports.** Each child that ends gets exactly one report if its parent is a supervisor that outlives it, and otherwise none. The report has the right number, outcome and time. It joins the end of the parent's queue, behind any that the child hands over. If one call ends several children, their reports join lowest `pid` first.
 - **Who gets a report.** `wait` takes only the caller's oldest report. Otherwise a report stays until its supervisor ends or enters another namespace. Then it goes to the first process of the namespace that was left, or is dropped if that isn't a running supervisor. Only `supervise` makes a supervisor, and it stays one.

@@ -53,13 +53,13 @@ pub fn Machine.send(edit self, sender: Task, pid: Int, take body: Body) fails Pr
   @deliver(from, @named_by(from, pid), body)
 }
 
-// Answers a message that the task has received, even one that came from outside its namespace.
+// Answers a message that the task has received, even one that came from outside its namespace. One
+// of the two tasks still has to be able to see the other.
 pub fn Machine.reply(edit self, task: Task, address: ReturnAddress, take body: Body) fails Problem {
   claim if fails { identical(self, old self) }
   claim succeeds
     == (task == address.receiver
-      and @is_running(task)
-      and @is_running(address.sender)
+      and (old self).are_in_touch(task, address.sender)
       and (old self).can_send(task))
   claim if succeeds { @delivered(old self, task, address.sender, body) }
   claim @spared_other_teams(old self, task)
@@ -71,6 +71,12 @@ pub fn Machine.reply(edit self, task: Task, address: ReturnAddress, take body: B
   // it.
   if address.receiver != task { fail Problem.no_such_process }
   to = @slot_of(address.sender) else fail Problem.no_such_process
+
+  // Either may have entered a namespace beside the other's since the message was sent.
+  if @tree.number_in(from, to) is none and @tree.number_in(to, from) is none {
+    fail Problem.no_such_process
+  }
+
   @deliver(from, to, body)
 }
 

@@ -84,17 +84,16 @@ test "a return address is of no use to anyone once its receiver has ended" {
   expect machine.receive(root) is none
 }
 
-test "a return address still works, and more than once, after both tasks enter other namespaces" {
+test "a return address still works, and more than once, after both tasks enter nested namespaces" {
   var machine = Machine<Text>.new()
   root = machine.root
-  _ = machine.spawn_namespace(root)
-  _ = machine.spawn_namespace(root)
+  _ = machine.spawn_namespace(machine.spawn_namespace(root))
   asker = machine.spawn(root)
   answerer = machine.spawn(root)
   machine.send(asker, 5, "status?")
   address = next_message(edit machine, answerer).return_address
-  machine.enter(asker, 2)
-  machine.enter(answerer, 3)
+  machine.enter(asker, 3)
+  machine.enter(answerer, 2)
 
   for _ in 0..2 {
     machine.reply(answerer, address, "idle")
