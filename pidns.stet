@@ -50,6 +50,9 @@ pub type Problem =
   | too_deep
   // The namespace at this depth around the sender has already sent max_mail unread messages.
   | too_much_mail(Size)
+  // The namespace at this depth around the receiver already has max_incoming unread messages that
+  // were sent from outside it.
+  | too_much_incoming(Size)
   // Only a supervisor can wait.
   | not_a_supervisor
   // The supervisor has no report to take, and no running child to wait for.
@@ -70,6 +73,8 @@ Problem is Shown {
       :time_out_of_range => "the time or clock offset is too large to translate exactly"
       :too_deep => "the new namespace would be deeper than max_depth"
       :too_much_mail(depth) => "the namespace at depth {depth} has sent max_mail unread messages"
+      :too_much_incoming(depth) =>
+        "the namespace at depth {depth} has max_incoming unread messages from outside"
       :not_a_supervisor => "the task isn't a supervisor"
       :no_children => "the task has no children to wait for"
       :bad_exit_code => "an exit code has to be from 0 to 255"

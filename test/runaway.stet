@@ -12,6 +12,7 @@ table Loop     | refusal: Problem {
   nesting      | :too_deep
   sending      | :too_much_mail(1)
   leaving_mail | :too_much_mail(1)
+  not_reading  | :too_much_incoming(1)
   not_waiting  | :out_of_numbers(1)
 }
 
@@ -27,6 +28,18 @@ fn leave_mail(edit machine: Machine<Int>, team: Task) {
   machine.exit(job)
 }
 
+// Keeps asking the admin, and never reads an answer.
+fn keep_asking(edit machine: Machine<Int>, team: Task) {
+  admin = machine.root
+  machine.send(admin, machine.pids(team)[0], 0)
+  greeting = machine.receive(team) else panic("a message was just sent")
+  loop {
+    machine.reply(team, greeting.return_address, 0)
+    question = machine.receive(admin) else panic("a message was just sent")
+    machine.reply(admin, question.return_address, 0)
+  }
+}
+
 fn run_away(edit machine: Machine<Int>, team: Task, kind: Loop) {
   var deepest = team
   loop {
@@ -35,6 +48,7 @@ fn run_away(edit machine: Machine<Int>, team: Task, kind: Loop) {
       :nesting => deepest = machine.spawn_namespace(deepest)
       :sending => machine.send(team, 1, 0)
       :leaving_mail => leave_mail(edit machine, team)
+      :not_reading => keep_asking(edit machine, team)
       :not_waiting => {
         machine.supervise(team)
         machine.exit(machine.spawn(team))
