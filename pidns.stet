@@ -95,6 +95,8 @@ pub data Options {
   max_pid: Int = 32_768,
   // The most unread messages that were sent from it and those below it, wherever they wait.
   max_mail: Int = 65_536,
+  // The most unread messages that were sent into it, or those below it, from outside it.
+  max_incoming: Int = 65_536,
 }
 
 // Body is the type of what its tasks send each other.

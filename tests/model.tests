@@ -15,7 +15,13 @@ type Depth = Int where 0 <= it <= 24
 
 type MailLimit = Int where 0 <= it <= 5
 
-type Settings { max_pid: Limit, name: u8?, offset_seconds: i16, max_mail: MailLimit? = none }
+type Settings {
+  max_pid: Limit,
+  name: u8?,
+  offset_seconds: i16,
+  max_mail: MailLimit? = none,
+  max_incoming: MailLimit? = none,
+}
 
 fn Settings.options(self) -> Options {
   Options {
@@ -23,6 +29,7 @@ fn Settings.options(self) -> Options {
     clock_offset: Int(@offset_seconds) * 1s,
     max_pid: @max_pid,
     max_mail: if @max_mail is some(limit) { limit } else { 65_536 },
+    max_incoming: if @max_incoming is some(limit) { limit } else { 65_536 },
   }
 }
 
@@ -39,12 +46,17 @@ fn AnyNumber.value(self) -> Int {
 }
 
 // Settings that nobody has checked. One that's none is left as it is by default.
-type AnySettings { max_pid: AnyNumber? = none, max_mail: AnyNumber? = none }
+type AnySettings {
+  max_pid: AnyNumber? = none,
+  max_mail: AnyNumber? = none,
+  max_incoming: AnyNumber? = none,
+}
 
 fn AnySettings.options(self) -> Options {
   var options = Options {}
   if @max_pid is some(limit) { options.max_pid = limit.value() }
   if @max_mail is some(limit) { options.max_mail = limit.value() }
+  if @max_incoming is some(limit) { options.max_incoming = limit.value() }
   options
 }
 
@@ -266,6 +278,7 @@ test "so is each one that's near a power of two" {
   try_on_a_worker(:any_exit(number))
   try_on_a_worker(:any_namespace(AnySettings { max_pid: number }))
   try_on_a_worker(:any_namespace(AnySettings { max_mail: number }))
+  try_on_a_worker(:any_namespace(AnySettings { max_incoming: number }))
 }
 
 // Most steps name a process that the task can see, since a step that's refused tests little.
@@ -425,6 +438,32 @@ test "it still agrees when tasks enter namespaces after they've written" {
   }
 
   expect replies_out_of_sight > 10
+}
+
+// Has the sender of a step write again and again, on a copy, as compare_allowance does.
+fn Pair.compare_repeats(self, step: Step) {
+  var trial = copy self
+  for _ in 0..6 { trial.take_step(step) }
+}
+
+test "it still agrees when namespaces may take in little mail" {
+  var refusals = Set<Problem>()
+  for seed in 0..8 {
+    var rng = random.new(seed), pair = Pair.new(24, max_depth: 3)
+    for _ in 0..600 {
+      var step = pair.random_visiting_step(edit rng)
+      if edit step.action is :spawn_namespace(settings) {
+        settings.max_incoming = rng.below(6)
+        if seed % 2 == 0 { settings.max_mail = rng.below(6) }
+      }
+
+      if step.action is :send(_, _) | :reply(_, _) { pair.compare_repeats(step) }
+      if pair.take_step(step) is :refused(problem) { refusals.add(problem) }
+    }
+  }
+
+  expect refusals.has(:too_much_mail(1))
+  for depth in 1..=3 { expect refusals.has(:too_much_incoming(depth)) }
 }
 
 // Waits are rare, so that reports pile up, fill namespaces and are handed over.

@@ -9,6 +9,7 @@ pub data PlainSpace {
   first: Int,
   max_pid: Int,
   max_mail: Int? = none,
+  max_incoming: Int? = none,
   host_name: Text,
   clock_offset: Duration = 0s,
   last_pid: Int = 0,
@@ -75,6 +76,7 @@ pub fn PlainMachine.spawn_namespace(edit self, parent: Int, options: Options) ->
     // A bad limit is refused below, and mustn't be taken for a lack of numbers.
     max_pid: max(options.max_pid, 1),
     max_mail: options.max_mail,
+    max_incoming: options.max_incoming,
     host_name: options.host_name else @spaces[outer].host_name,
     clock_offset: options.clock_offset,
   })
@@ -86,7 +88,8 @@ pub fn PlainMachine.spawn_namespace(edit self, parent: Int, options: Options) ->
     fail Problem.too_deep
   }
 
-  if options.max_pid is not 1..=2_147_483_647 or not is_mail_limit(options.max_mail) {
+  if options.max_pid is not 1..=2_147_483_647
+      or not [options.max_mail, options.max_incoming].all(is_mail_limit) {
     self = before
     fail Problem.bad_limit
   }
@@ -328,6 +331,15 @@ fn PlainMachine.unread_from(self, space: Int) -> Int {
   })
 }
 
+// Whether a letter's receiver was in a namespace when it was sent, and its sender wasn't.
+fn PlainMachine.came_into(self, letter: PlainLetter, space: Int) -> Bool {
+  @levels(letter.space).has(space) and not @levels(letter.sent_from).has(space)
+}
+
+fn PlainMachine.unread_into(self, space: Int) -> Int {
+  @running().sum(process => @processes[process].inbox.count(letter => @came_into(letter, space)))
+}
+
 fn PlainMachine.post(edit self, sender: Int, receiver: Int, body: Int) fails Problem {
   sent_from = @processes[sender].space
   for depth, level in @levels(sent_from) {
@@ -343,6 +355,13 @@ fn PlainMachine.post(edit self, sender: Int, receiver: Int, body: Int) fails Pro
     space: @processes[receiver].space,
     time: @time,
     body,
+  }
+
+  for depth, level in @levels(letter.space) {
+    if not @came_into(letter, level) { continue }
+    if @spaces[level].max_incoming is some(limit) and @unread_into(level) + 1 > limit {
+      fail Problem.too_much_incoming(depth)
+    }
   }
 
   @processes[receiver].inbox.push(letter)
