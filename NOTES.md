@@ -13,7 +13,7 @@
 7. Translating a known task's number takes constant time.
 8. A machine's memory follows the most that it has held at once, and not the sum of each team's busiest moment. It doesn't grow as processes, namespaces, mail and reports come and go, apart from the index of numbers that README.md describes.
 9. A call doesn't get slower because more processes have come and gone.
-10. A message that could otherwise be sent is refused exactly when a namespace around its sender already has `max_mail` unread messages that were sent from inside it. So what a team sends never uses up the allowance of a team beside it.
+10. A message that could otherwise be sent is refused exactly when it would put a namespace over `max_mail` or `max_incoming`. So what a team sends never uses up the allowance of a team beside it.
 11. Each child that ends while its parent is a supervisor gets exactly one report. Only its parent, or the first process that takes over, can take it. It's dropped only if that first process isn't a supervisor, or the namespace where it waits ends. While it waits, its `pid` goes to no other process in that namespace.
 12. No number is lost. A spawn is refused for want of numbers exactly when, at some level, every number belongs to a running process or is held for a waiting report.
 13. Ending or entering may do a little work for each child or report that's handed over or dropped. Otherwise no call gets slower with the number of children or reports that a task has, and `parent_of` takes constant time.
@@ -26,8 +26,8 @@
 - A namespace hands out numbers in rising order, skips those in use or held, and starts over after `max_pid`. Its first process is always 1.
 - A new namespace's `max_pid` is 32,768 unless it's given, and the root's is 4,194,304. A limit reserves nothing.
 - A `spawn_namespace` that would go deeper than the machine's `max_depth` is refused with `too_deep`. That's 32 unless it's given, and may be 0, which is the root's depth.
-- If several levels are out of numbers, or have too much mail, the failure names the outermost.
-- Where several refusals apply, these come after all the others, in this order: `too_deep`, `too_much_mail`, `bad_exit_code` and `bad_limit`.
+- If several levels are out of numbers, or have too much mail or too much incoming, the failure names the outermost.
+- Where several refusals apply, these come after all the others, in this order: `too_deep`, `too_much_mail`, `too_much_incoming`, `bad_exit_code` and `bad_limit`.
 - `enter` moves the task itself, for good, and it keeps its outer numbers.
 - A first process can't be killed from inside its namespace, even by itself, though it may exit. It can't enter another namespace.
 - When the root's first process exits, every task ends, and no more can be started.
@@ -43,6 +43,6 @@
 - A message is translated when it's received. If its sender has ended, it's from `:ended` with the number that the receiver had for the sender when it was sent. If there was none, or the receiver has since entered another namespace, it's from `:outside`.
 - A process's unread messages are dropped when it ends. Those that it sent are still delivered.
 - Only a message's receiver may use its return address, which may lead outside its namespace. It works any number of times, even after an `enter`, until either task ends or neither can see the other. Then `reply` is refused with `no_such_process`, but mail that's already waiting is still delivered.
-- A new namespace's `max_mail` is 65,536 unless it's given, and may be 0. The root has no such limit.
-- A message, by `send` or `reply`, counts against each namespace that its sender was in when it was sent, wherever it waits. It stops counting when it's received or dropped. Its sender's end, or an `enter` by either task, changes nothing.
+- A new namespace's `max_mail` and `max_incoming` are each 65,536 unless they're given, and may be 0. The root has no such limits.
+- A message, by `send` or `reply`, counts toward the `max_mail` of each namespace that its sender was in when it was sent, wherever it waits. It counts toward the `max_incoming` of each one that its receiver was in then, and its sender wasn't. It stops counting when it's received or dropped. Its sender's end, or an `enter` by either task, changes nothing.
 - If a namespace ends while its messages wait outside it, they still count against the enclosing namespaces, and never against one that's made later.

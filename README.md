@@ -38,7 +38,7 @@ Your program holds a `Task` for each process, and passes it to say who is acting
 |-|-|
 | `Machine<Body>.new(host_name, max_pid, max_depth)` | Makes the root namespace, whose first process is `machine.root`. |
 | `spawn(parent)` | Starts a process in the parent's namespace. |
-| `spawn_namespace(parent, options)` | Makes a namespace inside the parent's, and returns its first process. The options are `host_name`, `clock_offset`, `max_pid` and `max_mail`. |
+| `spawn_namespace(parent, options)` | Makes a namespace inside the parent's, and returns its first process. The options are `host_name`, `clock_offset`, `max_pid`, `max_mail` and `max_incoming`. |
 | `enter(task, pid)` | Moves the task, for good, into the namespace of a process that it can see. |
 | `exit(task, code)`, `kill(task, pid)` | End a process, and everything in its namespace if it's the first. They return the tasks that ended. The code is 0 unless it's given. |
 | `supervise(task)`, `wait(task)` | Make the task a supervisor for good, and take its oldest report. |
@@ -56,7 +56,7 @@ Your program holds a `Task` for each process, and passes it to say who is acting
 `pid_of`, `find`, `translate` and `parent_of` return none for what can't be seen or has ended. Other calls fail with a `Problem`. `kill` is the signal that can't be handled. For one that can, send a case of your `Body`, as the demo does with `hang_up`.
 
 ## Supervisors
-A process's parent is the task that started it. When a child ends and its parent is then a supervisor, a `Report` joins the parent's queue. It has the parent's `pid` for the child, `ended_at` on the parent's clock, and an `outcome`: `:exited(code)`, `:killed`, or `:torn_down` if it ended only because a first process did. Reports aren't mail, and `max_mail` doesn't limit them.
+A process's parent is the task that started it. When a child ends and its parent is then a supervisor, a `Report` joins the parent's queue. It has the parent's `pid` for the child, `ended_at` on the parent's clock, and an `outcome`: `:exited(code)`, `:killed`, or `:torn_down` if it ended only because a first process did. Reports aren't mail, and the limits on mail don't count them.
 
 A report's `killed_by` says who called `kill`, on the child or on the first process that it was torn down with. It's none if that call was an `exit`. It survives a handover, and like a message's `sender`, it's translated when the report is taken:
 
@@ -78,6 +78,8 @@ When a task ends or enters another namespace, the first process of the one that 
 **Depth.** The root's depth is 0, and a namespace deeper than the machine's `max_depth` is refused with `too_deep`. That's 32 unless you set it. Memory grows with the square of the depth, and a chain of 10,000 namespaces takes 1.2 GB.
 
 **Mail.** A namespace's `max_mail` is the most unread messages that were sent from it and those below it, wherever they wait. It's 65,536 unless you set it, and the root has no such limit. A `send` or `reply` that would put any level over is refused with `too_much_mail(depth)`, which names the outermost. A message counts against the namespaces that its sender was in when it was sent, until it's received or its receiver ends. Teams side by side can't write to each other, even by `reply`. But a team's replies keep counting for as long as a task outside leaves them unread, even one that has since entered another team.
+
+A namespace's `max_incoming` is the most unread messages that were sent into it from outside, and is 65,536 too unless you set it. A message counts against each namespace that its receiver was in when it was sent, and its sender wasn't, until it's received or dropped. One that would put any level over is refused with `too_much_incoming(depth)`, which names the outermost. So a team that never reads the admin's answers stops getting them, and a team whose `max_incoming` is 0 gets no mail from outside at all.
 
 **Values from simulated code** can be passed on unchecked. `exit` refuses a code outside 0 to 255 with `bad_exit_code`. `spawn_namespace` refuses a `max_pid` outside 1 to 2^31 - 1, or a limit on mail outside 0 to 2^56, with `bad_limit`. `Machine.new`'s arguments are your own, and one that's out of range panics.
 

@@ -41,7 +41,8 @@ type Inbox<Body: Owned> { envelopes: Deque<Envelope<Body>> = Deque(), peak: Peak
 // Queues a message for the process that the sender knows by this number.
 pub fn Machine.send(edit self, sender: Task, pid: Int, take body: Body) fails Problem {
   claim if fails { identical(self, old self) }
-  claim succeeds == ((old self).named(sender, pid) is not none and (old self).can_send(sender))
+  claim succeeds
+    == ((old self).named(sender, pid) is some(to) and (old self).can_deliver(sender, to))
   claim if succeeds {
     (old self).named(sender, pid) is some(to) and @delivered(old self, sender, to, body)
   }
@@ -60,7 +61,7 @@ pub fn Machine.reply(edit self, task: Task, address: ReturnAddress, take body: B
   claim succeeds
     == (task == address.receiver
       and (old self).are_in_touch(task, address.sender)
-      and (old self).can_send(task))
+      and (old self).can_deliver(task, address.sender))
   claim if succeeds { @delivered(old self, task, address.sender, body) }
   claim @spared_other_teams(old self, task)
   claim never panics
@@ -156,9 +157,9 @@ fn add_inbox<Body: Owned>(edit inboxes: List<Inbox<Body>>, slot: Slot) {
     }
   }
 
-  claim every id: NamespaceId {
+  claim every account: Account {
     every terms: Terms? {
-      total_from(inboxes, id, terms) == total_from(old inboxes, id, terms)
+      total_in(inboxes, account, terms) == total_in(old inboxes, account, terms)
     }
   }
 
@@ -210,7 +211,9 @@ fn Machine.deliver(edit self, from: Slot, to: Slot, take body: Body) fails Probl
   claim if fails { identical(self, old self) }
   claim identical(self, Machine { ..old self, inboxes: @inboxes, allowances: @allowances })
   claim @allowances.has_same_terms(old @allowances)
-  claim @tree.processes.occupant(from) is some(sender) and succeeds == (old self).can_send(sender)
+  claim @tree.processes.occupant(from) is some(sender)
+    and @tree.processes.occupant(to) is some(receiver)
+    and succeeds == (old self).can_deliver(sender, receiver)
   claim if succeeds {
     @tree.processes.occupant(from) is some(sender)
       and @tree.processes.occupant(to) is some(receiver)
@@ -220,21 +223,44 @@ fn Machine.deliver(edit self, from: Slot, to: Slot, take body: Body) fails Probl
   claim @tree.processes.occupant(from) is some(sender) and @spared_other_teams(old self, sender)
   claim never panics
 
-  path = @tree.path(from)
-  if @allowances.spent_level(path.value) is some(depth) { fail Problem.too_much_mail(depth) }
+  route = @route(from, to)
+  @check_allowances(route)
 
   envelope = Envelope {
     sender: @tree.processes.task_in(from),
     sender_pid: @tree.number_in(to, from),
     receiver_depth: @tree.depth(to),
     sent_at: @time,
-    postmark: @allowances.charge(path),
+    postmark: @allowances.charge(route),
     body,
   }
 
   @inboxes[to].envelopes.push_back(envelope)
   proof totals_follow_one_inbox(@inboxes, old @inboxes, to)
   proof @charges_only_its_own_team(old self, @tree.processes.task_in(from))
+}
+
+fn Machine.route(self, from: Slot, to: Slot) -> Route {
+  proved require @tree.processes.is_running(from) and @tree.processes.is_running(to)
+  proved require @tree.sees(from, to) or @tree.sees(to, from)
+
+  claim result.has_no_repeats()
+  claim every account: Account {
+    result.accounts().has(account) == is_charged(account, @tree.levels(from), @tree.levels(to))
+  }
+
+  sender_depth = @tree.depth(from)
+  deeper = if @tree.depth(to) > sender_depth { to } else { from }
+  Route { path: @tree.path(deeper), sender_depth }
+}
+
+// The sender's levels are the outermost on a route, so too_much_mail comes first.
+fn Machine.check_allowances(self, route: Route) fails Problem {
+  depth = @allowances.spent_level(route) else return
+  match route.direction(depth) {
+    :outgoing => fail Problem.too_much_mail(depth)
+    :incoming => fail Problem.too_much_incoming(depth)
+  }
 }
 
 fn Machine.identify_sender(self, envelope: Envelope<Body>, receiver: Slot) -> Sender {
@@ -266,21 +292,29 @@ spec fn Machine.mail(self, task: Task) -> [Envelope<Body>] {
   inbox.envelopes.items()
 }
 
-// How many of its messages were sent from inside the namespace that has this id and these terms.
-spec fn Inbox.count_from(self, id: NamespaceId, terms: Terms?) -> Int {
-  opaque
-
-  claim result >= 0
-
-  @envelopes.items().count(envelope => envelope.postmark.counts_against(id, terms))
+// Whether a message counts in an account, given the namespaces that its two tasks are in.
+spec fn is_charged(account: Account, from: [NamespaceId], to: [NamespaceId]) -> Bool {
+  match account.direction {
+    :outgoing => from.has(account.level)
+    :incoming => to.has(account.level) and not from.has(account.level)
+  }
 }
 
-spec fn total_from<Body: Owned>(inboxes: [Inbox<Body>], id: NamespaceId, terms: Terms?) -> Int {
+// How many of its messages count in an account, whose namespace has these terms.
+spec fn Inbox.count_in(self, account: Account, terms: Terms?) -> Int {
   opaque
 
   claim result >= 0
 
-  inboxes.sum(inbox => inbox.count_from(id, terms))
+  @envelopes.items().count(envelope => envelope.postmark.counts_against(account, terms))
+}
+
+spec fn total_in<Body: Owned>(inboxes: [Inbox<Body>], account: Account, terms: Terms?) -> Int {
+  opaque
+
+  claim result >= 0
+
+  inboxes.sum(inbox => inbox.count_in(account, terms))
 }
 
 // Whether each allowance's count is what a search of every inbox would find.
@@ -289,21 +323,37 @@ spec fn is_counted<Body: Owned>(inboxes: [Inbox<Body>], allowances: Allowances) 
   (every inbox in inboxes {
     every envelope in inbox.envelopes.items() { allowances.issued(envelope.postmark) }
   })
-    and every id: NamespaceId {
-      allowances.unread(id) == total_from(inboxes, id, allowances.terms(id))
+    and every account: Account {
+      allowances.unread(account) == total_in(inboxes, account, allowances.terms(account.level))
     }
 }
 
-// How many messages that were sent from inside a namespace are waiting, in all the inboxes.
-spec fn Machine.unread_from(self, id: NamespaceId) -> Int {
-  total_from(@inboxes, id, @allowances.terms(id))
+// How many messages that count in an account are waiting, in all the inboxes.
+spec fn Machine.unread(self, account: Account) -> Int {
+  total_in(@inboxes, account, @allowances.terms(account.level))
 }
 
 // Whether each namespace around the task has sent fewer unread messages than its limit.
 spec fn Machine.can_send(self, task: Task) -> Bool {
   every level in @levels(task) {
-    if @allowances.terms(level) is some(terms) { @unread_from(level) < terms.limit }
+    if @allowances.terms(level) is some(terms) {
+      @unread(Account { level, direction: :outgoing }) < terms.max_mail
+    }
   }
+}
+
+// Whether each namespace that's around the receiver, and not the sender, has fewer unread messages
+// from outside than its limit.
+spec fn Machine.can_take_in(self, from: Task, to: Task) -> Bool {
+  every level in @levels(to) {
+    if not @levels(from).has(level) and @allowances.terms(level) is some(terms) {
+      @unread(Account { level, direction: :incoming }) < terms.max_incoming
+    }
+  }
+}
+
+spec fn Machine.can_deliver(self, from: Task, to: Task) -> Bool {
+  @can_send(from) and @can_take_in(from, to)
 }
 
 // The namespace just below the root that a task is in, at any depth.
@@ -333,9 +383,10 @@ spec fn Machine.delivered(self, before: Machine<Body>, from: Task, to: Task, bod
       == (if @can_see(to, from) { Pid.of(@number_at(from, @levels(to).size - 1)) } else { none })
     and envelope.receiver_depth == @levels(to).size - 1
     and envelope.sent_at == @time
-    and every id: NamespaceId {
-      envelope.postmark.counts_against(id, @allowances.terms(id))
-        == (@levels(from).has(id) and id != @levels(from).first())
+    and every account: Account {
+      envelope.postmark.counts_against(account, @allowances.terms(account.level))
+        == (is_charged(account, @levels(from), @levels(to))
+          and account.level != @levels(from).first())
     }
 }
 

@@ -9,7 +9,7 @@ pub module
 
 part messages, supervisors, proofs/messages, proofs/supervisors
 
-import ./allowances { Allowances, Postmark, Terms }
+import ./allowances { Account, Allowances, Postmark, Route, Terms }
 import ./families { Families }
 import ./src/clocks { MachineTime }
 import ./src/numbers
@@ -122,7 +122,7 @@ pub type Machine<Body: Owned> {
       or @inboxes[slot].envelopes.items().is_empty()
   }
   claim is_counted(@inboxes, @allowances)
-  // Only the root has no limit on mail.
+  // Only the root has no limits on mail.
   claim every task: Task {
     every depth, level in @levels(task) { (@allowances.terms(level) is none) == (depth == 0) }
   }
@@ -226,7 +226,8 @@ pub fn Machine.spawn_namespace(edit self, parent: Task, options: Options = Optio
       and ((old self).offset_of(parent) + options.clock_offset.micros()).abs() <= 1 << 58
       and (old self).levels(parent).size <= @max_depth
       and 1 <= options.max_pid < 1 << 31
-      and 0 <= options.max_mail <= 1 << 56)
+      and 0 <= options.max_mail <= 1 << 56
+      and 0 <= options.max_incoming <= 1 << 56)
   claim if succeeds {
     @added(old self, result) and @is_first(result) and @parent(result) == parent
   }
@@ -251,7 +252,10 @@ pub fn Machine.spawn_namespace(edit self, parent: Task, options: Options = Optio
   claim if succeeds {
     every id: NamespaceId {
       if id == @levels(result).last() {
-        @allowances.terms(id)?.limit == options.max_mail and @unread_from(id) == 0
+        @allowances.terms(id)?.max_mail == options.max_mail
+          and @allowances.terms(id)?.max_incoming == options.max_incoming
+          and @unread(Account { level: id, direction: :outgoing }) == 0
+          and @unread(Account { level: id, direction: :incoming }) == 0
       } else {
         @allowances.terms(id) == (old @allowances).terms(id)
       }
@@ -268,13 +272,14 @@ pub fn Machine.spawn_namespace(edit self, parent: Task, options: Options = Optio
 
   max_pid = Pid.of(options.max_pid) else fail Problem.bad_limit
   max_mail = Size.of(options.max_mail) else fail Problem.bad_limit
+  max_incoming = Size.of(options.max_incoming) else fail Problem.bad_limit
 
   first = @tree.spawn_namespace(slot, max_pid, options.host_name, offset)
   add_inbox(edit @inboxes, first)
   @families.attach(first, slot)
   proof know_birth(@tree, @families, @queues, old @tree, old @families, first, slot)
   home = @tree.processes.namespace(first)
-  @allowances.grant(home, max_mail)
+  @allowances.grant(home, max_mail, max_incoming)
   proof is_counted_after_grant(@inboxes, @allowances, old @allowances, home)
   @tree.processes.task_in(first)
 }

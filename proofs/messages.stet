@@ -18,10 +18,10 @@ proof fn totals_follow_one_inbox<Body: Owned>(
 ) {
   require slot < before.size, differ_only_at(inboxes, before, slot)
 
-  claim every id: NamespaceId {
+  claim every account: Account {
     every terms: Terms? {
-      total_from(inboxes, id, terms) - inboxes[slot].count_from(id, terms)
-        == total_from(before, id, terms) - before[slot].count_from(id, terms)
+      total_in(inboxes, account, terms) - inboxes[slot].count_in(account, terms)
+        == total_in(before, account, terms) - before[slot].count_in(account, terms)
     }
   }
 }
@@ -35,21 +35,31 @@ proof fn is_counted_after_grant<Body: Owned>(
 ) {
   require is_counted(inboxes, before), allowances.granted_only(before, id)
 
-  claim is_counted(inboxes, allowances) and total_from(inboxes, id, allowances.terms(id)) == 0
+  spec outgoing = Account { level: id, direction: :outgoing }
+  spec incoming = Account { level: id, direction: :incoming }
 
-  prove every inbox in inboxes { inbox.count_from(id, allowances.terms(id)) == 0 }
+  claim is_counted(inboxes, allowances)
+  claim total_in(inboxes, outgoing, allowances.terms(id)) == 0
+  claim total_in(inboxes, incoming, allowances.terms(id)) == 0
+
+  prove every inbox in inboxes { inbox.count_in(outgoing, allowances.terms(id)) == 0 }
+  prove every inbox in inboxes { inbox.count_in(incoming, allowances.terms(id)) == 0 }
 }
 
 proof fn Machine.charges_only_its_own_team(self, before: Machine<Body>, sender: Task) {
   require identical(@tree, before.tree), @allowances.has_same_terms(before.allowances)
-  require every id: NamespaceId {
-    @levels(sender).has(id) or @allowances.unread(id) == before.allowances.unread(id)
+  require every account: Account {
+    account.direction == :incoming
+      or @levels(sender).has(account.level)
+      or @allowances.unread(account) == before.allowances.unread(account)
   }
 
   claim @spared_other_teams(before, sender)
 
   @tree.teams_share_only_the_root()
-  prove every id: NamespaceId {
-    @levels(sender).has(id) or @unread_from(id) == before.unread_from(id)
+  prove every account: Account {
+    account.direction == :incoming
+      or @levels(sender).has(account.level)
+      or @unread(account) == before.unread(account)
   }
 }

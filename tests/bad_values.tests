@@ -26,9 +26,10 @@ test "a limit that's out of range is refused, and takes no number" {
 
   for limit in [-1, (1 << 56) + 1] {
     expect machine.spawn_namespace(admin, Options { max_mail: limit }) fails :bad_limit
+    expect machine.spawn_namespace(admin, Options { max_incoming: limit }) fails :bad_limit
   }
 
-  largest = Options { max_pid: (1 << 31) - 1, max_mail: 1 << 56 }
+  largest = Options { max_pid: (1 << 31) - 1, max_mail: 1 << 56, max_incoming: 1 << 56 }
   expect machine.pids(machine.spawn_namespace(admin, largest)) == [2, 1]
 }
 

@@ -54,7 +54,7 @@ test "a namespace is only called too deep if nothing else is wrong" {
 
 test "a team may leave 65,536 messages unread, and the root any number" {
   var machine = Machine<Text>.new()
-  red = machine.spawn_namespace(machine.root)
+  red = machine.spawn_namespace(machine.root, Options { max_incoming: 70_000 })
   for _ in 0..70_000 { machine.send(machine.root, 2, "from the admin") }
   for _ in 0..65_536 { machine.send(red, 1, "from red") }
 
