@@ -80,6 +80,29 @@ fn flood(depth: Size, max_mail: Size) {
   check(is_refused(edit machine, team), "dropped mail gives back just what it took")
 }
 
+fn send_until_refused(edit machine: Machine<Int>, pid: Int) -> Int {
+  var sent = 0
+  loop {
+    machine.send(machine.root, pid, sent) catch :too_much_incoming(1) { return sent }
+    sent += 1
+  }
+}
+
+// Has the admin fill a team by writing to a depth inside it, and then drops it all.
+fn flood_from_outside(depth: Size, max_incoming: Size) {
+  var machine = Machine<Int>.new(max_depth: depth)
+  var receiver = machine.root
+  for _ in 0..depth {
+    receiver = machine.spawn_namespace(receiver, Options { max_incoming })
+  }
+
+  check(send_until_refused(edit machine, depth + 1) == max_incoming, "incoming mail is limited")
+  check(send_until_refused(edit machine, 2) == 0, "it counts at every level")
+
+  machine.kill(machine.root, 3)
+  check(send_until_refused(edit machine, 2) == max_incoming, "dropping it gives back what it took")
+}
+
 // Has a supervisor at a depth leave this many reports, and as many children, to its first process.
 // Half of the reports are taken, and a teardown drops the rest.
 fn inherit(depth: Size, count: Size) {
@@ -153,6 +176,8 @@ fn main() {
   nest_deeply()
   flood(depth: 2, max_mail: 2_000_000)
   flood(depth: 3000, max_mail: 65_536)
+  flood_from_outside(depth: 2, max_incoming: 2_000_000)
+  flood_from_outside(depth: 3000, max_incoming: 65_536)
   inherit(depth: 2, count: default_max_pid / 2 - 2)
   inherit(depth: 3000, count: 500)
   tear_down_visitors(default_max_pid - 2)
