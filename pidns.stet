@@ -61,6 +61,8 @@ pub type Problem =
   | bad_exit_code
   // The new namespace's max_pid is outside 1 to 2^31 - 1, or a limit on mail is outside 0 to 2^56.
   | bad_limit
+  // The host name that was given has more than 255 bytes.
+  | name_too_long
 
 Problem is Shown {
   fn text(self) -> Text {
@@ -79,6 +81,7 @@ Problem is Shown {
       :no_children => "the task has no children to wait for"
       :bad_exit_code => "an exit code has to be from 0 to 255"
       :bad_limit => "max_pid has to be from 1 to 2^31 - 1, and a limit on mail from 0 to 2^56"
+      :name_too_long => "a host name can't have more than 255 bytes"
     }
   }
 }

@@ -46,3 +46,34 @@ test "a limit is only called bad if the namespace could otherwise be made" {
   full.exit(full.root)
   expect full.spawn_namespace(full.root, bad) fails :task_ended
 }
+
+test "a host name of more than 255 bytes is refused" {
+  var machine = Machine<Text>.new()
+  red = machine.spawn_namespace(machine.root)
+  longest = "x".repeat(255)
+  machine.set_host_name(red, longest)
+
+  too_long = each("x".repeat(256), "é".repeat(128), "x".repeat(65_536))
+  expect machine.set_host_name(red, too_long) fails :name_too_long
+  expect machine.spawn_namespace(red, Options { host_name: too_long }) fails :name_too_long
+
+  job = machine.spawn_namespace(red)
+  expect machine.pids(job) == [3, 2, 1] and machine.host_name(job) == longest
+}
+
+test "a long name that the host chose is still inherited" {
+  name = "x".repeat(300)
+  var machine = Machine<Text>.new(name)
+  red = machine.spawn_namespace(machine.root)
+  expect machine.host_name(red) == name
+}
+
+test "a name is only called too long if nothing else is wrong" {
+  name = "x".repeat(256)
+  var machine = Machine<Text>.new()
+  admin = machine.root
+  expect machine.spawn_namespace(admin, Options { max_pid: 0, host_name: name }) fails :bad_limit
+
+  machine.exit(admin)
+  expect machine.set_host_name(admin, name) fails :task_ended
+}
