@@ -165,6 +165,12 @@ pub type Machine<Body: Owned> {
       if @is_running(task) { identical(@mail(task), (old self).mail(task)) }
     }
   }
+  // No host name ever has more than 255 bytes, unless the machine was made with one that's as long.
+  claim every pub method {
+    every size: Int {
+      if size >= 255 and (old self).names_fit_in(size) { @names_fit_in(size) }
+    }
+  }
   claim every pub method except [set_time] { @time == old @time }
   claim every pub method { @root == old @root and @max_depth == old @max_depth }
   // A task that has ended never runs again, whatever takes its slot or its numbers.
@@ -659,6 +665,10 @@ spec fn Machine.settings(self, task: Task) -> tree.Settings? {
 
 spec fn Machine.name_of(self, task: Task) -> [u8] {
   if @settings(task) is some(settings) { settings.host_name.bytes } else { [] }
+}
+
+spec fn Machine.names_fit_in(self, size: Int) -> Bool {
+  every task: Task { @name_of(task).size <= size }
 }
 
 // How many microseconds the task's clock is ahead of the root's.

@@ -45,15 +45,21 @@ fn AnyNumber.value(self) -> Int {
   }
 }
 
+// A name of any size around the limit, whose characters may take more than a byte.
+type AnyName { narrow: u8, wide: u8 = 0 }
+
+fn AnyName.text(self) -> Text { "x".repeat(@narrow) + "é".repeat(@wide) }
+
 // Settings that nobody has checked. One that's none is left as it is by default.
 type AnySettings {
   max_pid: AnyNumber? = none,
   max_mail: AnyNumber? = none,
   max_incoming: AnyNumber? = none,
+  name: AnyName? = none,
 }
 
 fn AnySettings.options(self) -> Options {
-  var options = Options {}
+  var options = Options { host_name: @name.map(name => name.text()) }
   if @max_pid is some(limit) { options.max_pid = limit.value() }
   if @max_mail is some(limit) { options.max_mail = limit.value() }
   if @max_incoming is some(limit) { options.max_incoming = limit.value() }
@@ -74,6 +80,7 @@ type Action =
   | receive
   | supervise
   | wait
+  | any_rename(AnyName)
   | any_exit(AnyNumber)
   | any_namespace(AnySettings)
 
@@ -151,6 +158,7 @@ fn Pair.act_on_real(edit self, task: Task, action: Action) -> Outcome fails Prob
     }
     :supervise => @real.supervise(task)
     :wait => return :reported(@real.wait(task))
+    :any_rename(name) => @real.set_host_name(task, name.text())
     :any_exit(code) => return @indexes(@real.exit(task, code.value()))
     :any_namespace(settings) => return @record(@real.spawn_namespace(task, settings.options()))
   }
@@ -172,6 +180,7 @@ fn Pair.act_on_plain(edit self, task: Int, action: Action) -> Outcome fails Prob
     :receive => return :received(@plain.receive(task))
     :supervise => @plain.supervise(task)
     :wait => return :reported(@plain.wait(task))
+    :any_rename(name) => @plain.set_host_name(task, name.text())
     :any_exit(code) => return :listed(@plain.exit(task, code.value()))
     :any_namespace(settings) => return :listed([@plain.spawn_namespace(task, settings.options())])
   }
@@ -279,6 +288,11 @@ test "so is each one that's near a power of two" {
   try_on_a_worker(:any_namespace(AnySettings { max_pid: number }))
   try_on_a_worker(:any_namespace(AnySettings { max_mail: number }))
   try_on_a_worker(:any_namespace(AnySettings { max_incoming: number }))
+}
+
+test "any name is either used or refused" (name: AnyName) {
+  try_on_a_worker(:any_rename(name))
+  try_on_a_worker(:any_namespace(AnySettings { name }))
 }
 
 // Most steps name a process that the task can see, since a step that's refused tests little.

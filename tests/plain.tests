@@ -94,6 +94,11 @@ pub fn PlainMachine.spawn_namespace(edit self, parent: Int, options: Options) ->
     fail Problem.bad_limit
   }
 
+  if options.host_name is some(name) and name.bytes.size > 255 {
+    self = before
+    fail Problem.name_too_long
+  }
+
   first
 }
 
@@ -172,6 +177,7 @@ pub fn PlainMachine.members(self, viewer: Int) -> List<Int> fails Problem {
 
 pub fn PlainMachine.set_host_name(edit self, task: Int, name: Str) fails Problem {
   space = @space_of(task)
+  if name.bytes.size > 255 { fail Problem.name_too_long }
   @spaces[space].host_name = name
 }
 
