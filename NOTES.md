@@ -19,7 +19,7 @@
 13. Ending or entering may do a little work for each child or report that's handed over or dropped. Otherwise no call gets slower with the number of children or reports that a task has, and `parent_of` takes constant time.
 14. A report's `killed_by` is none exactly when the call that ended the child wasn't a `kill`. If it's `:process(pid)`, then that's the supervisor's number for the task that called `kill`, even after a handover.
 15. Naming a killer sends no mail and holds no number. It adds only a fixed amount of time and memory to each report.
-16. No code or limit that's given to `exit` or `spawn_namespace` stops the host.
+16. No code, limit or name that's given to `exit`, `spawn_namespace` or `set_host_name` stops the host.
 17. A message is only ever sent when one of its two tasks can see the other.
 
 ## Other rules
@@ -27,7 +27,7 @@
 - A new namespace's `max_pid` is 32,768 unless it's given, and the root's is 4,194,304. A limit reserves nothing.
 - A `spawn_namespace` that would go deeper than the machine's `max_depth` is refused with `too_deep`. That's 32 unless it's given, and may be 0, which is the root's depth.
 - If several levels are out of numbers, or have too much mail or too much incoming, the failure names the outermost.
-- Where several refusals apply, these come after all the others, in this order: `too_deep`, `too_much_mail`, `too_much_incoming`, `bad_exit_code` and `bad_limit`.
+- Where several refusals apply, these come after all the others, in this order: `too_deep`, `too_much_mail`, `too_much_incoming`, `bad_exit_code`, `bad_limit` and `name_too_long`.
 - `enter` moves the task itself, for good, and it keeps its outer numbers.
 - A first process can't be killed from inside its namespace, even by itself, though it may exit. It can't enter another namespace.
 - When the root's first process exits, every task ends, and no more can be started.
@@ -37,7 +37,7 @@
 - The process that `exit` or `kill` names is `:exited` or `:killed`. All that end with it are `:torn_down`, even the first processes of namespaces inside. One parent's reports from one call join lowest `pid` first.
 - A killer is translated when the report is taken. If it has ended, even by killing itself, it's `:ended` with the number that it had in the supervisor's namespace at the kill, or `:outside` if it had none. One that has since entered that namespace, and is still running, is `:process`.
 - A report holds the child's numbers in its parent's namespace and the enclosing ones. They count toward `max_pid` for `enter` as they do for a spawn.
-- A new namespace starts with a copy of the enclosing one's host name, unless it's given one. Any task may rename its own namespace, to any text.
+- A new namespace starts with a copy of the enclosing one's host name, unless it's given one. Any task may rename its own namespace. A name that's given may be any text of up to 255 bytes, and one that's inherited is never refused.
 - A clock offset is measured from the enclosing namespace's clock, and is fixed when the namespace is made.
 - The root's clock starts at 1970, moves only when it's set, and may be set back. A time over 2^58 microseconds (about 9,000 years) from 1970 is refused, and so is a clock that far from the root's.
 - A message is translated when it's received. If its sender has ended, it's from `:ended` with the number that the receiver had for the sender when it was sent. If there was none, or the receiver has since entered another namespace, it's from `:outside`.

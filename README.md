@@ -81,9 +81,9 @@ When a task ends or enters another namespace, the first process of the one that 
 
 A namespace's `max_incoming` is the most unread messages that were sent into it from outside, and is 65,536 too unless you set it. A message counts against each namespace that its receiver was in when it was sent, and its sender wasn't, until it's received or dropped. One that would put any level over is refused with `too_much_incoming(depth)`, which names the outermost. So a team that never reads the admin's answers stops getting them, and a team whose `max_incoming` is 0 gets no mail from outside at all.
 
-**Values from simulated code** can be passed on unchecked. `exit` refuses a code outside 0 to 255 with `bad_exit_code`. `spawn_namespace` refuses a `max_pid` outside 1 to 2^31 - 1, or a limit on mail outside 0 to 2^56, with `bad_limit`. `Machine.new`'s arguments are your own, and one that's out of range panics.
+**Values from simulated code** can be passed on unchecked. `exit` refuses a code outside 0 to 255 with `bad_exit_code`. `spawn_namespace` refuses a `max_pid` outside 1 to 2^31 - 1, or a limit on mail outside 0 to 2^56, with `bad_limit`. It and `set_host_name` refuse a given name of more than 255 bytes with `name_too_long`. `Machine.new`'s arguments are your own: a limit that's out of range panics, and a name may have any length and still be inherited.
 
-The size of a host name or of a message's body has no limit.
+The size of a message's body has no limit.
 
 ## Speed
 A spawn or an exit does a little work for each enclosing namespace, and a teardown does that for each process that it ends. So does sending, receiving or dropping a message, and taking or dropping a report. Ending or entering also does a little for each child or report that's handed over, and a teardown sorts the reports that it makes. `killed_by` adds about 10 ns and a few dozen bytes to a report, at any depth. These times are from bench/main.stet, on one core of a shared machine. The full machine takes about 700 MB, counting the benchmark's own lists.
@@ -105,7 +105,7 @@ The machine keeps room for the most processes and namespaces that it has had at 
 These are proved for every machine that the calls can make, at any size and depth. The proofs use Int as the message type. They're about calls that return, so they rule out a panic only where "No panics" says so. The claims are on the calls themselves, and proved.stet has those that take several calls.
 - **Who can name whom.** A task has a number for exactly the running processes in its own namespace and those below it. `find`, `members`, `send`, `kill` and `enter` reach no others by number, though a `reply` needs no number and may go outside. A new namespace's first process sees only itself.
 - **The round trip.** A number means one process. If a task can see another, it can translate every number that the other uses, and translating it back gives the same number. A running task's numbers never change, though it gains more by `enter`.
-- **Refusals.** A refused call changes nothing, so a spawn that fails at any level leaves no number reserved at any other. `spawn` is refused exactly when the parent has ended, or every number of some namespace that it's in belongs to a running process or is held for a waiting report. So no number is lost. `spawn_namespace` is the same, but also refuses a clock or a limit that's out of range, or a depth over `max_depth`. Exactly when a call is refused is proved for all the others that change the machine too.
+- **Refusals.** A refused call changes nothing, so a spawn that fails at any level leaves no number reserved at any other. `spawn` is refused exactly when the parent has ended, or every number of some namespace that it's in belongs to a running process or is held for a waiting report. So no number is lost. `spawn_namespace` is the same, but also refuses a clock or a limit that's out of range, a name that's too long, or a depth over `max_depth`. Exactly when a call is refused is proved for all the others that change the machine too.
 - **What ends.** `exit` and `kill` end one process, with everything that it could see if it's a first process, and return just those. Every other task keeps its numbers, host name, clock and mail. No other call ends a task, and only a spawn starts one. An ended task never runs again, and `machine.root` is always the same task.
 - **Messages.** `send` and `reply` add one message to the end of one inbox, and `receive` takes the oldest. A message is only sent when one of its two tasks can see the other. Only the task that received a message can reply to it, and the reply goes to the task that sent it. A message from `:process(pid)` was sent by the task that the receiver now knows by that number. A new process has no mail.
 - **Parents.** A process's parent is the task that started it, until that one ends or enters another namespace. Then it's the first process of the namespace that was left. A parent is always running and can see its child, and `parent_of` gives the viewer's number for it.
@@ -114,7 +114,7 @@ These are proved for every machine that the calls can make, at any size and dept
 - **Killers.** A report's `killed_by` is none exactly when the call that ended the child wasn't a `kill`, even after a handover. It's `:process(pid)` exactly when the supervisor can see the killer as it takes the report, and `find` then gives the killer for that number. It's `:ended(pid)` exactly when the killer has ended, and had that number in the parent's namespace at the kill.
 - **Held numbers.** A waiting report holds its child's numbers from the root down to the parent's namespace, and no other number is held. A held number is never handed out. One part is checked on every call instead, and would panic if it failed: that no process or other report has a number when it's first held.
 - **Limits.** No task is ever deeper than `max_depth`. A message that could otherwise be sent is refused exactly when a namespace around its sender already has `max_mail` unread messages that were sent from inside it, counting those in every inbox. A message counts against just the namespaces that its sender was in, apart from the root, and never against one that's made later. So if a team's namespace is just below the root, its mail never stops a task outside it from sending. Namespaces inside one team share its allowance, and can stop each other.
-- **Host names and clocks.** A rename reaches only the task's own namespace. A new namespace's clock is ahead of the enclosing one's by exactly its offset, and stays so. `now`, `translate_time` and a message's `sent_at` use the right clock, and are exact or refused.
+- **Host names and clocks.** A rename reaches only the task's own namespace. No name has more than 255 bytes, unless the machine was made with one that's at least as long. A new namespace's clock is ahead of the enclosing one's by exactly its offset, and stays so. `now`, `translate_time` and a message's `sent_at` use the right clock, and are exact or refused.
 - **No panics.** `pid_of`, `find`, `translate` and `parent_of` always return, and never panic or allocate. `members`, `pids` and the calls for messages, host names and clocks never panic either.
 - **What's kept.** A namespace's tables last only as long as its first process, a page of 64 numbers lasts only while one is in use, and an inbox is emptied when its process ends. The table of processes only grows when every slot in it is taken.
 
@@ -122,9 +122,9 @@ These are only tested:
 - **Constant time.** test/constant_time.stet fails if a lookup is four times slower at depth 3,000, or among a million processes, than on a small machine. test/aging.stet does the same for each kind of call, after 4 million processes have come and gone, and test/many_children.stet does it for a supervisor with half a million children or reports.
 - **Memory in bytes,** and the reuse of namespace ids. test/turnover.stet runs two million teams within 1 MB, and test/bursts.stet has 200 teams take turns at being busy within twice what one needs.
 - **That naming a killer changes no other answer, and takes a fixed time.** The slow model checks the answers, and test/many_children.stet times a kill and its `wait`.
-- **The default limits.** tests/limits.tests checks each one. test/runaway.stet has a team spawn, nest, send and leave reports without end, and checks that it's stopped within 32 MB and that another team can still work. Those limits don't cap a team's bytes, though. One that gives itself a 64 KB host name, and then makes all the namespaces that it can, takes 2 GB.
+- **The default limits.** tests/limits.tests checks each one. test/runaway.stet has a team spawn, nest, copy its name, send, ignore answers and leave reports without end, and checks that it's stopped within 32 MB, or 48 MB if it makes all the namespaces that it can, and that another team can still work.
 - **Which `Problem` a refusal gives, with the depth that it names, and the order in which numbers are handed out.** The tests compare the whole package with a slow, plain model, over generated and long random runs.
-- **That `new`, `spawn`, `spawn_namespace`, `enter`, `exit`, `kill`, `supervise` and `wait` never panic.** Their indexes into the package's own tables are checked at run time, and a bad one would panic. test/large.stet tries a full machine, namespaces 3,000 deep, dropping 2 million messages, and a teardown that makes 4 million reports. tests/model.tests gives `exit` and `spawn_namespace` codes and limits from the whole range of an Int.
+- **That `new`, `spawn`, `spawn_namespace`, `enter`, `exit`, `kill`, `supervise` and `wait` never panic.** Their indexes into the package's own tables are checked at run time, and a bad one would panic. test/large.stet tries a full machine, namespaces 3,000 deep, dropping 2 million messages, and a teardown that makes 4 million reports. tests/model.tests gives `exit` and `spawn_namespace` codes and limits from the whole range of an Int, and names on both sides of their limit.
 - **Use from another project.** test/importer.sh adds the package to one, runs the example above, proves a claim that rests on the package's, and checks that a task or a return address can't be forged there.
 
 Nothing checks that a Task or a return address is used with the machine that made it. On another, it may mean some process there. That includes a copy of the machine from before the task started.

@@ -31,6 +31,9 @@ pub const first_pid = tree.first_pid
 // The root's max_pid unless it's given. It's the same as the highest pid_max that Linux allows.
 pub const default_max_pid = 1 << 22
 
+// In bytes. Each new namespace may get a copy of a name, so a long one would soon fill the memory.
+const max_name_size = 255
+
 // Why a call was refused. A call that fails has changed nothing.
 pub type Problem =
   // The task that was to act has ended.
@@ -89,7 +92,7 @@ Problem is Shown {
 // The settings of a new namespace. They may come from simulated code, so their types allow any
 // value, and spawn_namespace refuses those that are out of range.
 pub data Options {
-  // If it's none, the namespace starts with a copy of the enclosing one's.
+  // At most 255 bytes. If it's none, the namespace starts with a copy of the enclosing one's.
   host_name: Text? = none,
   // How far its clock is ahead of the enclosing namespace's. It may be negative.
   clock_offset: Duration = 0s,
@@ -236,7 +239,8 @@ pub fn Machine.spawn_namespace(edit self, parent: Task, options: Options = Optio
       and (old self).levels(parent).size <= @max_depth
       and 1 <= options.max_pid < 1 << 31
       and 0 <= options.max_mail <= 1 << 56
-      and 0 <= options.max_incoming <= 1 << 56)
+      and 0 <= options.max_incoming <= 1 << 56
+      and (options.host_name?.size else 0) <= 255)
   claim if succeeds {
     @added(old self, result) and @is_first(result) and @parent(result) == parent
   }
@@ -282,6 +286,7 @@ pub fn Machine.spawn_namespace(edit self, parent: Task, options: Options = Optio
   max_pid = Pid.of(options.max_pid) else fail Problem.bad_limit
   max_mail = Size.of(options.max_mail) else fail Problem.bad_limit
   max_incoming = Size.of(options.max_incoming) else fail Problem.bad_limit
+  if options.host_name is some(name) { check_name(name) }
 
   first = @tree.spawn_namespace(slot, max_pid, options.host_name, offset)
   add_inbox(edit @inboxes, first)
@@ -480,10 +485,11 @@ pub fn Machine.host_name(self, viewer: Task) -> Str fails Problem {
   @tree.host_name(@running(viewer))
 }
 
-// Renames the task's own namespace. Those around it and inside it keep their names.
+// Renames the task's own namespace. Those around it and inside it keep their names. A name of more
+// than 255 bytes is refused.
 pub fn Machine.set_host_name(edit self, task: Task, name: Str) fails Problem {
   claim if fails { identical(self, old self) }
-  claim succeeds == (old self).is_running(task)
+  claim succeeds == ((old self).is_running(task) and name.size <= 255)
   claim if succeeds {
     every other: Task {
       if (old self).can_see(task, other) and (old self).can_see(other, task) {
@@ -501,6 +507,7 @@ pub fn Machine.set_host_name(edit self, task: Task, name: Str) fails Problem {
   claim never panics
 
   slot = @running(task)
+  check_name(name)
   proof @tree.only_neighbors_see_each_other(slot)
   @tree.rename(slot, name)
   proof stay_related(@tree, old @tree, @families)
@@ -562,6 +569,10 @@ fn Machine.named_by(self, actor: Slot, pid: Int) -> Slot fails Problem {
 // is checked before any number is reserved, so that there's never anything to undo.
 fn Machine.check_room(self, slot: Slot, from_depth: Size) fails Problem {
   if @tree.full_level(slot, from_depth) is some(depth) { fail Problem.out_of_numbers(depth) }
+}
+
+fn check_name(name: Str) fails Problem {
+  if name.size > max_name_size { fail Problem.name_too_long }
 }
 
 fn Machine.end(edit self, slot: Slot, cause: Cause) -> List<Task> {

@@ -54,16 +54,15 @@ fn run_burst(edit machine: Machine<Int>, burst: Burst, team: Task, edit rng: ran
       taker = if burst == :reports { make } else { team }
       for _ in 0..burst_size - rng.below(max_left + 1) { _ = machine.wait(taker) }
     }
-    :long_name => {
-      machine.set_host_name(team, "name".repeat(burst_size))
-      machine.set_host_name(team, "name")
-    }
+    :long_name => machine.set_host_name(team, "name")
   }
 }
 
 // Every team is still running at the end.
 fn take_turns(burst: Burst) {
-  var machine = Machine<Int>.new(), rng = random.new(1)
+  // A team can only have a long name by inheriting it.
+  host_name = "name".repeat(if burst == :long_name { burst_size } else { 1 })
+  var machine = Machine<Int>.new(host_name), rng = random.new(1)
   for _ in 0..teams {
     team = machine.spawn_namespace(machine.root)
     run_burst(edit machine, burst, team, edit rng)

@@ -4,16 +4,16 @@
 import pidns { Machine, Problem, Task }
 import tasks
 
-// No loop needs over 24 MB. Without the limits, each needs hundreds.
-const memory_limit = 32 << 20
-
-table Loop     | refusal: Problem {
-  spawning     | :out_of_numbers(1)
-  nesting      | :too_deep
-  sending      | :too_much_mail(1)
-  leaving_mail | :too_much_mail(1)
-  not_reading  | :too_much_incoming(1)
-  not_waiting  | :out_of_numbers(1)
+// Naming needs under 40 MB, of which 8 are for the names, and no other loop needs over 24 MB.
+// Without the limits, each needs hundreds.
+table Loop     | refusal: Problem      | megabytes: Size {
+  spawning     | :out_of_numbers(1)    | 32
+  nesting      | :too_deep             | 32
+  naming       | :out_of_numbers(1)    | 48
+  sending      | :too_much_mail(1)     | 32
+  leaving_mail | :too_much_mail(1)     | 32
+  not_reading  | :too_much_incoming(1) | 32
+  not_waiting  | :out_of_numbers(1)    | 32
 }
 
 // Makes a job as deep as it can be, which ends with its reply to the admin unread.
@@ -46,6 +46,10 @@ fn run_away(edit machine: Machine<Int>, team: Task, kind: Loop) {
     match kind {
       :spawning => _ = machine.spawn(team)
       :nesting => deepest = machine.spawn_namespace(deepest)
+      :naming => {
+        machine.set_host_name(team, "x".repeat(255))
+        _ = machine.spawn_namespace(team)
+      }
       :sending => machine.send(team, 1, 0)
       :leaving_mail => leave_mail(edit machine, team)
       :not_reading => keep_asking(edit machine, team)
@@ -73,7 +77,7 @@ fn main() -> u8 {
   var code: u8 = 0
   for kind in Loop.all {
     tasks.isolated(
-      limits: tasks.Limits { memory: memory_limit },
+      limits: tasks.Limits { memory: kind.megabytes << 20 },
       () => share_a_machine(kind),
     ) catch problem {
       Log.line("broken by a team that keeps {kind}: {problem}")
