@@ -166,6 +166,14 @@ fn Pair.act_on_real(edit self, task: Task, action: Action) -> Outcome fails Prob
   :done
 }
 
+// What a host can find out before it gives up a message's body.
+fn Pair.check_on_real(self, task: Task, action: Action) -> Outcome fails Problem {
+  if action is :reply(back, _) and @address_at(back) is none { return :done }
+  if not @real.is_running(task) { fail :task_ended }
+  if action is :send(pid, _) and @real.find(task, pid) is none { fail :no_such_process }
+  :done
+}
+
 fn Pair.act_on_plain(edit self, task: Int, action: Action) -> Outcome fails Problem {
   match action {
     :spawn => return :listed([@plain.spawn(task)])
@@ -192,7 +200,9 @@ fn Pair.take_step(edit self, step: Step) -> ignorable Outcome {
   index = @index_of(step.actor)
   task = @tasks[index]
   before = @real
+  foreseen = outcome(() => @check_on_real(task, step.action))
   actual = outcome(() => @act_on_real(task, step.action))
+  if step.action is :send(_, _) | :reply(_, _) { expect foreseen == actual }
   if actual is :refused(_) { expect @real == before }
   expect actual == outcome(() => @act_on_plain(index, step.action))
   @compare_view(index)
