@@ -13,7 +13,7 @@
 7. Translating a known task's number takes constant time.
 8. A machine's memory follows the most that it has held at once, and not the sum of each team's busiest moment. It doesn't grow as processes, namespaces, mail and reports come and go, apart from the index of numbers that README.md describes.
 9. A call doesn't get slower because more processes have come and gone.
-10. A message that could otherwise be sent is refused exactly when it would put a namespace over `max_mail` or `max_incoming`. So what a team sends never uses up the allowance of a team beside it.
+10. A message that could otherwise be sent is refused exactly when it would put a namespace over `max_mail` or `max_incoming`. So what a team sends never uses up the allowance of a team beside it. `check_send` and `check_reply` change nothing, and succeed or are refused exactly as `send` and `reply` would be.
 11. Each child that ends while its parent is a supervisor gets exactly one report. Only its parent, or the first process that takes over, can take it. It's dropped only if that first process isn't a supervisor, or the namespace where it waits ends. While it waits, its `pid` goes to no other process in that namespace.
 12. No number is lost. A spawn is refused for want of numbers exactly when, at some level, every number belongs to a running process or is held for a waiting report.
 13. Ending or entering may do a little work for each child or report that's handed over or dropped. Otherwise no call gets slower with the number of children or reports that a task has, and `parent_of` takes constant time.

@@ -49,6 +49,7 @@ Your program holds a `Task` for each process, and passes it to say who is acting
 | `pids(task)`, `is_running(task)` | Give a task's number at each level from the root down, and whether it's still there. |
 | `send(task, pid, body)`, `receive(task)` | Queue a message, and take the oldest one. Its `sender` is `:process(pid)`, `:ended(pid)` or `:outside`, and its `sent_at` is on the receiver's clock. |
 | `reply(task, message.return_address, body)` | Answers a message, even one from outside, so long as one of the two tasks can see the other. |
+| `check_send(task, pid)`, `check_reply(task, address)` | Succeed or fail just as `send` and `reply` would now, and change nothing. A refused message's body is dropped, so check first if yours can't be copied. |
 | `host_name(viewer)`, `set_host_name(task, name)` | Read and change the name of the task's own namespace. |
 | `set_time(time)`, `now(viewer)` | Set the root's clock, which the others follow, and read the viewer's. |
 | `translate_time(time, from, to)` | Gives the same instant on another task's clock. |

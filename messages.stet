@@ -47,6 +47,7 @@ pub fn Machine.send(edit self, sender: Task, pid: Int, take body: Body) fails Pr
     (old self).named(sender, pid) is some(to) and @delivered(old self, sender, to, body)
   }
 
+  claim if (old self).check_send(sender, pid) fails problem { fails problem } else { succeeds }
   claim @spared_other_teams(old self, sender)
   claim never panics
 
@@ -63,22 +64,34 @@ pub fn Machine.reply(edit self, task: Task, address: ReturnAddress, take body: B
       and (old self).are_in_touch(task, address.sender)
       and (old self).can_deliver(task, address.sender))
   claim if succeeds { @delivered(old self, task, address.sender, body) }
+  claim if (old self).check_reply(task, address) fails problem { fails problem } else { succeeds }
   claim @spared_other_teams(old self, task)
   claim never panics
 
   from = @running(task)
+  @deliver(from, @addressee(from, address), body)
+}
 
-  // Otherwise an address that was passed on would let a task reach a process that never wrote to
-  // it.
-  if address.receiver != task { fail Problem.no_such_process }
-  to = @slot_of(address.sender) else fail Problem.no_such_process
+// Succeeds or fails just as send would now. A refused send drops its body, so call this first if
+// that can't be copied.
+pub fn Machine.check_send(self, sender: Task, pid: Int) fails Problem {
+  claim succeeds == (@named(sender, pid) is some(to) and @can_deliver(sender, to))
+  claim never panics
 
-  // Either may have entered a namespace beside the other's since the message was sent.
-  if @tree.number_in(from, to) is none and @tree.number_in(to, from) is none {
-    fail Problem.no_such_process
-  }
+  from = @running(sender)
+  @check_allowances(@route(from, @named_by(from, pid)))
+}
 
-  @deliver(from, to, body)
+// Succeeds or fails just as reply would now.
+pub fn Machine.check_reply(self, task: Task, address: ReturnAddress) fails Problem {
+  claim succeeds
+    == (task == address.receiver
+      and @are_in_touch(task, address.sender)
+      and @can_deliver(task, address.sender))
+  claim never panics
+
+  from = @running(task)
+  @check_allowances(@route(from, @addressee(from, address)))
 }
 
 // Takes the task's oldest message, or returns none if it has none.
@@ -203,6 +216,23 @@ fn drop_mail<Body: Owned>(
   proof totals_follow_one_inbox(inboxes, drained, slot)
 }
 
+// Returns the process that a reply to this address would reach.
+fn Machine.addressee(self, from: Slot, address: ReturnAddress) -> Slot fails Problem {
+  proved require @tree.processes.is_running(from)
+
+  // Otherwise an address that was passed on would let a task reach a process that never wrote to
+  // it.
+  if @slot_of(address.receiver) != from { fail Problem.no_such_process }
+  to = @slot_of(address.sender) else fail Problem.no_such_process
+
+  // Either may have entered a namespace beside the other's since the message was sent.
+  if @tree.number_in(from, to) is none and @tree.number_in(to, from) is none {
+    fail Problem.no_such_process
+  }
+
+  to
+}
+
 // Every message joins its inbox here, so none can pass between namespaces that are side by side.
 fn Machine.deliver(edit self, from: Slot, to: Slot, take body: Body) fails Problem {
   proved require @tree.processes.is_running(from) and @tree.processes.is_running(to)
@@ -220,6 +250,7 @@ fn Machine.deliver(edit self, from: Slot, to: Slot, take body: Body) fails Probl
       and @delivered(old self, sender, receiver, body)
   }
 
+  claim if (old self).check_allowances((old self).route(from, to)) fails problem { fails problem }
   claim @tree.processes.occupant(from) is some(sender) and @spared_other_teams(old self, sender)
   claim never panics
 

@@ -168,9 +168,11 @@ fn Pair.act_on_real(edit self, task: Task, action: Action) -> Outcome fails Prob
 
 // What a host can find out before it gives up a message's body.
 fn Pair.check_on_real(self, task: Task, action: Action) -> Outcome fails Problem {
-  if action is :reply(back, _) and @address_at(back) is none { return :done }
-  if not @real.is_running(task) { fail :task_ended }
-  if action is :send(pid, _) and @real.find(task, pid) is none { fail :no_such_process }
+  if action is :send(pid, _) { @real.check_send(task, pid) }
+  if action is :reply(back, _) and @address_at(back) is some(at) {
+    @real.check_reply(task, @addresses[at])
+  }
+
   :done
 }
 
