@@ -79,7 +79,7 @@ pub fn Machine.check_send(self, sender: Task, pid: Int) fails Problem {
   claim never panics
 
   from = @running(sender)
-  @check_allowances(@route(from, @named_by(from, pid)))
+  _ = @open_route(from, @named_by(from, pid))
 }
 
 // Succeeds or fails just as reply would now.
@@ -91,7 +91,7 @@ pub fn Machine.check_reply(self, task: Task, address: ReturnAddress) fails Probl
   claim never panics
 
   from = @running(task)
-  @check_allowances(@route(from, @addressee(from, address)))
+  _ = @open_route(from, @addressee(from, address))
 }
 
 // Takes the task's oldest message, or returns none if it has none.
@@ -250,13 +250,11 @@ fn Machine.deliver(edit self, from: Slot, to: Slot, take body: Body) fails Probl
       and @delivered(old self, sender, receiver, body)
   }
 
-  claim if (old self).check_allowances((old self).route(from, to)) fails problem { fails problem }
+  claim if (old self).open_route(from, to) fails problem { fails problem }
   claim @tree.processes.occupant(from) is some(sender) and @spared_other_teams(old self, sender)
   claim never panics
 
-  route = @route(from, to)
-  @check_allowances(route)
-
+  route = @open_route(from, to)
   envelope = Envelope {
     sender: @tree.processes.task_in(from),
     sender_pid: @tree.number_in(to, from),
@@ -266,32 +264,46 @@ fn Machine.deliver(edit self, from: Slot, to: Slot, take body: Body) fails Probl
     body,
   }
 
+  spec posted = envelope
   @inboxes[to].envelopes.push_back(envelope)
-  proof totals_follow_one_inbox(@inboxes, old @inboxes, to)
+  proof is_counted_after_charge(@inboxes, @allowances, old @inboxes, old @allowances, to, posted)
   proof @charges_only_its_own_team(old self, @tree.processes.task_in(from))
+}
+
+// Returns the route that a message would take, or fails if a namespace on it has no room.
+fn Machine.open_route(self, from: Slot, to: Slot) -> Route fails Problem {
+  proved require @tree.processes.is_running(from) and @tree.processes.is_running(to)
+  proved require @tree.sees(from, to) or @tree.sees(to, from)
+
+  claim @tree.processes.occupant(from) is some(sender)
+    and @tree.processes.occupant(to) is some(receiver)
+    and succeeds == @can_deliver(sender, receiver)
+  claim if succeeds {
+    is_route(result, @tree.levels(from), @tree.levels(to))
+      and every account in result.accounts() { @allowances.has_room(account) }
+  }
+
+  claim never panics
+
+  route = @route(from, to)
+  depth = @allowances.spent_level(route) else return route
+
+  // The sender's levels are the outermost on a route, so too_much_mail comes first.
+  match route.direction(depth) {
+    :outgoing => fail Problem.too_much_mail(depth)
+    :incoming => fail Problem.too_much_incoming(depth)
+  }
 }
 
 fn Machine.route(self, from: Slot, to: Slot) -> Route {
   proved require @tree.processes.is_running(from) and @tree.processes.is_running(to)
   proved require @tree.sees(from, to) or @tree.sees(to, from)
 
-  claim result.has_no_repeats()
-  claim every account: Account {
-    result.accounts().has(account) == is_charged(account, @tree.levels(from), @tree.levels(to))
-  }
+  claim is_route(result, @tree.levels(from), @tree.levels(to))
 
   sender_depth = @tree.depth(from)
   deeper = if @tree.depth(to) > sender_depth { to } else { from }
   Route { path: @tree.path(deeper), sender_depth }
-}
-
-// The sender's levels are the outermost on a route, so too_much_mail comes first.
-fn Machine.check_allowances(self, route: Route) fails Problem {
-  depth = @allowances.spent_level(route) else return
-  match route.direction(depth) {
-    :outgoing => fail Problem.too_much_mail(depth)
-    :incoming => fail Problem.too_much_incoming(depth)
-  }
 }
 
 fn Machine.identify_sender(self, envelope: Envelope<Body>, receiver: Slot) -> Sender {
@@ -328,6 +340,13 @@ spec fn is_charged(account: Account, from: [NamespaceId], to: [NamespaceId]) -> 
   match account.direction {
     :outgoing => from.has(account.level)
     :incoming => to.has(account.level) and not from.has(account.level)
+  }
+}
+
+// Whether a route has each account that a message between these namespaces counts in, once.
+spec fn is_route(route: Route, from: [NamespaceId], to: [NamespaceId]) -> Bool {
+  route.has_no_repeats() and every account: Account {
+    route.accounts().has(account) == is_charged(account, from, to)
   }
 }
 

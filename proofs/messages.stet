@@ -26,6 +26,36 @@ proof fn totals_follow_one_inbox<Body: Owned>(
   }
 }
 
+proof fn is_counted_after_charge<Body: Owned>(
+  inboxes: [Inbox<Body>],
+  allowances: Allowances,
+  old_inboxes: [Inbox<Body>],
+  old_allowances: Allowances,
+  slot: Slot,
+  envelope: Envelope<Body>,
+) {
+  require is_counted(old_inboxes, old_allowances), allowances.has_same_terms(old_allowances)
+  require slot < old_inboxes.size, differ_only_at(inboxes, old_inboxes, slot)
+  require identical(
+    inboxes[slot].envelopes.items(),
+    old_inboxes[slot].envelopes.items() + [envelope],
+  )
+  require allowances.issued(envelope.postmark)
+  require every account: Account {
+    allowances.unread(account) - old_allowances.unread(account)
+      == Int(envelope.postmark.counts_against(account, allowances.terms(account.level)))
+  }
+
+  claim is_counted(inboxes, allowances)
+
+  totals_follow_one_inbox(inboxes, old_inboxes, slot)
+  prove every account: Account {
+    terms = allowances.terms(account.level)
+    inboxes[slot].count_in(account, terms) - old_inboxes[slot].count_in(account, terms)
+      == Int(envelope.postmark.counts_against(account, terms))
+  }
+}
+
 // Every waiting message is older than a new allowance, so none of them counts against it.
 proof fn is_counted_after_grant<Body: Owned>(
   inboxes: [Inbox<Body>],
