@@ -114,7 +114,9 @@ These are proved for every machine that the calls can make, at any size and dept
 - **Who gets a report.** `wait` takes only the caller's oldest report. Otherwise a report stays until its supervisor ends or enters another namespace. Then it goes to the first process of the namespace that was left, or is dropped if that isn't a running supervisor. Only `supervise` makes a supervisor, and it stays one.
 - **Killers.** A report's `killed_by` is none exactly when the call that ended the child wasn't a `kill`, even after a handover. It's `:process(pid)` exactly when the supervisor can see the killer as it takes the report, and `find` then gives the killer for that number. It's `:ended(pid)` exactly when the killer has ended, and had that number in the parent's namespace at the kill.
 - **Held numbers.** A waiting report holds its child's numbers from the root down to the parent's namespace, and no other number is held. A held number is never handed out. One part is checked on every call instead, and would panic if it failed: that no process or other report has a number when it's first held.
-- **Limits.** No task is ever deeper than `max_depth`. A message that could otherwise be sent is refused exactly when a namespace around its sender already has `max_mail` unread messages that were sent from inside it, counting those in every inbox. A message counts against just the namespaces that its sender was in, apart from the root, and never against one that's made later. So if a team's namespace is just below the root, its mail never stops a task outside it from sending. Namespaces inside one team share its allowance, and can stop each other.
+- **Limits.** No task is ever deeper than `max_depth`. A message that could otherwise be sent is refused exactly when it would put a namespace over `max_mail` or `max_incoming`, counting the messages in every inbox. It counts toward the `max_mail` of just the namespaces that its sender was in, apart from the root, and the `max_incoming` of just those that its receiver was in and its sender wasn't. It never counts against one that's made later.
+- **Other teams.** Take a team to be a namespace just below the root, with all that's inside it. A message from or to a team never uses up the room for one between two tasks outside that team, and a team's mail never uses up another's `max_mail`.
+- **Checks.** `check_send` and `check_reply` succeed exactly when `send` and `reply` would, and otherwise give the same `Problem`.
 - **Host names and clocks.** A rename reaches only the task's own namespace. No name has more than 255 bytes, unless the machine was made with one that's at least as long. A new namespace's clock is ahead of the enclosing one's by exactly its offset, and stays so. `now`, `translate_time` and a message's `sent_at` use the right clock, and are exact or refused.
 - **No panics.** `pid_of`, `find`, `translate` and `parent_of` always return, and never panic or allocate. `members`, `pids` and the calls for messages, host names and clocks never panic either.
 - **What's kept.** A namespace's tables last only as long as its first process, a page of 64 numbers lasts only while one is in use, and an inbox is emptied when its process ends. The table of processes only grows when every slot in it is taken.

@@ -44,7 +44,9 @@ pub fn Machine.send(edit self, sender: Task, pid: Int, take body: Body) fails Pr
   claim succeeds
     == ((old self).named(sender, pid) is some(to) and (old self).can_deliver(sender, to))
   claim if succeeds {
-    (old self).named(sender, pid) is some(to) and @delivered(old self, sender, to, body)
+    (old self).named(sender, pid) is some(to)
+      and @delivered(old self, sender, to, body)
+      and @spared_bystanders(old self, sender, to)
   }
 
   claim if (old self).check_send(sender, pid) fails problem { fails problem } else { succeeds }
@@ -63,7 +65,11 @@ pub fn Machine.reply(edit self, task: Task, address: ReturnAddress, take body: B
     == (task == address.receiver
       and (old self).are_in_touch(task, address.sender)
       and (old self).can_deliver(task, address.sender))
-  claim if succeeds { @delivered(old self, task, address.sender, body) }
+  claim if succeeds {
+    @delivered(old self, task, address.sender, body)
+      and @spared_bystanders(old self, task, address.sender)
+  }
+
   claim if (old self).check_reply(task, address) fails problem { fails problem } else { succeeds }
   claim @spared_other_teams(old self, task)
   claim never panics
@@ -248,6 +254,7 @@ fn Machine.deliver(edit self, from: Slot, to: Slot, take body: Body) fails Probl
     @tree.processes.occupant(from) is some(sender)
       and @tree.processes.occupant(to) is some(receiver)
       and @delivered(old self, sender, receiver, body)
+      and @spared_bystanders(old self, sender, receiver)
   }
 
   claim if (old self).open_route(from, to) fails problem { fails problem }
@@ -268,6 +275,7 @@ fn Machine.deliver(edit self, from: Slot, to: Slot, take body: Body) fails Probl
   @inboxes[to].envelopes.push_back(envelope)
   proof is_counted_after_charge(@inboxes, @allowances, old @inboxes, old @allowances, to, posted)
   proof @charges_only_its_own_team(old self, @tree.processes.task_in(from))
+  proof @charges_only_one_team(old self, from, to)
 }
 
 // Returns the route that a message would take, or fails if a namespace on it has no room.
@@ -409,11 +417,29 @@ spec fn Machine.can_deliver(self, from: Task, to: Task) -> Bool {
 // The namespace just below the root that a task is in, at any depth.
 spec fn Machine.team_of(self, task: Task) -> NamespaceId? { @levels(task).get(1) }
 
-// Whether every task outside the sender's team is as free to send as it was.
+// Whether every task outside the sender's team has as much room for outgoing mail as it had.
 spec fn Machine.spared_other_teams(self, before: Machine<Body>, sender: Task) -> Bool {
   opaque
   every other: Task {
     @team_of(other) == @team_of(sender) or @can_send(other) == before.can_send(other)
+  }
+}
+
+// Whether any two tasks outside the one team that a message is from or to are as free to write to
+// each other as they were.
+spec fn Machine.spared_bystanders(
+  self,
+  before: Machine<Body>,
+  sender: Task,
+  receiver: Task,
+) -> Bool {
+  opaque
+  team = @team_of(sender) else @team_of(receiver)
+  every from: Task {
+    every to: Task {
+      team is not none and (@team_of(from) == team or @team_of(to) == team)
+        or @can_deliver(from, to) == before.can_deliver(from, to)
+    }
   }
 }
 

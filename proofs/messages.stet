@@ -93,3 +93,39 @@ proof fn Machine.charges_only_its_own_team(self, before: Machine<Body>, sender: 
       or @unread(account) == before.unread(account)
   }
 }
+
+proof fn Machine.charges_only_one_team(self, before: Machine<Body>, from: Slot, to: Slot) {
+  require identical(@tree, before.tree), @allowances.has_same_terms(before.allowances)
+  require @tree.processes.is_running(from), @tree.processes.is_running(to)
+  require @tree.sees(from, to) or @tree.sees(to, from)
+  require every account: Account {
+    is_charged(account, @tree.levels(from), @tree.levels(to))
+      or @allowances.unread(account) == before.allowances.unread(account)
+  }
+
+  claim @tree.processes.occupant(from) is some(sender)
+    and @tree.processes.occupant(to) is some(receiver)
+    and @spared_bystanders(before, sender, receiver)
+
+  @tree.teams_share_only_the_root()
+  if @tree.sees(from, to) {
+    @tree.sees_only_inward(from, to)
+  } else {
+    @tree.sees_only_inward(to, from)
+  }
+
+  spec team = @tree.levels(from).get(1) else @tree.levels(to).get(1)
+  prove every task: Task {
+    every depth, level in @levels(task) {
+      if depth > 0 and (@tree.levels(from).has(level) or @tree.levels(to).has(level)) {
+        team is not none and @team_of(task) == team
+      }
+    }
+  }
+
+  prove every account: Account {
+    @tree.levels(from).has(account.level)
+      or @tree.levels(to).has(account.level)
+      or @unread(account) == before.unread(account)
+  }
+}
