@@ -1,8 +1,5 @@
 # Notes
 
-## Open questions
-- What should `killed_by` be when the supervisor has no number for the killer? The ticket only gives `:process(pid)`. But a killer outside the supervisor's namespace can't be named (rule 1), and the number of one that has ended may be another process's by then (rule 2), and can't be held back (rule 12). So those are `:outside` and `:ended(pid)`, as a message's sender would be.
-
 ## Rules that must always hold
 1. A task can name only processes in its own namespace, or in those nested below it.
 2. A number means one process, and translating it outward and back returns the same number.
@@ -16,7 +13,7 @@
 10. A message that could otherwise be sent is refused exactly when it would put a namespace over `max_mail` or `max_incoming`. So what a team sends never uses up the allowance of a team beside it. `check_send` and `check_reply` change nothing, and succeed or are refused exactly as `send` and `reply` would be.
 11. Each child that ends while its parent is a supervisor gets exactly one report. Only its parent, or the first process that takes over, can take it. It's dropped only if that first process isn't a supervisor, or the namespace where it waits ends. While it waits, its `pid` goes to no other process in that namespace.
 12. No number is lost. A spawn is refused for want of numbers exactly when, at some level, every number belongs to a running process or is held for a waiting report.
-13. Ending or entering may do a little work for each child or report that's handed over or dropped. Otherwise no call gets slower with the number of children or reports that a task has, and `parent_of` takes constant time.
+13. Ending or entering may do a little work for each child or report that's handed over or dropped. Otherwise no call gets slower with the number of children or reports that a task has, and `parent_of` takes constant time. The search for a free number may slow a little, though, in a namespace of millions that's all but full.
 14. A report's `killed_by` is none exactly when the call that ended the child wasn't a `kill`. If it's `:process(pid)`, then that's the supervisor's number for the task that called `kill`, even after a handover.
 15. Naming a killer sends no mail and holds no number. It adds only a fixed amount of time and memory to each report.
 16. No code, limit or name that's given to `exit`, `spawn_namespace` or `set_host_name` stops the host.
@@ -35,7 +32,7 @@
 - Entering one's own namespace hands nothing over. A supervisor that enters another is still a supervisor there.
 - What counts is whether the parent is a supervisor when the child ends, and not when it started.
 - The process that `exit` or `kill` names is `:exited` or `:killed`. All that end with it are `:torn_down`, even the first processes of namespaces inside. One parent's reports from one call join lowest `pid` first.
-- A killer is translated when the report is taken. If it has ended, even by killing itself, it's `:ended` with the number that it had in the supervisor's namespace at the kill, or `:outside` if it had none. One that has since entered that namespace, and is still running, is `:process`.
+- A killer is translated when the report is taken, and is `:outside` if the supervisor has no number for it. If it has ended, even by killing itself, it's `:ended` with the number that it had in the supervisor's namespace at the kill, or `:outside` if it had none. One that has since entered that namespace, and is still running, is `:process`.
 - A report holds the child's numbers in its parent's namespace and the enclosing ones. They count toward `max_pid` for `enter` as they do for a spawn.
 - A new namespace starts with a copy of the enclosing one's host name, unless it's given one. Any task may rename its own namespace. A name that's given may be any text of up to 255 bytes, and one that's inherited is never refused.
 - A clock offset is measured from the enclosing namespace's clock, and is fixed when the namespace is made.

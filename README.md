@@ -84,10 +84,10 @@ A namespace's `max_incoming` is the most unread messages that were sent into it 
 
 **Values from simulated code** can be passed on unchecked. `exit` refuses a code outside 0 to 255 with `bad_exit_code`. `spawn_namespace` refuses a `max_pid` outside 1 to 2^31 - 1, or a limit on mail outside 0 to 2^56, with `bad_limit`. It and `set_host_name` refuse a given name of more than 255 bytes with `name_too_long`. `Machine.new`'s arguments are your own: a limit that's out of range panics, and a name may have any length and still be inherited.
 
-The size of a message's body has no limit.
+**What the limits leave to you.** A team's jobs share its limits, so one job can use them up for the rest. Limits count things, and not bytes: 32,000 processes with scattered numbers at depth 32 take 340 MB, and the size of a message's body is yours to limit.
 
 ## Speed
-A spawn or an exit does a little work for each enclosing namespace, and a teardown does that for each process that it ends. So does sending, receiving or dropping a message, and taking or dropping a report. Ending or entering also does a little for each child or report that's handed over, and a teardown sorts the reports that it makes. `killed_by` adds about 10 ns and a few dozen bytes to a report, at any depth. These times are from bench/main.stet, on one core of a shared machine. The full machine takes about 700 MB, counting the benchmark's own lists.
+A spawn or an exit does a little work for each enclosing namespace, and a teardown does that for each process that it ends. So does checking, sending, receiving or dropping a message, and taking or dropping a report. Ending or entering also does a little for each child or report that's handed over, and a teardown sorts the reports that it makes. The search for a free number may slow a little in a namespace of millions that's all but full. `killed_by` adds about 10 ns and a few dozen bytes to a report, at any depth. These times are from bench/main.stet, on one core of a shared machine. The full machine takes about 700 MB, counting the benchmark's own lists.
 
 | Call | Time |
 |-|-|
