@@ -74,8 +74,6 @@ internal fn Allowances.spent_level(self, route: Route) -> Size? {
   claim (result is none) == every account in route.accounts() { @has_room(account) }
 
   for depth, id in route.path.value {
-    invariant every account in route.accounts()[..depth] { @has_room(account) }
-
     if @granted.get(id) is some(some(allowance)) {
       quota = allowance.quota(route.direction(depth))
       if quota.unread >= quota.limit { return depth }
@@ -105,7 +103,6 @@ internal fn Allowances.charge(edit self, take route: Route) -> Postmark {
   }
 
   for depth, id in route.path.value {
-    invariant @has_same_terms(old self)
     invariant every account: Account {
       @unread(account)
         == (old self).unread(account)

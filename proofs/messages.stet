@@ -49,11 +49,6 @@ proof fn is_counted_after_charge<Body: Owned>(
   claim is_counted(inboxes, allowances)
 
   totals_follow_one_inbox(inboxes, old_inboxes, slot)
-  prove every account: Account {
-    terms = allowances.terms(account.level)
-    inboxes[slot].count_in(account, terms) - old_inboxes[slot].count_in(account, terms)
-      == Int(envelope.postmark.counts_against(account, terms))
-  }
 }
 
 // Every waiting message is older than a new allowance, so none of them counts against it.
@@ -108,20 +103,7 @@ proof fn Machine.charges_only_one_team(self, before: Machine<Body>, from: Slot, 
     and @spared_bystanders(before, sender, receiver)
 
   @tree.teams_share_only_the_root()
-  if @tree.sees(from, to) {
-    @tree.sees_only_inward(from, to)
-  } else {
-    @tree.sees_only_inward(to, from)
-  }
-
-  spec team = @tree.levels(from).get(1) else @tree.levels(to).get(1)
-  prove every task: Task {
-    every depth, level in @levels(task) {
-      if depth > 0 and (@tree.levels(from).has(level) or @tree.levels(to).has(level)) {
-        team is not none and @team_of(task) == team
-      }
-    }
-  }
+  if @tree.sees(from, to) { @tree.sees_only_inward(from, to) }
 
   prove every account: Account {
     @tree.levels(from).has(account.level)
