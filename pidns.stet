@@ -360,6 +360,11 @@ pub fn Machine.exit(edit self, task: Task, code: Int = 0) -> ignorable List<Task
   // A supervisor is never left without its child's code, under the number that it knew it by.
   claim if succeeds { @informed_parent(old self, task, :exit(code)) }
 
+  // Whatever ends was within the task's sight.
+  claim if succeeds {
+    every other in result { (old self).pid_of(other, viewer: task) is not none }
+  }
+
   slot = @running(task)
   cause = Cause.exit(ExitCode.of(code) else fail Problem.bad_exit_code)
   ended = @end(slot, cause)
