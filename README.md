@@ -125,7 +125,7 @@ These are only tested:
 - **Constant time.** test/constant_time.stet fails if a lookup is four times slower at depth 3,000, or among a million processes, than on a small machine. test/aging.stet does the same for each kind of call, after 4 million processes have come and gone, and test/many_children.stet does it for a supervisor with half a million children or reports.
 - **Memory in bytes,** and the reuse of namespace ids. test/turnover.stet runs two million teams within 1 MB, and test/bursts.stet has 200 teams take turns at being busy within twice what one needs.
 - **That naming a killer changes no other answer, and takes a fixed time.** The slow model checks the answers, and test/many_children.stet times a kill and its `wait`.
-- **The default limits.** tests/limits.tests and tests/incoming.tests check each one. test/runaway.stet has a team spawn, nest, copy its name, send, ignore answers and leave reports without end, and checks that it's stopped within 32 MB, or 48 MB if it makes all the namespaces that it can, and that another team can still work.
+- **The default limits.** tests/limits.tests and tests/incoming.tests check each one. test/runaway.stet has a team spawn, nest, copy its name, send, ignore answers and leave reports without end, and checks that it's stopped within 32 MB, or 64 MB if it makes all the namespaces that it can, and that another team can still work.
 - **Which `Problem` a refusal gives, with the depth that it names, and the order in which numbers are handed out.** The tests compare the whole package with a slow, plain model, over generated and long random runs.
 - **That `new`, `spawn`, `spawn_namespace`, `enter`, `exit`, `kill`, `supervise` and `wait` never panic.** Their indexes into the package's own tables are checked at run time, and a bad one would panic. test/large.stet tries a full machine, namespaces 3,000 deep, dropping 2 million messages, and a teardown that makes 4 million reports. tests/model.tests gives `exit` and `spawn_namespace` codes and limits from the whole range of an Int, and names on both sides of their limit.
 - **Use from another project.** test/importer.sh adds the package to one, runs the example above, proves a claim that rests on the package's, and checks that a task or a return address can't be forged there.

@@ -4,12 +4,12 @@
 import pidns { Machine, Problem, Task }
 import tasks
 
-// Naming needs under 40 MB, of which 8 are for the names, and no other loop needs over 24 MB.
-// Without the limits, each needs hundreds.
+// Naming needs about 50 MB, counting its lists' spare room, of which 8 are for the names. No other
+// loop needs over 24 MB. Without the limits, each needs hundreds.
 table Loop     | refusal: Problem      | megabytes: Size {
   spawning     | :out_of_numbers(1)    | 32
   nesting      | :too_deep             | 32
-  naming       | :out_of_numbers(1)    | 48
+  naming       | :out_of_numbers(1)    | 64
   sending      | :too_much_mail(1)     | 32
   leaving_mail | :too_much_mail(1)     | 32
   not_reading  | :too_much_incoming(1) | 32
