@@ -61,6 +61,20 @@ test "a team that has used all its numbers doesn't stop another" {
   expect machine.pids(machine.spawn(blue)) == [4, 2]
 }
 
+test "a spawn's refusal names the outermost namespace that's out of numbers" {
+  var machine = Machine<Text>.new(max_pid: 4)
+  red = machine.spawn_namespace(machine.root, Options { max_pid: 2 })
+  worker = machine.spawn(red)
+  helper = machine.spawn(machine.root)
+  expect machine.spawn(red) fails :out_of_numbers(0)
+
+  machine.exit(helper)
+  expect machine.spawn(red) fails :out_of_numbers(1)
+
+  machine.exit(worker)
+  expect machine.pids(machine.spawn(red)) == [3, 2]
+}
+
 test "an ordinary process ends alone, and frees its number at every level" {
   var machine = Machine<Text>.new(max_pid: 4)
   team = machine.spawn_namespace(machine.root, Options { max_pid: 3 })
@@ -177,6 +191,14 @@ test "a host name is copied from the enclosing namespace, and is private from th
   expect machine.host_name(job) == "red"
 }
 
+test "an empty host name is kept, and inherited, like any other" {
+  var machine = Machine<Text>.new("builder")
+  red = machine.spawn_namespace(machine.root, Options { host_name: "" })
+  job = machine.spawn_namespace(red)
+  expect machine.host_name(red) == "" and machine.host_name(job) == ""
+  expect machine.host_name(machine.root) == "builder"
+}
+
 test "clock offsets add up, and all the clocks move together" {
   var machine = Machine<Text>.new()
   root = machine.root
@@ -239,4 +261,13 @@ test "a kill goes by the killer's numbers, and reaches a first process only from
   expect machine.kill(red, 2) == [red_worker]
   expect machine.kill(root, 3) == [blue, blue_worker]
   expect machine.members(root) == [1, 2]
+}
+
+test "a problem's text names the depth, and the limit that was reached" {
+  expect "{Problem.out_of_numbers(0)}"
+    == "the namespace at depth 0 has no free number up to max_pid"
+  expect "{Problem.too_much_mail(1)}"
+    == "the namespace at depth 1 has sent max_mail unread messages"
+  expect "{Problem.too_much_incoming(2)}"
+    == "the namespace at depth 2 has max_incoming unread messages from outside"
 }

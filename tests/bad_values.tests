@@ -17,6 +17,20 @@ test "an exit code that's out of range is refused, and the task keeps running" {
   expect machine.exit(worker, code) fails :task_ended
 }
 
+test "a refused exit tears nothing down, and the root's exit leaves only the clock" {
+  var machine = Machine<Text>.new()
+  admin = machine.root
+  red = machine.spawn_namespace(admin)
+  _ = machine.spawn(red)
+  expect machine.exit(red, 256) fails :bad_exit_code
+  expect machine.members(admin) == [1, 2, 3] and machine.members(red) == [1, 2]
+
+  machine.exit(admin)
+  expect machine.set_time(Moment.from_seconds(5)) succeeds
+  expect machine.now(admin) fails :task_ended
+  expect machine.find(admin, 1) is none
+}
+
 test "a limit that's out of range is refused, and takes no number" {
   var machine = Machine<Text>.new()
   admin = machine.root

@@ -39,3 +39,22 @@ test "a check is refused as its call would be, and uses nothing up" {
   expect machine.check_reply(red, address) fails :too_much_mail(1)
   expect machine.check_send(red, 99) fails :no_such_process
 }
+
+test "a check's answer changes when the sender moves out of sight, and when the task ends" {
+  var machine = Machine<Text>.new()
+  red = machine.spawn_namespace(machine.root)
+  job = machine.spawn_namespace(red)
+  _ = machine.spawn_namespace(red)
+  helper = machine.spawn(red)
+  machine.send(helper, 2, "status?")
+  address = machine.receive(job)?.return_address else panic("a message was just sent")
+  expect machine.check_reply(job, address) succeeds
+
+  machine.enter(helper, 3)
+  expect machine.check_reply(job, address) fails :no_such_process
+  expect machine.reply(job, address, "idle") fails :no_such_process
+
+  machine.exit(red)
+  expect machine.check_reply(job, address) fails :task_ended
+  expect machine.check_send(job, 1) fails :task_ended
+}

@@ -148,3 +148,16 @@ test "one teardown names its killer in each supervisor's own numbers" {
   expect take_reports(edit machine, red) == [(2, :killed, :process(3))]
   expect take_reports(edit machine, admin) == [(5, :torn_down, :process(4))]
 }
+
+test "a team that allows no mail can still have a worker killed, and gets the report" {
+  var machine = Machine<Text>.new()
+  admin = machine.root
+  red = machine.spawn_namespace(admin, Options { max_mail: 0, max_incoming: 0 })
+  machine.supervise(red)
+  _ = machine.spawn(red)
+  expect machine.check_send(admin, 3) fails :too_much_incoming(1)
+
+  machine.kill(admin, 3)
+  expect take_reports(edit machine, red) == [(2, :killed, :outside)]
+  expect machine.check_send(admin, 3) fails :no_such_process
+}

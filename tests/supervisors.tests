@@ -200,3 +200,41 @@ test "an enter that's refused or goes nowhere, or a second supervise, changes no
   expect machine == before
   expect next_report(edit machine, debugger) == (5, :exited(255))
 }
+
+test "a supervisor that enters a team shares its name, and gets reports in its numbers and time" {
+  var machine = Machine<Text>.new()
+  admin = machine.root
+  red = machine.spawn_namespace(admin, Options { host_name: "red", clock_offset: 1h })
+  debugger = machine.spawn(admin)
+  machine.supervise(debugger)
+  machine.enter(debugger, 2)
+  expect machine.host_name(debugger) == "red"
+
+  machine.set_host_name(debugger, "crimson")
+  expect machine.host_name(red) == "crimson" and machine.host_name(admin) == "localhost"
+
+  child = machine.spawn(debugger)
+  expect machine.pids(child) == [4, 3]
+
+  machine.exit(child, 6)
+  expect machine.wait(debugger)
+    == Report { pid: 3, outcome: :exited(6), ended_at: Moment.epoch() + 1h, killed_by: none }
+}
+
+test "a message and a report keep their times when the clock is set back" {
+  var machine = Machine<Text>.new()
+  red = machine.spawn_namespace(machine.root, Options { clock_offset: 1h })
+  machine.supervise(red)
+  worker = machine.spawn(red)
+  machine.set_time(Moment.from_seconds(100))
+  machine.send(worker, 1, "done")
+  machine.exit(worker)
+
+  machine.set_time(Moment.from_seconds(40))
+  expect machine.now(red) == Moment.from_seconds(3640)
+  expect machine.receive(red) is some(message)
+    and message.sender == :ended(2)
+    and message.sent_at == Moment.from_seconds(3700)
+  expect machine.wait(red)
+    == Report { pid: 2, outcome: :exited(0), ended_at: Moment.from_seconds(3700), killed_by: none }
+}
