@@ -188,17 +188,15 @@ fn add_inbox<Body: Owned>(edit inboxes: List<Inbox<Body>>, slot: Slot) {
 fn empty_inboxes<Body: Owned>(
   edit inboxes: List<Inbox<Body>>,
   edit allowances: Allowances,
-  tasks: [Task],
+  slots: [Slot],
 ) {
   proved require is_counted(inboxes, allowances)
-  proved require every task in tasks { processes.last_slot(task) < inboxes.size }
+  proved require every slot in slots { slot < inboxes.size }
 
-  claim are_emptied(inboxes, old inboxes, tasks)
+  claim are_emptied(inboxes, old inboxes, slots)
   claim is_counted(inboxes, allowances) and allowances.has_same_terms(old allowances)
 
-  for task in tasks {
-    drop_mail(edit inboxes, edit allowances, processes.last_slot(task))
-  }
+  for slot in slots { drop_mail(edit inboxes, edit allowances, slot) }
 }
 
 fn drop_mail<Body: Owned>(
@@ -489,14 +487,14 @@ spec fn Machine.shows(
     }
 }
 
-// Whether these tasks' inboxes are empty, and the others are as they were.
+// Whether these slots' inboxes are empty, and the others are as they were.
 spec fn are_emptied<Body: Owned>(
   inboxes: [Inbox<Body>],
   before: [Inbox<Body>],
-  tasks: [Task],
+  slots: [Slot],
 ) -> Bool {
   inboxes.size == before.size and every slot, inbox in inboxes {
-    if any task in tasks { processes.last_slot(task) == slot } {
+    if any listed in slots { listed == slot } {
       inbox.envelopes.items().is_empty()
     } else {
       identical(inbox, before[slot])

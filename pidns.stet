@@ -7,7 +7,7 @@
 
 pub module
 
-part messages, supervisors, proofs/messages, proofs/supervisors
+part endings, messages, supervisors, proofs/endings, proofs/messages, proofs/supervisors
 
 import ./allowances { Account, Allowances, Postmark, Route, Terms }
 import ./families { Families }
@@ -346,71 +346,6 @@ pub fn Machine.enter(edit self, task: Task, pid: Int) fails Problem {
   prove every other: Task { other == task or @levels(other) == (old self).levels(other) }
 }
 
-// Ends a task. If it's the first process of its namespace, then everything in that namespace and
-// below it ends too. Returns all the tasks that ended, starting with this one. A code outside 0 to
-// 255 is refused.
-pub fn Machine.exit(edit self, task: Task, code: Int = 0) -> ignorable List<Task> fails Problem {
-  claim if fails { identical(self, old self) }
-  claim succeeds == ((old self).is_running(task) and 0 <= code <= 255)
-  claim if succeeds { @ended(old self, task, result) }
-  claim if succeeds {
-    @told_parents(old self, processes.last_slot(task), :exit(code))
-  }
-
-  // A supervisor is never left without its child's code, under the number that it knew it by.
-  claim if succeeds { @informed_parent(old self, task, :exit(code)) }
-
-  // Whatever ends was within the task's sight.
-  claim if succeeds {
-    every other in result { (old self).pid_of(other, viewer: task) is not none }
-  }
-
-  slot = @running(task)
-  cause = Cause.exit(ExitCode.of(code) else fail Problem.bad_exit_code)
-  ended = @end(slot, cause)
-  proof @know_parent_informed(old self, task, cause)
-  ended
-}
-
-// The signal that can't be handled. It ends the process that the task knows by this number, as exit
-// does. As in Linux, a task can't kill its own namespace's first process, so that one stray kill
-// can't take down a whole team.
-pub fn Machine.kill(edit self, task: Task, pid: Int) -> ignorable List<Task> fails Problem {
-  claim if fails { identical(self, old self) }
-  claim succeeds == ((old self).named(task, pid) is not none and pid != first_pid)
-  claim if succeeds {
-    (old self).named(task, pid) is some(victim) and @ended(old self, victim, result)
-  }
-
-  claim if succeeds {
-    (old self).named(task, pid) is some(victim)
-      and @told_parents(old self, processes.last_slot(victim), :kill(task))
-  }
-
-  // A supervisor is never left without a report that says who killed its child.
-  claim if succeeds {
-    (old self).named(task, pid) is some(victim) and @informed_parent(old self, victim, :kill(task))
-  }
-
-  // No other task is blamed for this kill.
-  claim if succeeds {
-    (old self).named(task, pid) is some(victim) and @blamed_only(old self, victim, task)
-  }
-
-  // Whatever ends was within the killer's sight.
-  claim if succeeds {
-    every other in result { (old self).can_see(task, other) }
-  }
-
-  victim = @named_by(@running(task), pid)
-  if pid == first_pid { fail Problem.first_process_is_protected }
-  spec child = @tree.processes.task_in(victim)
-  ended = @end(victim, :kill(task))
-  proof @know_parent_informed(old self, child, :kill(task))
-  proof @know_who_is_blamed(old self, child, task)
-  ended
-}
-
 pub fn Machine.is_running(self, task: Task) -> Bool { @slot_of(task) is not none }
 
 // Returns the number that the viewer knows the task by, in constant time. It's none if the task is
@@ -580,56 +515,6 @@ fn check_name(name: Str) fails Problem {
   if name.size > max_name_size { fail Problem.name_too_long }
 }
 
-fn Machine.end(edit self, slot: Slot, cause: Cause) -> List<Task> {
-  proved require @tree.processes.is_running(slot)
-
-  claim @removed(old self, slot, result) and @told_parents(old self, slot, cause)
-
-  if @tree.is_first(slot) { return @end_all(slot, @tree.slots_inside(slot), cause) }
-  @end_all(slot, [slot], cause)
-}
-
-// The slots are those of the victim and all that end with it.
-fn Machine.end_all(edit self, victim: Slot, slots: [Slot], cause: Cause) -> List<Task> {
-  proved require @tree.processes.is_running(victim) and @tree.lists_ending(victim, slots)
-
-  claim @removed(old self, victim, result) and @told_parents(old self, victim, cause)
-
-  // The reports are written first, while the children still have their numbers.
-  due = @reports_due(victim, slots, cause)
-  if not @tree.is_first(victim) { @hand_over(victim) }
-  spec handed = self
-  proof handed.know_handover(old self, victim)
-  ended = @remove(victim, slots)
-  spec emptied = self
-  proof emptied.can_take_reports(handed, old self, victim, cause, due)
-  spec posted = due
-  @post_reports(due)
-  proof @know_removal(emptied, handed, old self, victim, ended)
-  proof @know_parents_told(emptied, handed, old self, victim, cause, posted)
-  ended
-}
-
-// No child of these processes may outlive them.
-fn Machine.remove(edit self, victim: Slot, slots: [Slot]) -> List<Task> {
-  proved require @tree.processes.is_running(victim) and @tree.lists_ending(victim, slots)
-  proved require leaves_no_orphans(@tree, @families, victim)
-
-  claim @took_out(old self, victim) and (old @tree).lists_ended(victim, result)
-
-  @families.detach_all(slots)
-  close_queues(edit @tree, edit @queues, slots)
-  spec closed = @tree
-  proof closed.ends_as_it_would_have(old @tree, victim)
-  ended = @tree.end(victim, slots)
-  prove @tree.ended(old @tree, victim)
-  proof stay_related_after_end(@tree, @families, old @tree, old @families, victim)
-  proof stay_addressed(@tree, closed, @queues)
-  proof stay_held_after_end(@tree, closed, @queues)
-  empty_inboxes(edit @inboxes, edit @allowances, ended)
-  ended
-}
-
 // The claims are written in terms of these definitions, which are never compiled.
 
 // The namespaces that a task is in, from the root down to its own. An ended task is in none.
@@ -713,14 +598,6 @@ spec fn Machine.added(self, before: Machine<Body>, task: Task) -> Bool {
     and every other: Task { other == task or @keeps(before, other) }
 }
 
-// Whether a task has ended, with all that it could see if it was a first process, and every other
-// is as it was. The list has each task that ended once, starting with this one.
-spec fn Machine.ended(self, before: Machine<Body>, task: Task, listed: [Task]) -> Bool {
-  listed.first() == task and listed.all_distinct(other => other) and every other: Task {
-    if other == task or before.is_first(task) and before.can_see(task, other) {
-      listed.has(other) and not @is_running(other)
-    } else {
-      not listed.has(other) and @keeps(before, other)
-    }
-  }
+spec fn Machine.has_same_basics(self, before: Machine<Body>) -> Bool {
+  @root == before.root and @max_depth == before.max_depth and @time == before.time
 }

@@ -241,23 +241,44 @@ internal fn Tree.enter(edit self, slot: Slot, guide: Slot) {
   @reserve_numbers(slot, first_new_depth)
 }
 
-// Ends a process, with everything in its namespace if it's the first, and returns all that ended.
-// The slots are those of all that end.
-internal fn Tree.end(edit self, slot: Slot, slots: [Slot]) -> List<Task> {
-  proved require @is_valid() and @processes.is_running(slot) and @lists_ending(slot, slots)
+// Removes a process that isn't the first of its namespace, and returns its task.
+internal fn Tree.remove_process(edit self, slot: Slot) -> Task {
+  proved require @is_valid() and @processes.is_running(slot) and not @is_first_process(slot)
 
-  claim @is_valid() and @ended(old self, slot) and (old self).lists_ended(slot, result)
+  claim @is_valid() and @removed(old self, slot) and (old self).lists_ended(slot, [result])
   claim @keeps_holds(old self)
 
-  home = @processes.namespace(slot)
-  if @is_first(slot) { return @tear_down(slot, slots) }
-
-  @release_numbers([slot], home, @depth(slot) + 1)
+  @release_numbers([slot], @processes.namespace(slot), @depth(slot) + 1)
   spec released = self
   task = @processes.remove(slot)
   proof @ignores_processes(released)
-  proof @is_valid_after_end(old self, slot)
-  [task]
+  proof @is_valid_after_removal(old self, slot)
+  task
+}
+
+// Removes a first process's namespace, and returns the tasks of all the processes inside, whose
+// slots these are.
+//
+// A namespace's table lists the processes below it too, so one pass finds them all, with no
+// recursion. The tables inside are dropped whole, and only the outer levels' numbers are released.
+internal fn Tree.remove_namespace(edit self, first: Slot, slots: [Slot]) -> List<Task> {
+  proved require @is_valid() and @processes.is_running(first) and @is_first_process(first)
+  proved require @lists_ending(first, slots)
+
+  claim @is_valid() and @removed(old self, first) and (old self).lists_ended(first, result)
+  claim @keeps_holds(old self)
+
+  id = @processes.namespace(first)
+  inner_levels = @namespaces_led_by(slots)
+  proof @know_what_is_inside(first, slots, inner_levels)
+  @release_numbers(slots, id, @depth(first))
+  spec released = self
+  @drop_namespaces(inner_levels)
+  spec dropped = self
+  tasks = @processes.remove_all(slots)
+  proof @ignores_processes(dropped)
+  proof @is_valid_after_removal(old self, first)
+  tasks
 }
 
 // Keeps the numbers of a process that has just ended from being handed out.
@@ -412,28 +433,6 @@ fn Tree.add_namespace(
   prove @has_right_spares()
   proof @stays_nested_after_adding(old self, outer, id)
   id
-}
-
-// A namespace's table lists the processes below it too, so one pass finds them all, with no
-// recursion. The tables inside are dropped whole, and only the outer levels' numbers are released.
-fn Tree.tear_down(edit self, first: Slot, slots: [Slot]) -> List<Task> {
-  proved require @is_valid() and @processes.is_running(first) and @is_first_process(first)
-  proved require @lists_ending(first, slots)
-
-  claim @is_valid() and @ended(old self, first) and (old self).lists_ended(first, result)
-  claim @keeps_holds(old self)
-
-  id = @processes.namespace(first)
-  inner_levels = @namespaces_led_by(slots)
-  proof @know_what_is_inside(first, slots, inner_levels)
-  @release_numbers(slots, id, @depth(first))
-  spec released = self
-  @drop_namespaces(inner_levels)
-  spec dropped = self
-  tasks = @processes.remove_all(slots)
-  proof @ignores_processes(dropped)
-  proof @is_valid_after_end(old self, first)
-  tasks
 }
 
 // Returns the processes that the viewer can see, in the order of its numbers for them.
@@ -658,7 +657,7 @@ internal spec fn Tree.ends_with(self, slot: Slot, other: Slot) -> Bool {
 }
 
 // Whether the processes that end with this one have ended, and the others are unchanged.
-internal spec fn Tree.ended(self, before: Tree, slot: Slot) -> Bool {
+internal spec fn Tree.removed(self, before: Tree, slot: Slot) -> Bool {
   @processes.follows(before.processes)
     and @processes.size() == before.processes.size()
     and every other: Slot {

@@ -17,16 +17,6 @@ spec fn keeps_queue(queues: ReportQueues, before: ReportQueues, slot: Slot) -> B
   queues.has_queue(slot) == before.has_queue(slot) and queues.notices(slot) == before.notices(slot)
 }
 
-// Whether the children of all that end with a victim end with it too.
-spec fn leaves_no_orphans(tree: Tree, families: Families, victim: Slot) -> Bool {
-  opaque
-  every child: Slot {
-    if families.parent_of(child) is some(parent) and tree.ends_with(victim, parent) {
-      tree.ends_with(victim, child)
-    }
-  }
-}
-
 // Whether all that has changed is who has which children and reports, and which numbers are held.
 spec fn Machine.changed_only_reports(self, before: Machine<Body>) -> Bool {
   @has_same_basics(before)
@@ -34,35 +24,6 @@ spec fn Machine.changed_only_reports(self, before: Machine<Body>) -> Bool {
     and identical(@allowances, before.allowances)
     and @tree.changed_only_holds(before.tree)
     and @queues.has_same_supervisors(before.queues)
-}
-
-spec fn Machine.has_same_basics(self, before: Machine<Body>) -> Bool {
-  @root == before.root and @max_depth == before.max_depth and @time == before.time
-}
-
-// Whether the processes that end with a victim are gone, and the others are as they were.
-spec fn Machine.took_out(self, before: Machine<Body>, victim: Slot) -> Bool {
-  @tree.ended(before.tree, victim) and @spared_the_rest(before) and every slot: Slot {
-    if @tree.processes.is_running(slot) {
-      @families.parent_of(slot) == before.families.parent_of(slot)
-        and @queues.notices(slot) == before.queues.notices(slot)
-    }
-  }
-}
-
-// The same, except that parents and reports may have changed. The list has the tasks that ended.
-spec fn Machine.removed(self, before: Machine<Body>, victim: Slot, listed: [Task]) -> Bool {
-  (before.tree.processes.occupant(victim) is some(task) and @ended(before, task, listed))
-    and @tree.processes.follows(before.tree.processes)
-    and @spared_the_rest(before)
-}
-
-spec fn Machine.spared_the_rest(self, before: Machine<Body>) -> Bool {
-  @has_same_basics(before) and @allowances.has_same_terms(before.allowances) and every task: Task {
-    if @is_running(task) {
-      identical(@mail(task), before.mail(task)) and @supervises(task) == before.supervises(task)
-    }
-  }
 }
 
 // Whether this has one report on each child that should have one, lowest pid first.
@@ -178,38 +139,6 @@ proof fn stay_related_after_adoption(
   claim are_related(tree, families)
 }
 
-proof fn stay_related_after_end(
-  tree: Tree,
-  families: Families,
-  old_tree: Tree,
-  old_families: Families,
-  victim: Slot,
-) {
-  require are_related(old_tree, old_families), leaves_no_orphans(old_tree, old_families, victim)
-  require tree.ended(old_tree, victim), families.size() == old_families.size()
-  require every slot: Slot {
-    families.parent_of(slot)
-      == if old_tree.ends_with(victim, slot) { none } else { old_families.parent_of(slot) }
-  }
-
-  claim are_related(tree, families)
-}
-
-// A report that's left only holds numbers in the namespaces around a running process.
-proof fn stay_held_after_end(tree: Tree, before: Tree, queues: ReportQueues) {
-  require are_held(before, queues), are_addressed(tree, queues)
-  require tree.is_valid(), tree.keeps_holds(before)
-
-  claim are_held(tree, queues)
-
-  tree.know_sight()
-  prove every number: Number {
-    if queues.holding(number) > 0 { tree.path_of(number.level).size > 0 }
-  } by {
-    queues.know_holders(number)
-  }
-}
-
 proof fn Machine.know_waiting(self, task: Task, slot: Slot) {
   require @tree.processes.occupant(slot) == task
 
@@ -226,77 +155,6 @@ proof fn Machine.know_waiting(self, task: Task, slot: Slot) {
       @tree.processes.occupant(child) is some(running) and @parent(running) == task
     }
   }
-}
-
-// Whether a victim is ready to be removed. Unless it's a first process, it has handed over.
-spec fn Machine.prepared(self, before: Machine<Body>, victim: Slot) -> Bool {
-  before.tree.processes.is_running(victim)
-    and @changed_only_reports(before)
-    and if before.tree.is_first_process(victim) {
-      identical(@families, before.families) and identical(@queues, before.queues)
-    } else {
-      @handed_over(before, victim)
-    }
-}
-
-proof fn Machine.know_handover(self, before: Machine<Body>, victim: Slot) {
-  require @prepared(before, victim)
-
-  claim leaves_no_orphans(@tree, @families, victim)
-  claim every slot: Slot {
-    @tree.ends_with(victim, slot) == before.tree.ends_with(victim, slot)
-  }
-
-  @tree.ends_as_it_would_have(before.tree, victim)
-  before.tree.know_first(victim)
-  prove every child: Slot {
-    if @families.parent_of(child) is some(parent) and before.tree.ends_with(victim, parent) {
-      before.tree.ends_with(victim, child)
-    }
-  } by {
-    if @families.parent_of(child) is some(above) {
-      before.tree.sight_is_transitive(victim, above, child)
-    }
-  }
-}
-
-proof fn Machine.can_take_reports(
-  self,
-  handed: Machine<Body>,
-  before: Machine<Body>,
-  victim: Slot,
-  cause: Cause,
-  due: [DueReport],
-) {
-  require handed.tree.changed_only_holds(before.tree), @tree.ended(handed.tree, victim)
-  require before.lists_due(victim, cause, due)
-
-  claim @can_post(due)
-
-  handed.tree.ends_as_it_would_have(before.tree, victim)
-  prove every item in due { is_addressed(item.notice, @tree.levels(item.parent)) } by {
-    prove before.is_report_on(item.notice, item.child, item.parent, victim, cause)
-  }
-}
-
-proof fn Machine.know_removal(
-  self,
-  emptied: Machine<Body>,
-  handed: Machine<Body>,
-  before: Machine<Body>,
-  victim: Slot,
-  listed: [Task],
-) {
-  require before.tree.processes.is_running(victim),
-    handed.changed_only_reports(before),
-    emptied.took_out(handed, victim)
-  require handed.tree.lists_ended(victim, listed), @changed_only_reports(emptied)
-
-  claim @removed(before, victim, listed)
-
-  handed.tree.ends_as_it_would_have(before.tree, victim)
-  prove before.tree.lists_ended(victim, listed)
-  prove @tree.ended(before.tree, victim)
 }
 
 // Two children of one parent have different numbers there.
@@ -329,36 +187,6 @@ proof fn Machine.know_what_is_due(
 
   prove every child: Slot {
     @recipient(victim, child) != parent or any item in own { item.child == child }
-  }
-}
-
-proof fn Machine.know_parents_told(
-  self,
-  emptied: Machine<Body>,
-  handed: Machine<Body>,
-  before: Machine<Body>,
-  victim: Slot,
-  cause: Cause,
-  due: [DueReport],
-) {
-  require before.lists_due(victim, cause, due), handed.prepared(before, victim)
-  require emptied.took_out(handed, victim), @posted(emptied, due)
-
-  claim @told_parents(before, victim, cause)
-
-  prove if before.tree.is_first_process(victim) { before.heir(victim) == victim } by {
-    before.tree.know_view(victim)
-  }
-
-  prove every slot: Slot {
-    (earlier, all) = (before.notices_after(victim, slot), @queues.notices(slot))
-    if @tree.processes.is_running(slot) {
-      @families.parent_of(slot) == before.parent_after(victim, slot)
-        and earlier.is_prefix_of(all)
-        and before.are_due(all[earlier.size..], slot, victim, cause)
-    }
-  } by {
-    if @tree.processes.is_running(slot) { before.know_what_is_due(due, slot, victim, cause) }
   }
 }
 

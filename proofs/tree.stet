@@ -346,7 +346,7 @@ proof fn Tree.know_what_is_inside(self, first: Slot, slots: [Slot], ids: [Namesp
   }
 }
 
-proof fn Tree.is_valid_after_end(self, before: Tree, slot: Slot) {
+proof fn Tree.is_valid_after_removal(self, before: Tree, slot: Slot) {
   spec home = before.processes.home_of(slot)
 
   require before.is_valid(), before.processes.is_running(slot), @has_right_spares()
@@ -378,7 +378,7 @@ proof fn Tree.is_valid_after_end(self, before: Tree, slot: Slot) {
     }
   }
 
-  claim @is_valid() and @ended(before, slot)
+  claim @is_valid() and @removed(before, slot)
 
   before.know_view(slot)
 
