@@ -42,15 +42,14 @@ type Inbox<Body: Owned> { envelopes: Deque<Envelope<Body>> = Deque(), peak: Peak
 pub fn Machine.send(edit self, sender: Task, pid: Int, take body: Body) fails Problem {
   claim if fails { identical(self, old self) }
   claim succeeds
-    == ((old self).named(sender, pid) is some(to) and (old self).can_deliver(sender, to))
+    == ((old self).named(sender, pid) is some(to) and (old self).has_room_for_mail(sender, to))
   claim if succeeds {
     (old self).named(sender, pid) is some(to)
       and @delivered(old self, sender, to, body)
-      and @spared_bystanders(old self, sender, to)
+      and @charged_only_its_team(old self, sender, to)
   }
 
   claim if (old self).check_send(sender, pid) fails problem { fails problem } else { succeeds }
-  claim @spared_other_teams(old self, sender)
   claim never panics
 
   from = @running(sender)
@@ -64,14 +63,13 @@ pub fn Machine.reply(edit self, task: Task, address: ReturnAddress, take body: B
   claim succeeds
     == (task == address.receiver
       and (old self).are_in_touch(task, address.sender)
-      and (old self).can_deliver(task, address.sender))
+      and (old self).has_room_for_mail(task, address.sender))
   claim if succeeds {
     @delivered(old self, task, address.sender, body)
-      and @spared_bystanders(old self, task, address.sender)
+      and @charged_only_its_team(old self, task, address.sender)
   }
 
   claim if (old self).check_reply(task, address) fails problem { fails problem } else { succeeds }
-  claim @spared_other_teams(old self, task)
   claim never panics
 
   from = @running(task)
@@ -81,7 +79,7 @@ pub fn Machine.reply(edit self, task: Task, address: ReturnAddress, take body: B
 // Succeeds or fails just as send would now. A refused send drops its body, so call this first if
 // that can't be copied.
 pub fn Machine.check_send(self, sender: Task, pid: Int) fails Problem {
-  claim succeeds == (@named(sender, pid) is some(to) and @can_deliver(sender, to))
+  claim succeeds == (@named(sender, pid) is some(to) and @has_room_for_mail(sender, to))
   claim never panics
 
   from = @running(sender)
@@ -93,7 +91,7 @@ pub fn Machine.check_reply(self, task: Task, address: ReturnAddress) fails Probl
   claim succeeds
     == (task == address.receiver
       and @are_in_touch(task, address.sender)
-      and @can_deliver(task, address.sender))
+      and @has_room_for_mail(task, address.sender))
   claim never panics
 
   from = @running(task)
@@ -247,16 +245,15 @@ fn Machine.deliver(edit self, from: Slot, to: Slot, take body: Body) fails Probl
   claim @allowances.has_same_terms(old @allowances)
   claim @tree.processes.occupant(from) is some(sender)
     and @tree.processes.occupant(to) is some(receiver)
-    and succeeds == (old self).can_deliver(sender, receiver)
+    and succeeds == (old self).has_room_for_mail(sender, receiver)
   claim if succeeds {
     @tree.processes.occupant(from) is some(sender)
       and @tree.processes.occupant(to) is some(receiver)
       and @delivered(old self, sender, receiver, body)
-      and @spared_bystanders(old self, sender, receiver)
+      and @charged_only_its_team(old self, sender, receiver)
   }
 
   claim if (old self).open_route(from, to) fails problem { fails problem }
-  claim @tree.processes.occupant(from) is some(sender) and @spared_other_teams(old self, sender)
   claim never panics
 
   route = @open_route(from, to)
@@ -272,8 +269,7 @@ fn Machine.deliver(edit self, from: Slot, to: Slot, take body: Body) fails Probl
   spec posted = envelope
   @inboxes[to].envelopes.push_back(envelope)
   proof is_counted_after_charge(@inboxes, @allowances, old @inboxes, old @allowances, to, posted)
-  proof @charges_only_its_own_team(old self, @tree.processes.task_in(from))
-  proof @charges_only_one_team(old self, from, to)
+  proof @know_who_is_charged(old self, from, to)
 }
 
 // Returns the route that a message would take, or fails if a namespace on it has no room.
@@ -283,7 +279,7 @@ fn Machine.open_route(self, from: Slot, to: Slot) -> Route fails Problem {
 
   claim @tree.processes.occupant(from) is some(sender)
     and @tree.processes.occupant(to) is some(receiver)
-    and succeeds == @can_deliver(sender, receiver)
+    and succeeds == @has_room_for_mail(sender, receiver)
   claim if succeeds {
     is_route(result, @tree.levels(from), @tree.levels(to))
       and every account in result.accounts() { @allowances.has_room(account) }
@@ -390,7 +386,7 @@ spec fn Machine.unread(self, account: Account) -> Int {
 }
 
 // Whether each namespace around the task has sent fewer unread messages than its limit.
-spec fn Machine.can_send(self, task: Task) -> Bool {
+spec fn Machine.is_below_max_mail(self, task: Task) -> Bool {
   every level in @levels(task) {
     if @allowances.terms(level) is some(terms) {
       @unread(Account { level, direction: :outgoing }) < terms.max_mail
@@ -400,7 +396,7 @@ spec fn Machine.can_send(self, task: Task) -> Bool {
 
 // Whether each namespace that's around the receiver, and not the sender, has fewer unread messages
 // from outside than its limit.
-spec fn Machine.can_take_in(self, from: Task, to: Task) -> Bool {
+spec fn Machine.is_below_max_incoming(self, from: Task, to: Task) -> Bool {
   every level in @levels(to) {
     if not @levels(from).has(level) and @allowances.terms(level) is some(terms) {
       @unread(Account { level, direction: :incoming }) < terms.max_incoming
@@ -408,24 +404,18 @@ spec fn Machine.can_take_in(self, from: Task, to: Task) -> Bool {
   }
 }
 
-spec fn Machine.can_deliver(self, from: Task, to: Task) -> Bool {
-  @can_send(from) and @can_take_in(from, to)
+// Whether both limits allow a message. It says nothing of whether the tasks can reach each other.
+spec fn Machine.has_room_for_mail(self, from: Task, to: Task) -> Bool {
+  @is_below_max_mail(from) and @is_below_max_incoming(from, to)
 }
 
 // The namespace just below the root that a task is in, at any depth.
 spec fn Machine.team_of(self, task: Task) -> NamespaceId? { @levels(task).get(1) }
 
-// Whether every task outside the sender's team has as much room for outgoing mail as it had.
-spec fn Machine.spared_other_teams(self, before: Machine<Body>, sender: Task) -> Bool {
-  opaque
-  every other: Task {
-    @team_of(other) == @team_of(sender) or @can_send(other) == before.can_send(other)
-  }
-}
-
-// Whether any two tasks outside the one team that a message is from or to are as free to write to
-// each other as they were.
-spec fn Machine.spared_bystanders(
+// Whether a message took room only from the one team that it's from or to. Any two tasks outside
+// that team are as free to write to each other as they were, and a message from the root uses none
+// of even that team's max_mail.
+spec fn Machine.charged_only_its_team(
   self,
   before: Machine<Body>,
   sender: Task,
@@ -433,12 +423,15 @@ spec fn Machine.spared_bystanders(
 ) -> Bool {
   opaque
   team = @team_of(sender) else @team_of(receiver)
-  every from: Task {
+  (every from: Task {
     every to: Task {
       team is not none and (@team_of(from) == team or @team_of(to) == team)
-        or @can_deliver(from, to) == before.can_deliver(from, to)
+        or @has_room_for_mail(from, to) == before.has_room_for_mail(from, to)
     }
-  }
+  })
+    and if @team_of(sender) is none {
+      every task: Task { @is_below_max_mail(task) == before.is_below_max_mail(task) }
+    }
 }
 
 spec fn Machine.are_in_touch(self, a: Task, b: Task) -> Bool { @can_see(a, b) or @can_see(b, a) }

@@ -22,7 +22,8 @@ type Namespace {
   // The namespaces that enclose this one, from the root down, and then this one. Indexing it by
   // depth tells in one step whether another namespace encloses this one.
   path: List<NamespaceId>,
-  // The same, for the messages that are sent from here to keep. Lookups would be slower through it.
+  // The same path, for waiting messages to share. Each keeps that of its deeper task, so this one
+  // serves mail that's sent in as well as out. A lookup through it would take one more read.
   shared_path: Frozen<List<NamespaceId>>,
   // Every process in this namespace or below it.
   numbers: NumberTable,

@@ -71,25 +71,7 @@ proof fn is_counted_after_grant<Body: Owned>(
   prove every inbox in inboxes { inbox.count_in(incoming, allowances.terms(id)) == 0 }
 }
 
-proof fn Machine.charges_only_its_own_team(self, before: Machine<Body>, sender: Task) {
-  require identical(@tree, before.tree), @allowances.has_same_terms(before.allowances)
-  require every account: Account {
-    account.direction == :incoming
-      or @levels(sender).has(account.level)
-      or @allowances.unread(account) == before.allowances.unread(account)
-  }
-
-  claim @spared_other_teams(before, sender)
-
-  @tree.teams_share_only_the_root()
-  prove every account: Account {
-    account.direction == :incoming
-      or @levels(sender).has(account.level)
-      or @unread(account) == before.unread(account)
-  }
-}
-
-proof fn Machine.charges_only_one_team(self, before: Machine<Body>, from: Slot, to: Slot) {
+proof fn Machine.know_who_is_charged(self, before: Machine<Body>, from: Slot, to: Slot) {
   require identical(@tree, before.tree), @allowances.has_same_terms(before.allowances)
   require @tree.processes.is_running(from), @tree.processes.is_running(to)
   require @tree.sees(from, to) or @tree.sees(to, from)
@@ -100,14 +82,13 @@ proof fn Machine.charges_only_one_team(self, before: Machine<Body>, from: Slot, 
 
   claim @tree.processes.occupant(from) is some(sender)
     and @tree.processes.occupant(to) is some(receiver)
-    and @spared_bystanders(before, sender, receiver)
+    and @charged_only_its_team(before, sender, receiver)
 
   @tree.teams_share_only_the_root()
   if @tree.sees(from, to) { @tree.sees_only_inward(from, to) }
 
   prove every account: Account {
-    @tree.levels(from).has(account.level)
-      or @tree.levels(to).has(account.level)
+    is_charged(account, @tree.levels(from), @tree.levels(to))
       or @unread(account) == before.unread(account)
   }
 }
