@@ -8,6 +8,8 @@
 // A number that has no owner may be held, and then it isn't handed out. One that's in use or held
 // is taken.
 
+part proofs/numbers
+
 import ./peaks { Peak }
 
 // The largest number that a C pid_t holds.
@@ -35,7 +37,7 @@ type Page { entry: Size, used: u64 = 0, owners: [u32; page_size] = [vacant; page
 // words that's all ones, so that a search of a crowded table skips 262,144 numbers in a step.
 type FullPages { words: List<u64> = [], summary: List<u64> = [] }
   claim every index in 0..max(@words.size, 64 * @summary.size) {
-    has_bit_at(@summary, index) == (word_or_zero(@words, index) == all_bits)
+    has_bit_at(@summary, index) == (word_at(@words, index) == all_bits)
   }
 
 // The positions that are held, with a word of bits for each entry of the directory that has any.
@@ -62,7 +64,7 @@ pub type NumberTable {
   claim every page in @pages { page.used != 0 }
   claim every entry: Size { @full_pages.has(entry) == (@taken_bits(entry) == all_bits) }
   // A number that's held has no owner.
-  claim every entry: Size { (@bits_in(entry) & @held.bits(entry)) == 0 }
+  claim every entry: Size { (@used_bits(entry) & @held.bits(entry)) == 0 }
   // The size counts the numbers that are taken, and none of them is over the limit.
   claim @size == range_list(0, @limit).count(position => @is_taken(position))
   claim every position: Size {
@@ -133,7 +135,6 @@ fn NumberTable.occupy(edit self, position: Size, owner: Owner) {
     other == position + 1 or @holder(other) == (old self).holder(other)
   }
 
-  spec before = self
   prove not @is_used(position) and @holder(position + 1) is none
   entry = position / page_size
   if entry == @directory.size { @directory.push(vacant) }
@@ -141,33 +142,10 @@ fn NumberTable.occupy(edit self, position: Size, owner: Owner) {
   edit page = @pages[@directory[entry]]
   page.owners[position % page_size] = owner
   page.used |= bit(position)
-  if (page.used | @held.word(entry)) == all_bits { @full_pages.add(entry) }
+  if (page.used | @held.read_bits(entry)) == all_bits { @full_pages.add(entry) }
 
   @size += 1
-  prove @bits_in(entry) == before.bits_in(entry) | bit(position)
-  prove every other: Size { other == entry or @bits_in(other) == before.bits_in(other) }
-  prove (bit(position) & @held.bits(entry)) == 0
-  prove (@bits_in(entry) & @held.bits(entry)) == 0
-  prove @taken_bits(entry) == @bits_in(entry) | @held.bits(entry)
-  prove every other: Size {
-    other == entry or @taken_bits(other) == before.taken_bits(other)
-  }
-
-  prove every other: Size {
-    @is_used(other) == (other == position or before.is_used(other))
-  }
-
-  prove every other: Size {
-    @is_taken(other) == (other == position or before.is_taken(other))
-  }
-
-  spec (directory, pages, held) = (@directory, @pages, @held)
-  proof count_differs_at(
-    range_list(0, @limit),
-    position,
-    at => is_taken_in(directory, pages, held, at),
-    at => before.is_taken(at),
-  )
+  proof know_count(@directory, @pages, @held, old self, position, is_taken: true)
 }
 
 // Frees a number that's in use.
@@ -180,11 +158,10 @@ pub fn NumberTable.release(edit self, number: Pid) {
     other == number or @holder(other) == (old self).holder(other)
   }
 
-  spec before = self
   position = number - 1
   entry = position / page_size
   edit page = @pages[@directory[entry]]
-  if (page.used | @held.word(entry)) == all_bits { @full_pages.remove(entry) }
+  if (page.used | @held.read_bits(entry)) == all_bits { @full_pages.remove(entry) }
   page.owners[position % page_size] = vacant
   page.used &= ~bit(position)
   if page.used == 0 {
@@ -193,31 +170,12 @@ pub fn NumberTable.release(edit self, number: Pid) {
   }
 
   @size -= 1
-  prove every other: Size {
-    @bits_in(other)
-      == if other == entry { before.bits_in(entry) & ~bit(position) } else { before.bits_in(other) }
-  }
-
-  prove every other: Size {
-    @is_used(other) == (other != position and before.is_used(other))
-  }
-
-  prove every other: Size {
-    @is_taken(other) == (other != position and before.is_taken(other))
-  }
-
-  spec (directory, pages, held) = (@directory, @pages, @held)
-  proof count_differs_at(
-    range_list(0, @limit),
-    position,
-    at => is_taken_in(directory, pages, held, at),
-    at => before.is_taken(at),
-  )
+  proof know_count(@directory, @pages, @held, old self, position, is_taken: false)
 }
 
 // Keeps a number that has been released from being handed out again.
 pub fn NumberTable.hold(edit self, number: Pid) {
-  require number <= @limit and (@taken_in((number - 1) / page_size) & bit(number - 1)) == 0
+  require number <= @limit and (@read_taken_bits((number - 1) / page_size) & bit(number - 1)) == 0
 
   claim @limit == old @limit and not (old self).is_held(number)
   claim every other: Pid { @holder(other) == (old self).holder(other) }
@@ -225,36 +183,17 @@ pub fn NumberTable.hold(edit self, number: Pid) {
     @is_held(other) == (other == number or (old self).is_held(other))
   }
 
-  spec before = self
   position = number - 1
   entry = position / page_size
-  if (@taken_in(entry) | bit(position)) == all_bits { @full_pages.add(entry) }
+  if (@read_taken_bits(entry) | bit(position)) == all_bits { @full_pages.add(entry) }
   @held.add(position)
   @size += 1
-  prove @held.bits(entry) == before.held.bits(entry) | bit(position)
-  prove before.taken_bits(entry) == @bits_in(entry) | before.held.bits(entry)
-  prove @taken_bits(entry) == @bits_in(entry) | @held.bits(entry)
-  prove @taken_bits(entry) == before.taken_bits(entry) | bit(position)
-  prove every other: Size {
-    other == entry or @taken_bits(other) == before.taken_bits(other)
-  }
-
-  prove every other: Size {
-    @is_taken(other) == (other == position or before.is_taken(other))
-  }
-
-  spec (directory, pages, held) = (@directory, @pages, @held)
-  proof count_differs_at(
-    range_list(0, @limit),
-    position,
-    at => is_taken_in(directory, pages, held, at),
-    at => before.is_taken(at),
-  )
+  proof know_count(@directory, @pages, @held, old self, position, is_taken: true)
 }
 
 // Frees a number that's held.
 pub fn NumberTable.release_held(edit self, number: Pid) {
-  require (@held.word((number - 1) / page_size) & bit(number - 1)) != 0
+  require (@held.read_bits((number - 1) / page_size) & bit(number - 1)) != 0
 
   claim @limit == old @limit
   claim every other: Pid { @holder(other) == (old self).holder(other) }
@@ -262,23 +201,12 @@ pub fn NumberTable.release_held(edit self, number: Pid) {
     @is_held(other) == (other != number and (old self).is_held(other))
   }
 
-  spec before = self
   position = number - 1
   entry = position / page_size
-  if @taken_in(entry) == all_bits { @full_pages.remove(entry) }
+  if @read_taken_bits(entry) == all_bits { @full_pages.remove(entry) }
   @held.remove(position)
   @size -= 1
-  prove every other: Size {
-    @is_taken(other) == (other != position and before.is_taken(other))
-  }
-
-  spec (directory, pages, held) = (@directory, @pages, @held)
-  proof count_differs_at(
-    range_list(0, @limit),
-    position,
-    at => is_taken_in(directory, pages, held, at),
-    at => before.is_taken(at),
-  )
+  proof know_count(@directory, @pages, @held, old self, position, is_taken: false)
 }
 
 // Returns the numbers that are in use, lowest first.
@@ -298,12 +226,12 @@ pub fn NumberTable.in_use(self) -> List<Pid> {
   for at, entry in entries {
     invariant @lists_up_to(numbers, if at == 0 { 0 } else { (entries[at - 1] + 1) * page_size })
 
-    var rest = @used_in(entry)
+    var rest = @read_used_bits(entry)
     spec var done = 0
     while rest != 0 {
       invariant 0 <= done <= page_size and @lists_up_to(numbers, entry * page_size + done)
       invariant every k in 0..page_size {
-        has_bit(rest, k) == (k >= done and has_bit(@bits_in(entry), k))
+        has_bit(rest, k) == (k >= done and has_bit(@used_bits(entry), k))
       }
 
       offset = Int(rest.trailing_zeros())
@@ -320,7 +248,7 @@ pub fn NumberTable.in_use(self) -> List<Pid> {
 // Returns the entries that have pages, lowest first. It doesn't walk the directory, whose size
 // depends on how many numbers have ever been used.
 fn NumberTable.entries_in_use(self) -> List<Size> {
-  claim every entry: Size { @bits_in(entry) == 0 or result.has(entry) }
+  claim every entry: Size { @used_bits(entry) == 0 or result.has(entry) }
   claim every i in 0..result.size {
     every j in 0..i { result[j] < result[i] }
   }
@@ -334,22 +262,22 @@ fn NumberTable.first_free_from(self, start: Size) -> Size {
   claim every position in start..result { @is_taken(position) }
 
   entry = start / page_size
-  if first_clear_in_word(@taken_in(entry), start) is some(position) { return position }
+  if first_clear_in_word(@read_taken_bits(entry), start) is some(position) { return position }
 
   open = @full_pages.first_missing_from(entry + 1)
-  open * page_size + Int((~@taken_in(open)).trailing_zeros())
+  open * page_size + Int((~@read_taken_bits(open)).trailing_zeros())
 }
 
 // An entry that has no page has no numbers in use.
-fn NumberTable.used_in(self, entry: Size) -> u64 {
+fn NumberTable.read_used_bits(self, entry: Size) -> u64 {
   index = @directory.get(entry) else return 0
   @pages.get(index)?.used else 0
 }
 
-fn NumberTable.taken_in(self, entry: Size) -> u64 {
+fn NumberTable.read_taken_bits(self, entry: Size) -> u64 {
   claim result == @taken_bits(entry)
 
-  @used_in(entry) | @held.word(entry)
+  @read_used_bits(entry) | @held.read_bits(entry)
 }
 
 fn add_page(edit directory: List<u32>, edit pages: List<Page>, entry: Size) {
@@ -393,7 +321,7 @@ fn remove_page(edit directory: List<u32>, edit pages: List<Page>, entry: Size) {
   pages.truncate(last)
 }
 
-fn HeldPositions.word(self, entry: Size) -> u64 {
+fn HeldPositions.read_bits(self, entry: Size) -> u64 {
   claim result == @bits(entry)
 
   // This saves each spawn and exit from hashing, where no report is waiting.
@@ -450,15 +378,15 @@ fn FullPages.first_missing_from(self, start: Size) -> Size {
   claim start <= result and not @has(result)
   claim every entry in start..result { @has(entry) }
 
-  if first_clear_in_word(word_at(@words, start / 64), start) is some(entry) { return entry }
+  if first_clear_in_word(read_word(@words, start / 64), start) is some(entry) { return entry }
 
   var index = start / 64 + 1
   loop {
     invariant start / 64 < index
     invariant every entry in start..index * 64 { @has(entry) }
 
-    if first_clear_in_word(word_at(@summary, index / 64), index) is some(open) {
-      return open * 64 + Int((~word_at(@words, open)).trailing_zeros())
+    if first_clear_in_word(read_word(@summary, index / 64), index) is some(open) {
+      return open * 64 + Int((~read_word(@words, open)).trailing_zeros())
     }
 
     index = (index / 64 + 1) * 64
@@ -466,7 +394,7 @@ fn FullPages.first_missing_from(self, start: Size) -> Size {
 }
 
 // A list of bits only grows when one is set, so those past its end are clear.
-fn word_at(words: [u64], index: Size) -> u64 { words.get(index) else 0 }
+fn read_word(words: [u64], index: Size) -> u64 { words.get(index) else 0 }
 
 // The bit that stands for an index, in whichever word holds it.
 fn bit(index: Size) -> u64 { u64(1) << (index % 64) }
@@ -487,7 +415,8 @@ fn first_clear_in_word(word: u64, start: Size) -> Size? {
   if clear == 0 { none } else { start / 64 * 64 + Int(clear.trailing_zeros()) }
 }
 
-// The claims above are written in terms of these definitions, which are never compiled.
+// The claims above are written in terms of these definitions, which are never compiled. Where the
+// code needs the same value, it has a function of its own, such as read_used_bits for used_bits.
 
 // Who has this number, if anyone does.
 pub spec fn NumberTable.holder(self, number: Int) -> Owner? {
@@ -512,14 +441,14 @@ pub spec fn NumberTable.is_held(self, number: Pid) -> Bool {
 // Whether it has never handed out a number.
 pub spec fn NumberTable.is_new(self) -> Bool { @cursor == 0 and @size == 0 }
 
-spec fn NumberTable.bits_in(self, entry: Int) -> u64 { page_bits(@directory, @pages, entry) }
+spec fn NumberTable.used_bits(self, entry: Int) -> u64 { used_bits_in(@directory, @pages, entry) }
 
 spec fn NumberTable.is_used(self, position: Int) -> Bool {
   is_used_in(@directory, @pages, position)
 }
 
 spec fn NumberTable.taken_bits(self, entry: Int) -> u64 {
-  taken_word(@directory, @pages, @held, entry)
+  taken_bits_in(@directory, @pages, @held, entry)
 }
 
 spec fn NumberTable.is_taken(self, position: Int) -> Bool {
@@ -532,7 +461,9 @@ spec fn HeldPositions.bits(self, entry: Int) -> u64 {
   @words.get(key) else 0
 }
 
-// These take just the fields, so that a step can use them while the table's claims don't hold.
+// These take just the fields, so that a proof can use them while the table's claims don't hold.
+// Each whose name ends with _in defines a method above, as used_bits_in does used_bits.
+
 spec fn page_at(directory: [u32], pages: [Page], entry: Int) -> Page? {
   index = directory.get(entry) else return none
   page = pages.get(index) else return none
@@ -550,60 +481,28 @@ spec fn are_linked(directory: [u32], pages: [Page]) -> Bool {
     }
 }
 
-spec fn page_bits(directory: [u32], pages: [Page], entry: Int) -> u64 {
+spec fn used_bits_in(directory: [u32], pages: [Page], entry: Int) -> u64 {
   page = page_at(directory, pages, entry) else return 0
   page.used
 }
 
 spec fn is_used_in(directory: [u32], pages: [Page], position: Int) -> Bool {
-  has_bit(page_bits(directory, pages, position / page_size), position % page_size)
+  has_bit(used_bits_in(directory, pages, position / page_size), position % page_size)
 }
 
-spec fn taken_word(directory: [u32], pages: [Page], held: HeldPositions, entry: Int) -> u64 {
+spec fn taken_bits_in(directory: [u32], pages: [Page], held: HeldPositions, entry: Int) -> u64 {
   opaque
-  page_bits(directory, pages, entry) | held.bits(entry)
+  used_bits_in(directory, pages, entry) | held.bits(entry)
 }
 
 spec fn is_taken_in(directory: [u32], pages: [Page], held: HeldPositions, position: Int) -> Bool {
-  has_bit(taken_word(directory, pages, held, position / page_size), position % page_size)
+  has_bit(taken_bits_in(directory, pages, held, position / page_size), position % page_size)
 }
 
-// Whether these are the numbers in use up to the last one, in order.
-spec fn NumberTable.lists_up_to(self, numbers: [Pid], last: Int) -> Bool {
-  (every number in numbers { number <= last and @is_used(number - 1) })
-    and (every position in 0..last {
-      if @is_used(position) { numbers.has(position + 1) }
-    })
-    and every i in 0..numbers.size {
-      every j in 0..i { numbers[j] < numbers[i] }
-    }
-}
-
-spec fn word_or_zero(words: [u64], index: Int) -> u64 { words.get(index) else 0 }
+spec fn word_at(words: [u64], index: Int) -> u64 { words.get(index) else 0 }
 
 spec fn has_bit_at(words: [u64], index: Int) -> Bool {
-  has_bit(word_or_zero(words, index / 64), index % 64)
+  has_bit(word_at(words, index / 64), index % 64)
 }
 
 spec fn FullPages.has(self, entry: Int) -> Bool { has_bit_at(@words, entry) }
-
-proof fn NumberTable.bits_show_holders(self) {
-  claim every position: Size { @is_used(position) == (@holder(position + 1) is not none) }
-  claim every number: Pid { @is_used(number - 1) == (@holder(number) is not none) }
-}
-
-// The size reaches the limit just when every number has a holder or is held.
-proof fn NumberTable.counts_every_number(self) {
-  claim (@size >= @limit) == every position in 0..@limit { @is_taken(position) }
-  claim (@size >= @limit)
-    == every number in 1..=@limit { @holder(number) is not none or @is_held(number) }
-  claim if @size == 0 { not @is_taken(0) }
-
-  prove every number: Pid {
-    @is_taken(number - 1) == (@holder(number) is not none or @is_held(number))
-  }
-
-  // These steps keep the search short.
-  count_range(range_list(0, @limit), position => @is_taken(position))
-  prove range_list(0, @limit)[0] == 0
-}
