@@ -1,11 +1,11 @@
 // Checks that a call takes about as long on a machine that has handed out millions of numbers as on
 // one that has the same processes, and can never reach more than a few numbers.
+//
+// Walking every number ever used would be over 100 times slower.
 
 import pidns { Machine, Options, Pid, Task, default_max_pid }
 import extra/timing
-
-// This leaves room for a busy computer. Walking every number ever used is over 100 times slower.
-const max_slowdown = 4.0
+import ./slowdown
 
 type Call =
   | members
@@ -59,29 +59,18 @@ fn Scene.make(edit self, call: Call) -> Int {
   }
 }
 
-// Other work on the computer only ever adds time, so the best round is the one to use.
-fn best_time(report: timing.Report, name: Str) -> F64 {
-  (report.get(name) else panic("it was timed")).best()
-}
-
 fn main() -> u8 {
-  var scenes = [Scene.new("small", max_pid: 8), Scene.new("old", max_pid: default_max_pid)]
-  report = timing.run(timing.Options { time_per_case: 100ms }, (edit bench) => {
+  var scenes = [
+    Scene.new("when small", max_pid: 8),
+    Scene.new("when old", max_pid: default_max_pid),
+  ]
+  calls = Call.all.map(call => "{call}")
+  slowdown.check(calls, scenes.map(scene => scene.name), exempt: [], (edit bench) => {
     for edit scene in scenes {
       for call in Call.all {
-        bench.time("{call} {scene.name}", timing.inputs([call]), asked => scene.make(asked))
+        label = slowdown.label(call.name, scene.name)
+        bench.time(label, timing.inputs([call]), asked => scene.make(asked))
       }
     }
   })
-
-  Console.print(report.text())
-  var code: u8 = 0
-  for call in Call.all {
-    if best_time(report, "{call} old") > max_slowdown * best_time(report, "{call} small") {
-      Log.line("broken: {call} slows with age")
-      code = 1
-    }
-  }
-
-  code
 }

@@ -5,11 +5,9 @@
 
 import pidns { Machine, Options, Task, default_max_pid }
 import extra/timing
+import ./slowdown
 
 const asked_about = 64
-
-// This leaves room for a busy computer, and for the second read that a deep number takes.
-const max_slowdown = 4.0
 
 const lookups: List<Text> = ["pid_of", "find", "translate", "parent_of"]
 
@@ -41,31 +39,26 @@ fn Scene.new(depth: Int, crowd: Int) -> Scene {
 }
 
 fn Scene.time_lookups(self, edit bench: timing.Bench) {
-  bench.time("pid_of {@name}", @questions, asked => @machine.pid_of(asked.task, asked.viewer))
-  bench.time("find {@name}", @questions, asked => @machine.find(asked.viewer, asked.pid))
-  bench.time("translate {@name}", @questions, asked => {
+  bench.time(slowdown.label("pid_of", @name), @questions, asked => {
+    @machine.pid_of(asked.task, asked.viewer)
+  })
+
+  bench.time(slowdown.label("find", @name), @questions, asked => {
+    @machine.find(asked.viewer, asked.pid)
+  })
+
+  bench.time(slowdown.label("translate", @name), @questions, asked => {
     @machine.translate(asked.pid, from: asked.task, to: asked.viewer)
   })
 
-  bench.time("parent_of {@name}", @questions, asked => @machine.parent_of(asked.viewer, asked.pid))
+  bench.time(slowdown.label("parent_of", @name), @questions, asked => {
+    @machine.parent_of(asked.viewer, asked.pid)
+  })
 }
 
-// Other work on the computer only ever adds time, so the best round is the one to use.
-fn best_time(report: timing.Report, lookup: Str, scene: Scene) -> F64 {
-  (report.get("{lookup} {scene.name}") else panic("it was timed")).best()
-}
-
-fn main() {
+fn main() -> u8 {
   scenes = [Scene.new(2, crowd: 0), Scene.new(3000, crowd: 0), Scene.new(2, crowd: 1_000_000)]
-  report = timing.run(timing.Options { time_per_case: 100ms }, (edit bench) => {
+  slowdown.check(lookups, scenes.map(scene => scene.name), exempt: [], (edit bench) => {
     for scene in scenes { scene.time_lookups(edit bench) }
   })
-
-  Console.print(report.text())
-  for lookup in lookups {
-    limit = max_slowdown * best_time(report, lookup, scenes[0])
-    if scenes.any(scene => best_time(report, lookup, scene) > limit) {
-      panic("broken: a lookup takes constant time")
-    }
-  }
 }

@@ -1,11 +1,11 @@
 // Checks that a call takes about as long for a supervisor with half a million children or reports
 // as for one with a few.
+//
+// Walking them, even 64 at a time, would be over 50 times slower.
 
 import pidns { Machine, Options, Task, default_max_pid }
 import extra/timing
-
-// This leaves room for a busy computer. Walking them, even 64 at a time, is over 50 times slower.
-const max_slowdown = 4.0
+import ./slowdown
 
 const few = 64
 const many = 500_000
@@ -30,7 +30,7 @@ fn Scene.new(children: Int, reports: Int) -> Scene {
   for _ in 0..reports { machine.exit(machine.spawn(team)) }
 
   running = Deque.of(List.filled_by(children, _ => machine.spawn(team)))
-  Scene { name: "{children} children, {reports} reports", machine, team, children: running }
+  Scene { name: "with {children} children, {reports} reports", machine, team, children: running }
 }
 
 // Starts a supervisor that has one report to hand over, and returns it with its one child.
@@ -78,33 +78,18 @@ fn Scene.make(edit self, call: Call) -> Int {
   }
 }
 
-// Other work on the computer only ever adds time, so the best round is the one to use.
-fn best_time(report: timing.Report, call: Call, scene: Scene) -> F64 {
-  (report.get("{call} with {scene.name}") else panic("it was timed")).best()
-}
-
 fn main() -> u8 {
   var scenes = [Scene.new(few, few), Scene.new(many, few), Scene.new(few, many)]
-  report = timing.run(timing.Options { time_per_case: 100ms }, (edit bench) => {
+  calls = Call.all.map(call => "{call}")
+
+  // It has to list the children that are running.
+  exempt = [slowdown.label(Call.members.name, scenes[1].name)]
+  slowdown.check(calls, scenes.map(scene => scene.name), exempt, (edit bench) => {
     for edit scene in scenes {
       for call in Call.all {
-        bench.time("{call} with {scene.name}", timing.inputs([call]), asked => scene.make(asked))
+        label = slowdown.label(call.name, scene.name)
+        bench.time(label, timing.inputs([call]), asked => scene.make(asked))
       }
     }
   })
-
-  Console.print(report.text())
-  var code: u8 = 0
-  for scene in scenes {
-    for call in Call.all {
-      // It has to list the children that are running.
-      if call == :members and scene.children.size == many { continue }
-      if best_time(report, call, scene) > max_slowdown * best_time(report, call, scenes[0]) {
-        Log.line("broken: {call} slows with {scene.name}")
-        code = 1
-      }
-    }
-  }
-
-  code
 }

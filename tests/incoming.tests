@@ -1,10 +1,7 @@
 // The limit on unread messages that were sent into a namespace from outside it.
 
-import pidns { Machine, Message, Options, ReturnAddress, Task }
-
-fn next_message(edit machine: Machine<Text>, task: Task) -> Message<Text> {
-  machine.receive(task) else panic("no message is waiting")
-}
+import pidns { Machine, Options, ReturnAddress, Task }
+import ./helpers { next_message }
 
 // Has a team ask the admin something, and the admin answer.
 fn ask_admin(edit machine: Machine<Text>, team: Task, admin_address: ReturnAddress) {

@@ -1,10 +1,7 @@
 // The limits that keep one runaway team from using up the machine.
 
-import pidns { Machine, Message, Options, Task }
-
-fn next_message(edit machine: Machine<Text>, task: Task) -> Message<Text> {
-  machine.receive(task) else panic("no message is waiting")
-}
+import pidns { Machine, Options }
+import ./helpers { next_message }
 
 test "a team that spawns without end is stopped, and leaves numbers for another" {
   var machine = Machine<Text>.new()

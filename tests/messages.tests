@@ -1,8 +1,5 @@
-import pidns { Machine, Message, Options, Task }
-
-fn next_message(edit machine: Machine<Text>, task: Task) -> Message<Text> {
-  machine.receive(task) else panic("no message is waiting")
-}
+import pidns { Machine, Message, Options }
+import ./helpers { next_message }
 
 test "messages arrive in order, and only at the process that has the number in the sender's view" {
   var machine = Machine<Text>.new()
