@@ -70,7 +70,7 @@ internal fn Allowances.grant(edit self, id: NamespaceId, max_mail: Size, max_inc
 }
 
 // Returns the depth of the outermost namespace on a route that has no room for another message.
-internal fn Allowances.spent_level(self, route: Route) -> Size? {
+internal fn Allowances.first_spent_depth(self, route: Route) -> Size? {
   claim (result is none) == every account in route.accounts() { @has_room(account) }
 
   for depth, id in route.path.value {

@@ -288,7 +288,7 @@ fn Machine.open_route(self, from: Slot, to: Slot) -> Route fails Problem {
   claim never panics
 
   route = @route(from, to)
-  depth = @allowances.spent_level(route) else return route
+  depth = @allowances.first_spent_depth(route) else return route
 
   // The sender's levels are the outermost on a route, so too_much_mail comes first.
   match route.direction(depth) {

@@ -28,8 +28,13 @@ pub type Task = processes.Task
 // The number that a namespace's first process has there.
 pub const first_pid = tree.first_pid
 
-// The root's max_pid unless it's given. It's the same as the highest pid_max that Linux allows.
+// The root's max_pid unless it's given, and no other namespace's. It's the same as the highest
+// pid_max that Linux allows.
 pub const default_max_pid = 1 << 22
+
+// The defaults of every namespace but the root.
+const default_nested_max_pid = 32_768
+const default_mail_limit = 65_536
 
 // In bytes. Each new namespace may get a copy of a name, so a long one would soon fill the memory.
 const max_name_size = 255
@@ -97,12 +102,13 @@ pub data Options {
   // How far its clock is ahead of the enclosing namespace's. It may be negative.
   clock_offset: Duration = 0s,
   // The highest number, and so the most processes, counting those in namespaces nested below it
-  // and those whose numbers are held for a report.
-  max_pid: Int = 32_768,
-  // The most unread messages that were sent from it and those below it, wherever they wait.
-  max_mail: Int = 65_536,
+  // and those whose numbers are held for a report. It's 32,768 unless it's given.
+  max_pid: Int = default_nested_max_pid,
+  // The most unread messages that were sent from it and those below it, wherever they wait. Like
+  // max_incoming, it's 65,536 unless it's given.
+  max_mail: Int = default_mail_limit,
   // The most unread messages that were sent into it, or those below it, from outside it.
-  max_incoming: Int = 65_536,
+  max_incoming: Int = default_mail_limit,
 }
 
 // Body is the type of what its tasks send each other.
@@ -508,7 +514,7 @@ fn Machine.named_by(self, actor: Slot, pid: Int) -> Slot fails Problem {
 // Fails unless each namespace around a process, from a depth down, has a free number. Every level
 // is checked before any number is reserved, so that there's never anything to undo.
 fn Machine.check_room(self, slot: Slot, from_depth: Size) fails Problem {
-  if @tree.full_level(slot, from_depth) is some(depth) { fail Problem.out_of_numbers(depth) }
+  if @tree.first_full_depth(slot, from_depth) is some(depth) { fail Problem.out_of_numbers(depth) }
 }
 
 fn check_name(name: Str) fails Problem {

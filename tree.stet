@@ -167,7 +167,7 @@ internal fn Tree.offset(self, slot: Slot) -> Offset {
 
 // Returns the depth of the outermost namespace around a process, from a depth down, that has no
 // free number.
-internal fn Tree.full_level(self, slot: Slot, from_depth: Size) -> Size? {
+internal fn Tree.first_full_depth(self, slot: Slot, from_depth: Size) -> Size? {
   claim if result is some(depth) {
     from_depth <= depth < @levels(slot).size and @is_full(@levels(slot)[depth])
   }
@@ -495,15 +495,15 @@ fn Tree.drop_namespaces(edit self, ids: [NamespaceId]) {
 }
 
 // Frees these processes' numbers in the outermost levels of a namespace that they're all inside.
-fn Tree.release_numbers(edit self, slots: [Slot], id: NamespaceId, levels: Size) {
-  proved require @is_valid() and levels <= @path_of(id).size
+fn Tree.release_numbers(edit self, slots: [Slot], id: NamespaceId, level_count: Size) {
+  proved require @is_valid() and level_count <= @path_of(id).size
   proved require every slot in slots {
     @processes.is_running(slot) and @encloses(id, @processes.home_of(slot))
   }
 
-  claim @freed_numbers(old self, slots, id, levels, 0)
+  claim @freed_numbers(old self, slots, id, level_count, 0)
 
-  for depth in 0..levels {
+  for depth in 0..level_count {
     invariant @freed_numbers(old self, slots, id, depth, 0)
 
     level = @namespace(id).path[depth]

@@ -104,7 +104,7 @@ spec fn Tree.freed_numbers(
   before: Tree,
   slots: [Slot],
   inner: NamespaceId,
-  levels: Int,
+  level_count: Int,
   few: Int,
 ) -> Bool {
   require 0 <= few <= slots.size
@@ -116,8 +116,8 @@ spec fn Tree.freed_numbers(
         @holder(id, pid)
           == if before.encloses(id, inner)
               and before.holder(id, pid) is some(slot)
-              and (before.depth_of(id) < levels and slots.has(slot)
-                or before.depth_of(id) == levels and slots[..few].has(slot)) {
+              and (before.depth_of(id) < level_count and slots.has(slot)
+                or before.depth_of(id) == level_count and slots[..few].has(slot)) {
                   none
                 } else {
                   before.holder(id, pid)

@@ -13,6 +13,9 @@ const no_serial: u64 = 0
 pub type Slot = Owner
 
 // Where a namespace is stored. An id is reused once its namespace has been torn down.
+//
+// A level is one of the namespaces around a process, and is always given by this id. Its place
+// among them is its depth, which is 0 for the root.
 pub type NamespaceId = u32
 
 // A number in one namespace.

@@ -20,7 +20,10 @@ fn Scene.new(depth: Int, crowd: Int) -> Scene {
   var machine = Machine<Int>.new(max_depth: depth)
   var firsts: List<Task> = [machine.root]
   roomy = Options { max_pid: default_max_pid }
-  for level in 0..depth { firsts.push(machine.spawn_namespace(firsts[level], roomy)) }
+  for outer_depth in 0..depth {
+    firsts.push(machine.spawn_namespace(firsts[outer_depth], roomy))
+  }
+
   innermost = firsts[depth]
   stranger = machine.spawn_namespace(firsts[depth - 1])
   for _ in 0..crowd { _ = machine.spawn(innermost) }

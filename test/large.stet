@@ -43,18 +43,21 @@ fn fill_the_machine() {
 }
 
 fn nest_deeply() {
-  levels = 3000
-  var machine = Machine<Int>.new(max_depth: levels)
+  max_depth = 3000
+  var machine = Machine<Int>.new(max_depth: max_depth)
   var firsts: List<Task> = [machine.root]
-  for depth in 0..levels { firsts.push(machine.spawn_namespace(firsts[depth])) }
+  for depth in 0..max_depth { firsts.push(machine.spawn_namespace(firsts[depth])) }
 
   debugger = machine.spawn(machine.root)
-  machine.enter(debugger, levels + 1)
+  machine.enter(debugger, max_depth + 1)
   for depth, viewer in firsts {
-    check(machine.pid_of(debugger, viewer) == levels - depth + 2, "each level has its own number")
+    check(
+      machine.pid_of(debugger, viewer) == max_depth - depth + 2,
+      "each level has its own number",
+    )
   }
 
-  check(machine.exit(firsts[1]).size == levels + 1, "a teardown reaches the deepest level")
+  check(machine.exit(firsts[1]).size == max_depth + 1, "a teardown reaches the deepest level")
   check(machine.members(machine.root) == [1], "only the root is left")
 }
 
@@ -157,15 +160,15 @@ fn tear_down_visitors(count: Size) {
 fn kill_visitors(depth: Size) {
   var machine = Machine<Int>.new(max_depth: depth)
   var firsts: List<Task> = [machine.root]
-  for level in 0..depth { firsts.push(machine.spawn_namespace(firsts[level])) }
+  for outer_depth in 0..depth { firsts.push(machine.spawn_namespace(firsts[outer_depth])) }
 
   watchdog = firsts[depth]
-  for level, supervisor in firsts[..depth] {
-    watchdog_pid = depth - level + 1
+  for outer_depth, supervisor in firsts[..depth] {
+    watchdog_pid = depth - outer_depth + 1
     machine.supervise(supervisor)
     visitor = machine.spawn(supervisor)
     machine.enter(visitor, watchdog_pid)
-    machine.kill(watchdog, level + 2)
+    machine.kill(watchdog, outer_depth + 2)
     report = machine.wait(supervisor) else panic("broken: each visitor is reported")
     check(report.killed_by == :process(watchdog_pid), "each level has its own number for a killer")
   }
