@@ -19,14 +19,16 @@
 These are the ones that neither SPEC.md nor README.md gives.
 
 - A namespace hands out numbers in rising order, skips those in use or held, and starts over after `max_pid`.
-- If several namespaces are out of numbers, the refusal names the outermost.
+- An `enter` needs a free number in each namespace that it passes into, and held numbers count as they do for a spawn.
+- `max_depth` may be 0, which allows no namespace but the root.
 - Where several refusals apply, these come after all the others, in this order: `too_deep`, `too_much_mail`, `too_much_incoming`, `bad_exit_code`, `bad_limit` and `name_too_long`.
 - A first process can't be killed from inside its namespace, even by itself, though it may exit. It can't enter another namespace.
 - When the root's first process exits, every task ends, and no more can be started.
 - A task that enters another namespace keeps its parent, and a supervisor is still one there. Entering one's own namespace hands nothing over.
-- Reports that are handed over keep their order.
+- Reports that are handed over keep their order, and come ahead of any on the task that left them. One parent's reports from one call join its queue lowest `pid` first.
 - A new namespace starts with a copy of the enclosing one's host name, unless it's given one.
 - The root's clock starts at 1970, moves only when it's set, and may be set back. A time over 2^58 microseconds (about 9,000 years) from 1970 is refused, and so is a clock that far from the root's.
 - A message is translated when it's received. If its sender has ended, it's from `:ended` with the number that the receiver had for the sender when it was sent. If there was none, or the receiver has since entered another namespace, it's from `:outside`.
 - A message that's waiting is still delivered after its sender ends or goes out of sight.
-- A return address works any number of times, even after an `enter`, until either task ends or neither can see the other. A `reply` to a task that has ended or is out of touch is refused with `no_such_process`.
+- A return address works any number of times, even after an `enter`, until either task ends or neither can see the other. Then a running task's `reply` is refused with `no_such_process`.
+- A message counts toward the `max_mail` of each namespace that its sender was in when it was sent, and the `max_incoming` of each that only its receiver was in. It stops counting when it's received or dropped, and not when its sender ends or either task enters another namespace. If a namespace ends while its messages wait outside it, they still count against the enclosing ones, and never against one that's made later.
