@@ -133,7 +133,6 @@ fn Machine.disconnect(edit self, slots: [Slot]) {
   @families.detach_all(slots)
   close_queues(edit @tree, edit @queues, slots)
   empty_inboxes(edit @inboxes, edit @allowances, slots)
-  prove are_related(old @tree, @families)
   proof stay_related(@tree, old @tree, @families)
 }
 

@@ -63,11 +63,12 @@ pub fn end_a_team(edit machine: Machine<Int>, first: Task) {
 
   _ended = machine.exit(first)
 
-  // These steps keep the search short.
+  // This step keeps the search short.
   prove every task: Task {
     _ended.has(task) or machine.is_running(task) == (old machine).is_running(task)
   }
 
+  // Only what it could see has ended.
   prove every task in _ended { (old machine).pid_of(task, viewer: first) is not none }
 }
 

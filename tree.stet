@@ -292,14 +292,7 @@ internal fn Tree.hold(edit self, held: [Number]) {
     @is_held(number) == ((old self).is_held(number) or held.has(number))
   }
 
-  for at, number in held {
-    invariant @changed_only_holds(old self)
-    invariant every other: Number {
-      @is_held(other) == ((old self).is_held(other) or held[..at].has(other))
-    }
-
-    @set_held(number, true)
-  }
+  for number in held { @set_held(number, true) }
 }
 
 internal fn Tree.release_held(edit self, held: [Number]) {
@@ -310,11 +303,7 @@ internal fn Tree.release_held(edit self, held: [Number]) {
     @is_held(number) == ((old self).is_held(number) and not held.has(number))
   }
 
-  for number in held {
-    invariant @changed_only_holds(old self)
-
-    @set_held(number, false)
-  }
+  for number in held { @set_held(number, false) }
 }
 
 internal fn Tree.rename(edit self, slot: Slot, name: Str) {

@@ -111,9 +111,7 @@ proof fn Machine.know_removal(
 
   claim every item in due { is_addressed(item.notice, tree.levels(item.parent)) }
 
-  stay_addressed(tree, @tree, @queues)
   stay_held_after_removal(tree, @tree, @queues)
-  @tree.ends_as_it_would_have(before.tree, victim)
   prove every item in due { is_addressed(item.notice, tree.levels(item.parent)) } by {
     prove before.is_report_on(item.notice, item.child, item.parent, victim, cause)
   }
